@@ -49,6 +49,7 @@ pub fn Dough.begin(self, work: Work, kitchen: Kitchen) -> Dough {
 
 pub fn Dough.minute_later(self, work: Work, kitchen: Kitchen) -> Dough {
   claim result.bowl == @bowl
+  claim result == self or result.change_left(work, kitchen) < @change_left(work, kitchen)
 
   match work {
     :mix(_, _) => @kneaded()
@@ -58,6 +59,26 @@ pub fn Dough.minute_later(self, work: Work, kitchen: Kitchen) -> Dough {
     :bake(dial, has_lid) => @baked(dial + kitchen.oven_error, has_lid)
   }
 }
+
+// How far the dough is from the limits that this work moves it toward. Every minute that changes
+// the dough uses some of that up, which is why no wait goes on for ever.
+pub spec fn Dough.change_left(self, work: Work, kitchen: Kitchen) -> Int {
+  claim result >= 0
+
+  match work {
+    :mix(_, _) => gap(@blend, full) + max(full - @strength, 0) + gap(@roundness, 0) + gap(@air, 0)
+    :fold => gap(@tightness, full) + gap(@roundness, 0) + gap(@air, 0)
+    :shape => gap(@roundness, full) + gap(@air, 0)
+    :rest(place) => gap(@warmth, air_temperature(place, kitchen) * degree) + gap(@ripeness, spent)
+    :bake(_, _) => gap(@warmth, boiling)
+      + gap(@peak_warmth, boiling)
+      + gap(@crust_age, crust_minutes)
+      + gap(@color, full)
+      + gap(@dried, full)
+  }
+}
+
+spec fn gap(a: Int, b: Int) -> Int { max(a - b, b - a) }
 
 pub fn air_temperature(place: Place, kitchen: Kitchen) -> Int {
   match place {
@@ -170,9 +191,9 @@ fn Dough.rested(self, surroundings: Int) -> Dough {
 
 // Gas that the dough can't hold tears it, and then it holds less still, so it peaks and falls.
 fn Dough.fermented(self, ripening: Int) -> Dough {
-  leak = @air * (110 - @strength / percent) / 80_000
+  leak = @air * (110 - @strength / percent) * ripening / 12_000_000
   air = @air + @gas_a_minute() - leak
-  tear = min(max(air - @capacity(), 0) / 3, @strength)
+  tear = min(max(air - @capacity(), 0) / 4, @strength)
   Dough {
     ..self,
     air: min(air, @capacity()),

@@ -50,11 +50,16 @@ pub fn Work.portion(self) -> Portion {
   if self is :mix(portion, _) { portion } else { Portion {} }
 }
 
+// The bowl holds just what these cards weigh out, to the gram.
+pub spec fn adds_up(bowl: Bowl, cards: [Card]) -> Bool {
+  bowl.flour == cards.sum(card => card.work.portion().flour)
+    and bowl.water == cards.sum(card => card.work.portion().water)
+    and bowl.salt == cards.sum(card => card.work.portion().salt)
+    and bowl.yeast == cards.sum(card => card.work.portion().yeast)
+}
+
 pub fn totals(cards: [Card]) -> Bowl {
-  claim result.flour == cards.sum(card => card.work.portion().flour)
-  claim result.water == cards.sum(card => card.work.portion().water)
-  claim result.salt == cards.sum(card => card.work.portion().salt)
-  claim result.yeast == cards.sum(card => card.work.portion().yeast)
+  claim adds_up(result, cards)
 
   var bowl = Bowl {}
   for card in cards { bowl = bowl.plus(card.work.portion()) }

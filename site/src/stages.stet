@@ -1,0 +1,77 @@
+// Following a recipe in one kitchen. Each card leaves a stage, which records what it did.
+import ./dough { Dough }
+import ./kitchens { Kitchen }
+import ./recipe { Card, Work, adds_up }
+import ./signs { shows }
+import ./waiting { carry_on, later, minutes_until }
+
+// `is_stalled` means that the card's sign would never have come, so the baker gave up on it.
+pub data Stage { card: Card, before: Dough, after: Dough, minutes: Size, is_stalled: Bool }
+
+// How long Len keeps on at a stalled step. A sign that will come is waited for, however late it is.
+table patience(work: Work) -> Size {
+  :mix(_, _)      => 20
+  :fold or :shape => 10
+  :rest(_)        => 8 * 60
+  :bake(_, _)     => 60
+}
+
+spec fn during(card: Card, before: Dough, kitchen: Kitchen, minute: Int) -> Dough {
+  later(before.begin(card.work, kitchen), card.work, kitchen, minute)
+}
+
+// What it means for a stage to have done as its card says.
+pub spec fn Stage.obeys_its_card(self, kitchen: Kitchen) -> Bool {
+  @after == during(@card, @before, kitchen, @minutes) and match @card.ending {
+    :clock(minutes) => @minutes == minutes and not @is_stalled
+    :sign(sign) if @is_stalled => every minute: Int {
+      not shows(during(@card, @before, kitchen, minute), sign)
+    }
+    :sign(sign) => shows(@after, sign)
+      and every minute in 0..@minutes { not shows(during(@card, @before, kitchen, minute), sign) }
+  }
+}
+
+fn follow_card(card: Card, before: Dough, kitchen: Kitchen) -> Stage {
+  claim result.card == card and result.before == before
+  claim result.obeys_its_card(kitchen)
+  claim result.after.bowl == before.bowl.plus(card.work.portion())
+
+  start = before.begin(card.work, kitchen)
+  end: Size? = match card.ending {
+    :clock(minutes) => minutes
+    :sign(sign) => minutes_until(sign, start, card.work, kitchen)
+  }
+
+  minutes = end else patience(card.work)
+  after = carry_on(start, card.work, kitchen, minutes)
+  Stage { card, before, after, minutes, is_stalled: end is none }
+}
+
+pub fn follow(cards: [Card], kitchen: Kitchen) -> List<Stage> {
+  claim result.size == cards.size
+  claim every at, stage in result { stage.card == cards[at] and stage.obeys_its_card(kitchen) }
+  claim is_unbroken(result)
+  claim adds_up(loaf_of(result).bowl, cards)
+  claim terminates
+
+  var stages = List<Stage>()
+  for at, card in cards {
+    invariant adds_up(loaf_of(stages).bowl, cards[..at])
+
+    stages.push(follow_card(card, loaf_of(stages), kitchen))
+  }
+
+  stages
+}
+
+// The first stage starts with an empty bowl, and each of the others where the last left off.
+pub spec fn is_unbroken(stages: [Stage]) -> Bool {
+  every at, stage in stages {
+    stage.before == if at == 0 { Dough {} } else { stages[at - 1].after }
+  }
+}
+
+pub fn loaf_of(stages: [Stage]) -> Dough { stages.last()?.after else Dough {} }
+
+pub fn total_minutes(stages: [Stage]) -> Int { stages.sum(stage => stage.minutes) }
