@@ -1,0 +1,62 @@
+// Tracing a fault back to a step. The functions here see only a gauge's readings, in which step
+// `at` took the gauge from `readings[at]` to `readings[at + 1]`.
+
+// The step raised the gauge, and no later step brought it back down to where it was.
+pub spec fn rose_for_good(readings: [Int], at: Int) -> Bool {
+  0 <= at < readings.size - 1
+    and every later in (at + 1)..readings.size { readings[later] > readings[at] }
+}
+
+// The gauge was under `least` when the step ended, and after every step since.
+pub spec fn left_short(readings: [Int], at: Int, least: Int) -> Bool {
+  0 <= at < readings.size - 1 and every later in (at + 1)..readings.size { readings[later] < least }
+}
+
+// Finds the step that added the most, counting only what later steps didn't take away again.
+pub fn largest_lasting_rise(readings: [Int]) -> Int {
+  require readings.size >= 2 and readings[0] < readings[readings.size - 1]
+  claim rose_for_good(readings, result)
+
+  var floor = readings[readings.size - 1], best = 0, best_rise = 0
+  for at in reverse 0..(readings.size - 1) {
+    invariant every later in (at + 1)..readings.size { readings[later] >= floor }
+    invariant if best_rise > 0 {
+      rose_for_good(readings, best)
+    } else {
+      floor == readings[readings.size - 1]
+    }
+
+    rise = floor - readings[at]
+    if rise > best_rise { (best, best_rise) = (at, rise) }
+    floor = min(floor, readings[at])
+  }
+
+  best
+}
+
+// Finds the last step that either let the gauge fall short, or had the job of raising it and
+// didn't raise it enough. Returns none if it was short all along, and no step had that job.
+pub fn last_missed_chance(readings: [Int], least: Int, had_the_job: [Bool]) -> Int? {
+  require readings.size == had_the_job.size + 1 and readings[had_the_job.size] < least
+  claim if result is some(at) {
+    left_short(readings, at, least) and (had_the_job[at] or readings[at] >= least)
+  }
+
+  claim if result is none {
+    not had_the_job.has(true) and readings.all(reading => reading < least)
+  }
+
+  for at in reverse 0..had_the_job.size {
+    if had_the_job[at] or readings[at] >= least { return at }
+  }
+
+  none
+}
+
+expect largest_lasting_rise([0, 90, 95, 100]) == 0
+
+// Most of the first rise was knocked out again, so the second counts for more.
+expect largest_lasting_rise([0, 100, 30, 120]) == 2
+expect last_missed_chance([0, 40, 45, 44], 50, [true, true, false]) == 1
+expect last_missed_chance([0, 60, 45, 44], 50, [true, false, false]) == 1
+expect last_missed_chance([0, 0, 0], 50, [false, false]) is none

@@ -1,0 +1,41 @@
+// The ways in which a loaf can differ from the one that Len remembers.
+import ./dough { Dough, degree, percent }
+import ./gauges { Gauge }
+
+pub type Aspect = shape | holes | crumb | crust | taste
+pub type Limit = at_least(Int) | at_most(Int)
+
+// Within an aspect, a cause comes before its symptoms, and Len mentions the first that he finds.
+pub table Fault | aspect: Aspect | gauge: Gauge | limit: Limit {
+  small         | :shape         | :flour       | :at_least(400)
+  huge          | :shape         | :flour       | :at_most(650)
+  sunken        | :shape         | :torn        | :at_most(6 * percent)
+  slack         | :shape         | :water       | :at_most(780)
+  sprawling     | :shape         | :roundness   | :at_least(55 * percent)
+  lifeless      | :holes         | :live_yeast  | :at_least(1)
+  ragged        | :holes         | :torn        | :at_most(6 * percent)
+  stiff         | :holes         | :water       | :at_least(670)
+  weak          | :holes         | :strength    | :at_least(54 * percent)
+  dense         | :holes         | :air         | :at_least(72 * percent)
+  cavernous     | :holes         | :air         | :at_most(110 * percent)
+  streaky       | :crumb         | :blend       | :at_least(100 * percent)
+  gummy         | :crumb         | :peak_warmth | :at_least(94 * degree)
+  dry           | :crumb         | :dried       | :at_most(25 * percent)
+  tough         | :crumb         | :toughness   | :at_most(16 * percent)
+  smeared       | :crumb         | :coolness    | :at_least(-45 * degree)
+  burnt         | :crust         | :color       | :at_most(76 * percent)
+  pale          | :crust         | :color       | :at_least(55 * percent)
+  leathery      | :crust         | :unsteamed   | :at_most(3)
+  unsalted      | :taste         | :salt        | :at_least(16)
+  salty         | :taste         | :salt        | :at_most(24)
+  beery         | :taste         | :yeast       | :at_most(11)
+  sour          | :taste         | :ripeness    | :at_most(90 * percent)
+  bland         | :taste         | :ripeness    | :at_least(27 * percent)
+}
+
+pub fn Fault.is_in(self, dough: Dough) -> Bool {
+  match @limit {
+    :at_least(least) => @gauge.read(dough) < least
+    :at_most(most) => @gauge.read(dough) > most
+  }
+}

@@ -1,0 +1,90 @@
+// A trial is one recipe followed in one kitchen, and what Len made of the loaf.
+import ./blame { largest_lasting_rise, last_missed_chance, left_short, rose_for_good }
+import ./dough { Dough }
+import ./faults { Aspect, Fault }
+import ./gauges { Gauge }
+import ./kitchens { Kitchen }
+import ./recipe { Card, find_snag }
+import ./stages { Stage, follow, loaf_of }
+
+// `at` is the position of the step that contributed to the fault.
+pub data Criticism { fault: Fault, at: Int }
+
+pub type Trial {
+  pub readonly kitchen: Kitchen,
+  pub readonly stages: List<Stage>,
+  pub readonly criticisms: List<Criticism>,
+}
+  claim every criticism in @criticisms {
+    criticism.fault.is_in(loaf_of(@stages)) and contributed(@stages, criticism.at, criticism.fault)
+  }
+
+// A step contributes to an excess by adding to it. It contributes to a shortfall by causing it, by
+// failing at its job of making it up, or by baking a dough for which no step had that job.
+pub spec fn contributed(stages: [Stage], at: Int, fault: Fault) -> Bool {
+  gauge = fault.gauge
+  match fault.limit {
+    :at_most(_) => rose_for_good(readings(stages, gauge), at)
+    :at_least(least) => left_short(readings(stages, gauge), at, least)
+      and (readings(stages, gauge)[at] >= least
+        or gauge.is_job_of(stages[at])
+        or (is_baking(stages[at]) and not stages.any(stage => gauge.is_job_of(stage))))
+  }
+}
+
+// Returns none for cards that can't be followed.
+pub fn try_out(cards: [Card], kitchen: Kitchen) -> Trial? {
+  claim (result is none) == (find_snag(cards) is not none)
+  claim if result is some(trial) {
+    trial.kitchen == kitchen and trial.stages == follow(cards, kitchen)
+  }
+
+  // No fault is passed over.
+  claim if result is some(trial) {
+    every fault: Fault {
+      not fault.is_in(trial.loaf()) or trial.criticisms.any(it => it.fault == fault)
+    }
+  }
+
+  if find_snag(cards) is not none { return none }
+  stages = follow(cards, kitchen)
+  faults = Fault.all.filter(fault => fault.is_in(loaf_of(stages)))
+  criticisms = faults.map(fault => Criticism { fault, at: culprit(stages, fault) })
+  Trial { kitchen, stages, criticisms }
+}
+
+pub fn Trial.loaf(self) -> Dough { loaf_of(@stages) }
+
+pub fn Trial.criticism_of(self, aspect: Aspect) -> Criticism? {
+  @criticisms.first_where(criticism => criticism.fault.aspect == aspect)
+}
+
+pub fn Trial.aspects_right(self) -> Int {
+  Aspect.all.count(aspect => @criticism_of(aspect) is none)
+}
+
+pub fn Trial.has_stalled(self) -> Bool { @stages.any(stage => stage.is_stalled) }
+
+// A good loaf from a recipe that can't be followed to the letter is only luck.
+pub fn Trial.is_her_loaf(self) -> Bool { @criticisms.is_empty() and not @has_stalled() }
+
+fn culprit(stages: [Stage], fault: Fault) -> Int {
+  require stages.any(is_baking) and fault.is_in(loaf_of(stages))
+  claim contributed(stages, result, fault)
+
+  levels = readings(stages, fault.gauge)
+  :at_least(least) = fault.limit else return largest_lasting_rise(levels)
+  had_the_job = stages.map(stage => fault.gauge.is_job_of(stage))
+  if last_missed_chance(levels, least, had_the_job) is some(at) { return at }
+  stages.find_where(is_baking) else panic("every recipe that's followed has a Bake card")
+}
+
+// The gauge's reading in the empty bowl, and then after each step.
+fn readings(stages: [Stage], gauge: Gauge) -> List<Int> {
+  claim result.size == stages.size + 1 and result[0] == 0
+  claim every at, stage in stages { result[at + 1] == gauge.read(stage.after) }
+
+  List.filled_by(stages.size + 1, at => if at == 0 { 0 } else { gauge.read(stages[at - 1].after) })
+}
+
+fn is_baking(stage: Stage) -> Bool { stage.card.work is :bake(_, _) }

@@ -1,0 +1,107 @@
+import ./recipe { Ending, Water, Work, first_guess, her_way }
+import ./weights { Portion }
+
+const hers = Portion { flour: 500, water: 360, salt: 10, yeast: 4 }
+
+fn tried(cards: [Card], kitchen: Kitchen) -> Trial {
+  try_out(cards, kitchen) else panic("these cards can be followed")
+}
+
+fn with_ending(at: Int, ending: Ending) -> List<Card> {
+  var cards = her_way
+  cards[at].ending = ending
+  cards
+}
+
+fn with_work(at: Int, work: Work) -> List<Card> {
+  var cards = her_way
+  cards[at].work = work
+  cards
+}
+
+fn with_mix(portion: Portion, water: Water = :warm) -> List<Card> {
+  with_work(0, :mix(portion, water))
+}
+
+fn without(at: Int) -> List<Card> { her_way.filter(card => card.id != at + 1) }
+
+// The position of the step that Len blames, provided that this fault is one that he mentions.
+fn blamed(fault: Fault, cards: [Card], kitchen: Kitchen = :august) -> Int? {
+  criticism = try tried(cards, kitchen).criticism_of(fault.aspect)
+  if criticism.fault == fault { criticism.at } else { none }
+}
+
+test "her way makes her loaf in every kitchen, and Len's first guess in none" {
+  kitchen = each(Kitchen.all)
+  expect tried(her_way, kitchen).criticisms == [] and tried(her_way, kitchen).is_her_loaf()
+  expect not tried(first_guess, kitchen).is_her_loaf()
+}
+
+test "the times that suit one season spoil the loaf in the other" {
+  (timed_in, other) = each((Kitchen.january, Kitchen.august), (Kitchen.august, Kitchen.january))
+  cards =
+    follow(her_way, timed_in).map(stage => Card { ..stage.card, ending: :clock(stage.minutes) })
+  expect tried(cards, timed_in).is_her_loaf() and not tried(cards, other).is_her_loaf()
+}
+
+test "a wrong weight is put down to the Mix card" {
+  expect blamed(:small, with_mix(Portion { flour: 250, water: 180, salt: 5, yeast: 2 })) == 0
+  expect blamed(:huge, with_mix(Portion { flour: 1000, water: 720, salt: 20, yeast: 8 })) == 0
+  expect blamed(:slack, with_mix(Portion { ..hers, water: 420 })) == 0
+  expect blamed(:stiff, with_mix(Portion { ..hers, water: 300 })) == 0
+  expect blamed(:unsalted, with_mix(Portion { ..hers, salt: 0 })) == 0
+  expect blamed(:salty, with_mix(Portion { ..hers, salt: 15 })) == 0
+  expect blamed(:beery, with_mix(Portion { ..hers, yeast: 7 })) == 0
+  expect blamed(:lifeless, with_mix(Portion { ..hers, yeast: 0 })) == 0
+  expect blamed(:lifeless, with_mix(hers, :kettle)) == 0
+}
+
+test "when one step of her recipe is spoiled, that's the step that is blamed" {
+  expect blamed(:streaky, with_ending(0, :clock(2))) == 0
+  expect blamed(:weak, with_ending(2, :clock(1))) == 2
+  expect blamed(:sunken, with_ending(3, :clock(240))) == 3
+  expect blamed(:ragged, with_ending(5, :clock(240))) == 5
+  expect blamed(:sour, with_ending(3, :clock(720)), :january) == 3
+  expect blamed(:sprawling, with_ending(4, :clock(1))) == 4
+  expect blamed(:dense, with_ending(5, :clock(10))) == 5
+  expect blamed(:bland, with_ending(5, :clock(5))) == 5
+  expect blamed(:cavernous, with_ending(5, :clock(100))) == 5
+  expect blamed(:leathery, with_work(6, :bake(230, false))) == 6
+  expect blamed(:dry, with_ending(6, :clock(90))) == 6
+  expect blamed(:pale, with_ending(7, :sign(:golden))) == 7
+  expect blamed(:gummy, with_ending(7, :clock(2))) == 7
+  expect blamed(:burnt, with_ending(7, :clock(35))) == 7
+  expect blamed(:smeared, with_ending(8, :clock(10))) == 8
+}
+
+test "a missing step is put down to the step that went ahead without it" {
+  expect blamed(:weak, without(2)) == 0
+  expect blamed(:sprawling, without(4)) == 5
+  expect blamed(:dense, without(5)) == 4
+  expect blamed(:smeared, without(8)) == 7
+}
+
+test "folding again and again makes a tough loaf, and the first needless fold is blamed" {
+  cards = her_way[..3] + her_way[1..3] + her_way[1..3] + her_way[1..]
+  expect blamed(:tough, cards) == 4
+}
+
+test "a second Mix card answers for its own ingredients, and not for the first's" {
+  var cards = with_mix(Portion { ..hers, water: 300, salt: 0 })
+  cards.insert(2, Card { id: 10, work: :mix(Portion { salt: 20 }, :tap), ending: :sign(:smooth) })
+  expect blamed(:stiff, cards) == 0 and blamed(:salty, cards) == 2
+}
+
+test "a faultless loaf isn't hers if a sign never came" {
+  trial = tried(with_ending(0, :sign(:windowpane)), :august)
+  expect trial.criticisms == [] and not trial.is_her_loaf()
+}
+
+test "whatever comes between her mixing and her baking, the loaf is judged" (
+  middle: List<Card>,
+  kitchen: Kitchen,
+) {
+  cards = her_way[..1] + middle.filter(card => card.work is not :bake(_, _)) + her_way[6..]
+  trial = tried(cards, kitchen)
+  expect trial.criticisms.map(it => it.fault) == Fault.all.filter(it => it.is_in(trial.loaf()))
+}
