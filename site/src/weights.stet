@@ -2,7 +2,9 @@
 import json { Json }
 
 // The kitchen scale goes up to a kilogram.
-pub type Grams = Int where 0 <= it <= 1000, "Weigh from 0 to 1000 whole grams."
+pub type Grams = Int where 0 <= it <= 1000
+
+pub fn read_grams(text: Str) -> Grams? { Grams.of(try text.trim().to_int()) }
 
 pub table Ingredient | label: Str {
   flour              | "Flour"

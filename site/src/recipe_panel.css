@@ -1,0 +1,30 @@
+.recipe { display: grid; grid-template-columns: minmax(0, 1fr); gap: 0.7rem }
+header { display: flex; align-items: center }
+h2 { margin-inline-end: auto }
+.muted { font-size: 0.85rem }
+
+.cards { display: grid; gap: 0.55rem }
+.cards > :global(li) { min-width: 0; gap: 0; padding: 0; border: 0; background: none; box-shadow: none }
+
+.spares { display: grid; grid-template-columns: repeat(5, 1fr); gap: 0.4rem }
+
+.spares button {
+  padding: 0.5rem 0;
+  border: 1px solid var(--border);
+  border-top: 3px solid var(--kind);
+  border-radius: 5px;
+  background: var(--card);
+  font: 600 0.95rem var(--font-heading);
+  transition: translate 0.15s, rotate 0.15s;
+}
+
+.spares button:enabled:hover { translate: 0 -3px; rotate: -2deg }
+
+.totals { display: grid; grid-template-columns: repeat(5, 1fr); gap: 0; margin: 0; text-align: center }
+.totals div { display: block }
+.totals div:last-child { border-inline-start: 1px solid var(--rule) }
+dd { margin: 0 }
+dt, .share { color: var(--muted-foreground); font-size: 0.72rem }
+.grams { font: 600 1.1rem var(--font-heading) }
+
+.go { position: sticky; bottom: 0.75rem; display: grid; gap: 0.5rem }

@@ -1,0 +1,79 @@
+import test_tabs { BrowserTab, css, open_tab, role }
+
+with test_tabs
+
+fn kinds(tab: BrowserTab) -> Text { tab.texts(css(".step h3")).join(" ") }
+
+test "the totals follow every Mix card" {
+  tab = open_tab("/")
+  expect tab.texts(css(".grams")) == ["500 g", "340 g", "5 g", "7 g", "852 g"]
+  tab.click("Add a card after step 2")
+  tab.click(role(:menuitem, "Mix"))
+  expect kinds(tab) == "Mix Rest Mix Shape Rest Bake"
+  tab.type("Flour in step 3", "33")
+  tab.type("Salt in step 3", "6")
+  tab.press("tab")
+  expect tab.texts(css(".grams")) == ["533 g", "340 g", "11 g", "7 g", "891 g"]
+  expect tab.texts(css(".share")) == ["63.7% of flour", "2% of flour", "1.3% of flour"]
+}
+
+test "a weight that isn't a whole number of grams on the scale changes nothing" {
+  tab = open_tab("/")
+  tab.type("Yeast in step 1", each("3.5", "-1", "1001", "some", ""))
+  tab.press(each("tab", "enter"))
+  expect tab.value("Yeast in step 1") == "7"
+  expect tab.has_text(css(".toast"), "the yeast is still 7 g")
+  expect tab.texts(css(".grams")) == ["500 g", "340 g", "5 g", "7 g", "852 g"]
+}
+
+test "a card switches between the clock and a sign, and a second press changes nothing" {
+  tab = open_tab("/")
+  tab.click("End step 2 by the clock")
+  expect tab.value("Time for step 2") == "90"
+  tab.click("End step 2 by a sign")
+  tab.type("Sign for step 2", "until it has doubled")
+  tab.click("End step 2 by a sign")
+  tab.reload()
+  expect tab.value("Sign for step 2") == "doubled"
+}
+
+test "a rest after the oven waits for the loaf to cool" {
+  tab = open_tab("/")
+  tab.click("Add a Rest card")
+  expect tab.is_focused(css("#card-6"))
+  tab.click("End step 6 by a sign")
+  expect tab.value("Sign for step 6") == "cool"
+}
+
+test "a card that's out of place is named, until it's moved" {
+  tab = open_tab("/")
+  tab.click("Add a Fold card")
+  expect tab.has_text(css(".go"), "Step 6 works a loaf that’s already baked.")
+  tab.press_in(css(".cards > li:last-child > button"), "space")
+  tab.press("up")
+  tab.press("space")
+  expect kinds(tab) == "Mix Rest Shape Rest Fold Bake" and tab.count(css(".go .alert")) == 0
+}
+
+test "every card can be removed, and brought back" {
+  tab = open_tab("/")
+  for _ in 0..5 { tab.click("Remove step 1") }
+  expect tab.is_visible("The bowl is empty. Begin with a Mix card.")
+  for _ in 0..5 { tab.click("Undo") }
+  expect kinds(tab) == "Mix Rest Shape Rest Bake" and tab.is_disabled("Undo")
+  tab.click("Redo")
+  expect kinds(tab) == "Rest Shape Rest Bake"
+}
+
+test "the table holds sixteen cards" {
+  tab = open_tab("/")
+  for _ in 0..11 { tab.click("Add a Rest card") }
+  expect tab.is_disabled("Add a Rest card") and tab.is_disabled("Add a card after step 1")
+}
+
+test "Undo can't erase what was done in another tab" {
+  (first, second) = (open_tab("/"), open_tab("/"))
+  first.click("Remove step 2")
+  second.click("Add a Rest card")
+  expect kinds(first) == "Mix Shape Rest Bake Rest" and first.is_disabled("Undo")
+}

@@ -1,0 +1,30 @@
+.step {
+  flex: 1;
+  min-width: 0;
+  display: grid;
+  gap: 0.4rem;
+  padding: 0.5rem 0.5rem 0.6rem 0.7rem;
+  border: 1px solid var(--border);
+  border-top: 3px solid var(--kind);
+  border-radius: 5px;
+  background: var(--card);
+  box-shadow: var(--paper-shadow);
+  scroll-margin-block: 6rem;
+}
+
+.step:focus { outline: 3px solid var(--kind); outline-offset: 1px }
+
+header, .ending { display: flex; align-items: center; gap: 0.45rem; min-width: 0 }
+h3 { margin: 0; font-size: 1.2rem }
+select { width: auto; min-width: 0; min-height: 1.9rem; padding-block: 0; font-size: 0.875rem }
+.how { color: var(--muted-foreground); font: italic 1rem var(--font-heading) }
+.lid { gap: 0.3rem; white-space: nowrap }
+.card-buttons { display: flex; margin-inline-start: auto }
+
+.scales { display: grid; grid-template-columns: repeat(4, minmax(0, 1fr)); gap: 0.4rem; align-items: start }
+.scales label { gap: 0.1rem; color: var(--muted-foreground); font-size: 0.75rem }
+.scales input { width: 100%; min-width: 0; font-size: 1rem }
+
+.ending select { flex: 1 }
+.ending .segmented { flex: none }
+.ending button { min-height: 1.6rem; gap: 0.25rem; padding: 0 0.5rem; font-size: 0.8rem }
