@@ -1,5 +1,6 @@
 import widgets/toasts
 import widgets/tooltips
+import ./kitchens_panel { KitchensPanel }
 import ./recipe_panel { RecipePanel }
 
 view Page() {
@@ -19,6 +20,7 @@ view Page() {
     </header>
     <div class="workbench">
       <RecipePanel/>
+      <KitchensPanel/>
     </div>
     <toasts.ToastList/>
     <tooltips.Tooltips/>

@@ -28,3 +28,4 @@ dt, .share { color: var(--muted-foreground); font-size: 0.72rem }
 .grams { font: 600 1.1rem var(--font-heading) }
 
 .go { position: sticky; bottom: 0.75rem; display: grid; gap: 0.5rem }
+.go button { min-height: 3rem; font: 600 1.2rem var(--font-heading); box-shadow: 0 4px 14px #4a2c1040 }

@@ -1,6 +1,7 @@
 // The column of cards, with what they add up to.
 import icons { Icon }
 import extra/sortable { Sortable }
+import ./baking
 import ./bench
 import ./recipe { Snag, find_snag, totals }
 import ./sheet { Kind, kind_of, max_cards }
@@ -49,6 +50,9 @@ pub view RecipePanel() {
     <Totals/>
     <div class="go">
       if @snag is some(snag) { <p class="alert warning" role="alert">{explain(snag)}</p> }
+      <button type="button" class="primary" disabled={@snag is not none} on.click={baking.bake()}>
+        <Icon name={icons.flame}/>"Bake in both kitchens"
+      </button>
     </div>
   </section>
 }

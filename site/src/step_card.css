@@ -28,3 +28,8 @@ select { width: auto; min-width: 0; min-height: 1.9rem; padding-block: 0; font-s
 .ending select { flex: 1 }
 .ending .segmented { flex: none }
 .ending button { min-height: 1.6rem; gap: 0.25rem; padding: 0 0.5rem; font-size: 0.8rem }
+
+.last-bake { display: flex; flex-wrap: wrap; column-gap: 0.7rem; color: var(--muted-foreground); font-size: 0.75rem }
+.last-bake::before { content: "Last bake"; margin-inline-end: auto }
+.last-bake:not(:has(span)) { display: none }
+.out-of-date b { font-weight: 400 }

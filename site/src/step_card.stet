@@ -2,6 +2,7 @@
 import icons { Icon }
 import widgets/menus
 import widgets/toasts
+import ./baking
 import ./bench
 import ./recipe { Card, Dial, Ending, Place, Water, Work }
 import ./sheet { Kind, kind_of }
@@ -34,7 +35,23 @@ pub view StepCard(card: Card) {
       number={@number}
       on.pick={bench.rewrite(Card { ..card, ending: value })}
     />
+    <LastBake id={card.id}/>
   </article>
+}
+
+// How long this card took in each kitchen.
+view LastBake(id: Int) {
+  <div class="last-bake" class.out-of-date={baking.is_out_of_date}>
+    for trial in baking.trials key trial.kitchen {
+      stage = trial.stages.first_where(it => it.card.id == id) else continue
+      <span class.danger={stage.is_stalled}>
+        "{trial.kitchen.title}: "
+        <b>
+          if stage.is_stalled { "never" } else { {time_taken(stage.minutes)} }
+        </b>
+      </span>
+    }
+  </div>
 }
 
 view CardButtons(id: Int, number: Int) {

@@ -1,4 +1,7 @@
 // Numbers and cards, as the page words them.
+import ./dough { full }
+import ./recipe { Card }
+import ./sheet { kind_of }
 
 pub fn time_taken(minutes: Int) -> Text {
   match (minutes / 60, minutes % 60) {
@@ -15,3 +18,13 @@ pub fn bakers_percent(per_kilo: Int) -> Text {
 }
 
 expect bakers_percent(720) == "72%" and bakers_percent(8) == "0.8%"
+
+// This rounds down, so a dough is never called 2.0× before it has doubled.
+pub fn times_its_size(air: Int) -> Text {
+  tenths = (full + air) * 10 / full
+  "{tenths / 10}.{tenths % 10}×"
+}
+
+expect times_its_size(full - 1) == "1.9×" and times_its_size(full) == "2.0×"
+
+pub fn step_name(at: Int, card: Card) -> Text { "Step {at + 1}, {kind_of(card.work).label}" }

@@ -1,0 +1,18 @@
+import json
+import test_tabs { BrowserTab, open_tab }
+import ./recipe { Card, Ending, her_way }
+import ./sheet { Sheet }
+
+pub fn open_with(cards: [Card]) -> BrowserTab {
+  tab = open_tab("/")
+  tab.store(:local, "recipe", json.encode(Sheet { cards, next_id: 100 }))
+  tab
+}
+
+pub fn bake_through(tab: BrowserTab) { tab.click("Bake in both kitchens") }
+
+pub fn her_way_but(at: Int, ending: Ending) -> List<Card> {
+  var cards = her_way
+  cards[at].ending = ending
+  cards
+}

@@ -1,0 +1,96 @@
+// What Len remembers, what he says of each loaf, and why it came out that way.
+import ./dough { Dough, degree, percent }
+import ./faults { Aspect, Fault }
+import ./gauges { Gauge }
+import ./stages { Stage }
+import ./wording { bakers_percent, times_its_size }
+
+pub table title(aspect: Aspect) -> Str {
+  :shape => "Shape"
+  :holes => "Holes"
+  :crumb => "Crumb"
+  :crust => "Crust"
+  :taste => "Taste"
+}
+
+pub table recollection(aspect: Aspect) -> Str {
+  :shape => "It sat up round, like a cat asleep. It lasted us from Saturday to Tuesday."
+  :holes => "Holes like peas and pearl barley. Light, but it never lost the marmalade."
+  :crumb => "Moist, with a bit of pull. You could press it and it came back."
+  :crust => "Brown as a conker, and thin. It crackled to itself on the rack."
+  :taste => "Nutty, properly salted, and only just thinking of turning sour."
+}
+
+// Each of these is a headline, and then the explanation.
+pub table praise(aspect: Aspect) -> (Str, Str) {
+  :shape => ("Tall and round", "A tight skin sent the rise upward instead of outward.")
+  :holes => ("Open and even", "Strong dough held its bubbles, and the oven caught them near their best.")
+  :crumb => ("Moist and springy", "It cooked right through, and had time to set before the knife.")
+  :crust => ("Thin and deep brown", "Steam kept it supple while it rose, and then the heat browned it.")
+  :taste => ("Nutty and rounded", "A little yeast had long enough to make flavor as well as gas.")
+}
+
+pub table complaint(fault: Fault) -> (Str, Str) {
+  :small     => ("Too small", "It would be gone by Sunday. She used more flour than this.")
+  :huge      => ("Too big", "They’d never have finished it. She used less flour than this.")
+  :sunken    => ("Sunken", "It rose further than its strength could bear, and fell in.")
+  :slack     => ("A puddle", "Dough this wet runs outward, however well it’s shaped.")
+  :sprawling => ("Sprawling", "Without a freshly tightened skin, dough spreads as it rises.")
+  :lifeless  => ("No holes at all", "Nothing was alive to make gas. The yeast was left out, or scalded.")
+  :ragged    => ("Ragged", "The bubbles stretched until their walls tore, and the gas got out.")
+  :stiff     => ("Tight little holes", "There was too little water for the bubbles to stretch.")
+  :weak      => ("Crumbly, like cake", "The walls between the bubbles were weak. Wet dough gets its strength from folding.")
+  :dense     => ("Close and heavy", "The bubbles hadn’t filled up when the oven set them.")
+  :cavernous => ("Caverns", "It rose so far that the bubbles ran together. There goes the marmalade.")
+  :streaky   => ("Streaks of flour", "The mixing stopped while there were still dry pockets.")
+  :gummy     => ("Raw in the middle", "The heat hadn’t got through. Under a lid, it can bake for longer without burning.")
+  :dry       => ("Dry", "Too much of its water left as steam during a long bake.")
+  :tough     => ("Rubbery", "It was worked until it had more strength than it needed.")
+  :smeared   => ("Smeared by the knife", "It was cut hot, before the crumb had set. A loaf needs a rest too.")
+  :burnt     => ("Burnt", "The crust went past brown, and turned bitter.")
+  :pale      => ("Too pale", "It needed more heat or more time, out in the open oven.")
+  :leathery  => ("Thick and dull", "With no steam around it at the start, the crust dried hard.")
+  :unsalted  => ("Short of salt", "It tastes of cardboard, and the yeast had little to hold it back.")
+  :salty     => ("Salty", "The salt drowns the wheat, and it slowed the yeast as well.")
+  :beery     => ("Tastes of yeast", "So much yeast hurries the rise, and leaves a smell of beer.")
+  :sour      => ("Sour", "It fermented for so long that the acid took over.")
+  :bland     => ("Bland", "Flavor takes time. A longer rest gives it that, and so does less yeast.")
+}
+
+// Says what the blamed step did, in a sentence that follows its name.
+pub fn evidence(fault: Fault, stage: Stage) -> Text {
+  gauge = fault.gauge
+  (noun, before) = describe(gauge, stage.before)
+  (_, after) = describe(gauge, stage.after)
+  match fault.limit {
+    _ if stage.before.bowl.flour == 0 => "left {noun} at {after}."
+    :at_most(_) => "took {noun} from {before} to {after}."
+    :at_least(_) if gauge.is_job_of(stage) => "left {noun} at {after}."
+    :at_least(least) if gauge.read(stage.before) >= least =>
+      "took {noun} from {before} down to {after}."
+    :at_least(_) => "baked it with {noun} still at {after}."
+  }
+}
+
+fn describe(gauge: Gauge, dough: Dough) -> (Text, Text) {
+  reading = gauge.read(dough)
+  (score, of_flour) = ("{reading / percent}", "{bakers_percent(reading)} of the flour")
+  match gauge {
+    :flour => ("the flour", "{reading} g")
+    :water => ("the water", of_flour)
+    :salt => ("the salt", of_flour)
+    :yeast => ("the yeast", of_flour)
+    :live_yeast => ("the live yeast", "{reading / 1000} g")
+    :blend => ("the mixing", "{score}%")
+    :strength | :toughness => ("its strength", "{dough.strength / percent}")
+    :roundness => ("its skin", "{score}% taut")
+    :air => ("its size", times_its_size(reading))
+    :torn => ("the strength lost to tearing", score)
+    :ripeness => ("its ripeness", score)
+    :peak_warmth => ("the middle", "{reading / degree} °C")
+    :coolness => ("the middle", "{dough.warmth / degree} °C")
+    :color => ("the browning", "{score}%")
+    :unsteamed => ("the time without steam", "{reading} min")
+    :dried => ("the water lost", "{dough.steam_grams()} g")
+  }
+}

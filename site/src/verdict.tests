@@ -1,0 +1,77 @@
+import test_tabs { css, open_tab }
+import ./helpers { bake_through, her_way_but, open_with }
+import ./recipe { her_way }
+
+with test_tabs
+
+test "Len's first guess fails differently in the two kitchens" {
+  tab = open_tab("/")
+  expect tab.count(css("blockquote")) == 5 and tab.count(css(".finding")) == 0
+  bake_through(tab)
+  expect tab.texts(css(".finding.in-january strong"))
+    == ["Tall and round", "Crumbly, like cake", "Raw in the middle", "Too pale", "Short of salt"]
+  expect tab.texts(css(".finding.in-august strong"))
+    == ["Sunken", "Ragged", "Raw in the middle", "Too pale", "Short of salt"]
+
+  // The cards take 10 + 90 + 3 + 75 + 30 minutes.
+  expect tab.texts(css(".score"))
+    == ["1 of 5 as he remembers, in 3 h 28 min", "0 of 5 as he remembers, in 3 h 28 min"]
+
+  // Each of 30 minutes at 210 °C takes 0.525% of the 340 g of water.
+  expect tab.texts(css(".in-august .weight")) == ["852 g of dough − 53 g of steam = 799 g"]
+}
+
+test "a criticism says what its step did, and leads to that card wherever it has moved" {
+  tab = open_tab("/")
+  bake_through(tab)
+  expect tab.texts(css(".aspect-taste .in-august .cause"))
+    == ["Step 1, Mix, left the salt at 1% of the flour."]
+  tab.click("Remove step 3")
+  tab.click(css(".aspect-crust .in-january .link"))
+  expect tab.is_focused(css("[aria-label='Step 4: Bake']"))
+  expect tab.is_visible("The cards have changed since these loaves. Bake again to try them.")
+}
+
+test "a criticism of a card that has gone doesn't pass to the one that replaces it" {
+  tab = open_tab("/")
+  bake_through(tab)
+  tab.click("Remove step 5")
+  expect tab.is_disabled("Bake in both kitchens")
+  tab.click("Add a Bake card")
+  expect tab.texts(css(".aspect-crust .in-january .cause"))
+    == ["Step 5, Bake (since removed), left the browning at 49%."]
+}
+
+test "an excess, a loss and a missing step each have their own evidence" {
+  // Under the lid, 25 minutes brown it by 0.6% each, and then 30 more by 2.4%.
+  (cards, cause) = each(
+    (her_way_but(7, :clock(30)), "Step 8, Bake, took the browning from 15% to 87%."),
+    (her_way.filter(card => card.id != 6), "Step 5, Shape, took its size from 2.0× down to 1.3×."),
+    (
+      her_way.filter(card => card.id != 5),
+      "Step 6, Bake, baked it with its skin still at 0% taut.",
+    ),
+  )
+  tab = open_with(cards)
+  bake_through(tab)
+  expect tab.texts(css(".in-january .cause")) == [cause]
+}
+
+test "a sign that will never come is reported for that kitchen alone" {
+  tab = open_with(her_way)
+  tab.type("Place for step 9", "by the boiler")  // That's 25 °C in January, and 37 °C in August.
+  bake_through(tab)
+  expect tab.texts(css(".in-august .stall")) == [
+    "Step 9, Rest, waits until the loaf is cool, and here that will never happen. Len gave up after 8 h.",
+  ]
+  expect tab.count(css(".in-january .stall")) == 0
+  expect tab.texts(css("#card-9 .danger")) == ["August: never"]
+  expect tab.is_visible("January has her loaf, but the other kitchen doesn’t.")
+}
+
+test "a weight that's still being typed goes into the bake" {
+  tab = open_tab("/")
+  tab.type("Salt in step 1", "10")
+  bake_through(tab)
+  expect tab.has_text(css(".in-august .weight"), "857 g of dough")
+}
