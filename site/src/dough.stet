@@ -13,6 +13,7 @@ pub const degree = 100
 // At this ripeness the yeast has nothing left to eat.
 const spent = 300 * percent
 const boiling = 99 * degree
+pub const cooked_through = 94 * degree
 
 // A crust takes this many minutes to form, and needs the lid's steam until then.
 pub const crust_minutes = 15

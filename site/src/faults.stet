@@ -1,5 +1,5 @@
 // The ways in which a loaf can differ from the one that Len remembers.
-import ./dough { Dough, degree, percent }
+import ./dough { Dough, cooked_through, degree, percent }
 import ./gauges { Gauge }
 
 pub type Aspect = shape | holes | crumb | crust | taste
@@ -19,7 +19,7 @@ pub table Fault | aspect: Aspect | gauge: Gauge | limit: Limit {
   dense         | :holes         | :air         | :at_least(72 * percent)
   cavernous     | :holes         | :air         | :at_most(110 * percent)
   streaky       | :crumb         | :blend       | :at_least(100 * percent)
-  gummy         | :crumb         | :peak_warmth | :at_least(94 * degree)
+  gummy         | :crumb         | :peak_warmth | :at_least(cooked_through)
   dry           | :crumb         | :dried       | :at_most(25 * percent)
   tough         | :crumb         | :toughness   | :at_most(16 * percent)
   smeared       | :crumb         | :coolness    | :at_least(-45 * degree)

@@ -2,6 +2,7 @@
 import ./baking
 import ./faults { Aspect }
 import ./kitchens { Kitchen }
+import ./sliced_loaf { SlicedLoaf }
 import ./stages { total_minutes }
 import ./trial { Trial }
 import ./verdict { Stalls, Verdict }
@@ -33,6 +34,7 @@ view Outcome(trial: Trial) {
   live loaf = trial.loaf()
 
   <div class="outcome">
+    <SlicedLoaf trial={trial}/>
     <p class="score">
       if trial.is_her_loaf() {
         "Her loaf"

@@ -3,6 +3,7 @@ import ./dough { Dough, degree, percent }
 import ./faults { Aspect, Fault }
 import ./gauges { Gauge }
 import ./stages { Stage }
+import ./trial { Trial }
 import ./wording { bakers_percent, times_its_size }
 
 pub table title(aspect: Aspect) -> Str {
@@ -21,8 +22,18 @@ pub table recollection(aspect: Aspect) -> Str {
   :taste => "Nutty, properly salted, and only just thinking of turning sour."
 }
 
-// Each of these is a headline, and then the explanation.
-pub table praise(aspect: Aspect) -> (Str, Str) {
+// Returns a headline, and then the explanation.
+pub fn finding(trial: Trial, aspect: Aspect) -> (Text, Text) {
+  (headline, explanation) = if trial.criticism_of(aspect) is some(it) {
+    complaint(it.fault)
+  } else {
+    praise(aspect)
+  }
+
+  (headline, explanation)
+}
+
+table praise(aspect: Aspect) -> (Str, Str) {
   :shape => ("Tall and round", "A tight skin sent the rise upward instead of outward.")
   :holes => ("Open and even", "Strong dough held its bubbles, and the oven caught them near their best.")
   :crumb => ("Moist and springy", "It cooked right through, and had time to set before the knife.")
@@ -30,7 +41,7 @@ pub table praise(aspect: Aspect) -> (Str, Str) {
   :taste => ("Nutty and rounded", "A little yeast had long enough to make flavor as well as gas.")
 }
 
-pub table complaint(fault: Fault) -> (Str, Str) {
+table complaint(fault: Fault) -> (Str, Str) {
   :small     => ("Too small", "It would be gone by Sunday. She used more flour than this.")
   :huge      => ("Too big", "They’d never have finished it. She used less flour than this.")
   :sunken    => ("Sunken", "It rose further than its strength could bear, and fell in.")

@@ -1,5 +1,5 @@
 // What each sign means, in the model's terms.
-import ./dough { Dough, degree, full, percent }
+import ./dough { Dough, cooked_through, degree, full, percent }
 import ./recipe { Sign }
 
 pub fn shows(dough: Dough, sign: Sign) -> Bool {
@@ -16,6 +16,6 @@ pub fn shows(dough: Dough, sign: Sign) -> Bool {
     :cool => dough.is_baked and dough.warmth <= 35 * degree
     :golden => dough.color >= 35 * percent
     :conker => dough.color >= 60 * percent
-    :hollow => dough.peak_warmth >= 94 * degree
+    :hollow => dough.peak_warmth >= cooked_through
   }
 }

@@ -25,7 +25,7 @@ pub view Verdict(trials: [Trial]) {
 
 view Finding(trial: Trial, aspect: Aspect) {
   live found = trial.criticism_of(aspect)
-  live words = @found.map(it => remarks.complaint(it.fault)) else remarks.praise(aspect)
+  live words = remarks.finding(trial, aspect)
 
   <div class="finding in-{trial.kitchen.name}" class.faulty={@found is not none}>
     <small>{trial.kitchen.title}</small>

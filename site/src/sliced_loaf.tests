@@ -1,0 +1,27 @@
+import test_tabs { css, open_tab }
+import ./helpers { bake_through, open_with }
+
+with test_tabs
+
+test "each slice is drawn and labeled from its own kitchen's loaf" {
+  tab = open_tab("/")
+  bake_through(tab)
+  expect tab.texts(css(".in-january .callout text"))
+    == ["Crust: too pale", "Holes: crumbly, like cake"]
+  expect tab.texts(css(".in-august .callout text")) == ["Crust: too pale", "Holes: ragged"]
+  (january, august) = (css(".in-january .crust"), css(".in-august .crust"))
+  expect tab.attribute(january, "d") != tab.attribute(august, "d")
+  expect tab.count(css(".raw")) == 2
+    and tab.count(css(".smears")) == 2
+    and tab.count(css(".hers")) == 2
+}
+
+test "her loaf has holes and no blemishes, and with scalded yeast it has no holes" {
+  tab = open_with(her_way)
+  bake_through(tab)
+  expect tab.count(css(".in-august .hole")) > 100
+  expect tab.count(css(".raw, .smears, .streaks, .hers")) == 0
+  tab.type("Water’s warmth in step 1", "water hot from the kettle")
+  bake_through(tab)
+  expect tab.count(css(".hole")) == 0
+}
