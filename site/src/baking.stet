@@ -1,17 +1,51 @@
-// The latest bake. It keeps its own copy of the cards, since the recipe may have changed since.
+// The latest bake, and its playback. It has its own copy of the cards, which may since have
+// changed.
 import ./bench
 import ./kitchens { Kitchen }
 import ./recipe { Card }
+import ./stages { total_minutes }
+import ./timeline { frames_a_step }
 import ./trial { try_out }
 
+const frame_time = 35ms
 pub const shown_kitchens: List<Kitchen> = [:january, :august]
 
 var baked_cards = List<Card>()
+var chosen_frame: Int? = none  // This is none at the end of the bake.
 
 pub live trials = shown_kitchens.filter_map(kitchen => try_out(@baked_cards, kitchen))
 pub live is_out_of_date = not @trials.is_empty() and @baked_cards != bench.cards
+pub live longest_minutes = @trials.map(trial => total_minutes(trial.stages)).max() else 0
+
+pub live is_playing = play.running
+pub live last_frame = @baked_cards.size * frames_a_step - 1
+pub live playhead = @chosen_frame else @last_frame
+pub live current_card_id = @chosen_frame.map(frame => @baked_cards[frame / frames_a_step].id)
 
 pub fn bake() {
+  skip_to_end()
   @baked_cards = bench.cards
   Window.scroll_to("kitchens")
+  if not Window.matches_media("(prefers-reduced-motion: reduce)") { play() }
+}
+
+action play() {
+  restart if running
+
+  for frame in 0..=@last_frame {
+    @chosen_frame = frame
+    await sleep(frame_time)
+  }
+
+  @chosen_frame = none
+}
+
+pub fn skip_to_end() {
+  play.stop()
+  @chosen_frame = none
+}
+
+pub fn wind_to(frame: Int) {
+  skip_to_end()
+  if 0 <= frame < @last_frame { @chosen_frame = frame }
 }

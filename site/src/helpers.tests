@@ -9,7 +9,10 @@ pub fn open_with(cards: [Card]) -> BrowserTab {
   tab
 }
 
-pub fn bake_through(tab: BrowserTab) { tab.click("Bake in both kitchens") }
+pub fn bake_through(tab: BrowserTab) {
+  tab.click("Bake in both kitchens")
+  tab.click("Skip to the loaves")
+}
 
 pub fn her_way_but(at: Int, ending: Ending) -> List<Card> {
   var cards = her_way

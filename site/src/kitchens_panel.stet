@@ -1,56 +1,52 @@
 // The kitchens side by side, and what came out of them.
+import icons { Icon }
 import ./baking
-import ./faults { Aspect }
-import ./kitchens { Kitchen }
-import ./sliced_loaf { SlicedLoaf }
-import ./stages { total_minutes }
+import ./kitchen_column { KitchenColumn }
 import ./trial { Trial }
-import ./verdict { Stalls, Verdict }
-import ./wording { time_taken }
+import ./verdict { Verdict }
 
 pub view KitchensPanel() {
+  live tasted: List<Trial> = if baking.is_playing { [] } else { baking.trials }
+
   <section class="kitchens" id="kitchens" aria-label="The kitchens">
     <header>
       <h2>"The kitchens"</h2>
     </header>
-    <p class="news" role="status">{news()}</p>
+    <div class="under-title">
+      <p class="news" role="status">{news()}</p>
+      <Playback/>
+    </div>
     <div class="pair">
       for kitchen in baking.shown_kitchens { <KitchenColumn kitchen={kitchen}/> }
     </div>
-    <Verdict trials={baking.trials}/>
+    <Verdict trials={@tasted}/>
   </section>
 }
 
-view KitchenColumn(kitchen: Kitchen) {
-  live trial = baking.trials.first_where(it => it.kitchen == kitchen)
-
-  <article class="kitchen in-{kitchen.name}">
-    <h3>{kitchen.title}" "<small>"{kitchen.room} °C"</small></h3>
-    if @trial is some(trial) { <Outcome trial={trial}/> }
-  </article>
-}
-
-view Outcome(trial: Trial) {
-  live loaf = trial.loaf()
-
-  <div class="outcome">
-    <SlicedLoaf trial={trial}/>
-    <p class="score">
-      if trial.is_her_loaf() {
-        "Her loaf"
-      } else {
-        "{trial.aspects_right()} of {Aspect.all.size} as he remembers"
-      }
-      ", in {time_taken(total_minutes(trial.stages))}"
-    </p>
-    <p class="weight">
-      "{@loaf.bowl.total()} g of dough − {@loaf.steam_grams()} g of steam = {@loaf.grams()} g"
-    </p>
-    <Stalls trial={trial}/>
-  </div>
+view Playback() {
+  if baking.is_playing {
+    <button type="button" class="small" on.click={baking.skip_to_end()}>
+      <Icon name={icons.skip_forward}/>"Skip to the loaves"
+    </button>
+  } else if not baking.trials.is_empty() {
+    <label class="rewind">
+      "Wind back"
+      <input
+        type="range"
+        min="0"
+        max={baking.last_frame}
+        value={baking.playhead}
+        on.input={baking.wind_to(value)}
+      />
+    </label>
+  }
 }
 
 fn news() -> Text {
+  if baking.is_playing {
+    return "The same cards, followed to the letter in both kitchens…"
+  }
+
   if baking.trials.is_empty() {
     return "The cards are Len’s first guess. Bake it, and see what comes out."
   }

@@ -12,7 +12,7 @@
   scroll-margin-block: 6rem;
 }
 
-.step:focus { outline: 3px solid var(--kind); outline-offset: 1px }
+.step:focus, .current { outline: 3px solid var(--kind); outline-offset: 1px }
 
 header, .ending { display: flex; align-items: center; gap: 0.45rem; min-width: 0 }
 h3 { margin: 0; font-size: 1.2rem }

@@ -17,6 +17,7 @@ pub view StepCard(card: Card) {
 
   <article
     class="step kind-{@kind.name}"
+    class.current={baking.current_card_id == card.id}
     id="card-{card.id}"
     tabindex="-1"
     aria-label="Step {@number}: {@kind.label}"
