@@ -1,8 +1,10 @@
 // One kitchen: the bake as it goes along there, and then the loaf.
 import ./baking
 import ./chart { Chart }
+import ./dough { Dough }
 import ./faults { Aspect }
 import ./kitchens { Kitchen }
+import ./scene { Scene }
 import ./sheet { kind_of }
 import ./sliced_loaf { SlicedLoaf }
 import ./stages { Stage, total_minutes }
@@ -18,6 +20,13 @@ pub view KitchenColumn(kitchen: Kitchen) {
 
   <article class="kitchen in-{kitchen.name}">
     <h3>"{kitchen.title} " <small>"{kitchen.room} °C"</small></h3>
+    <Scene
+      kitchen={kitchen}
+      work={@now?.work}
+      dough={@now?.dough else Dough {}}
+      elapsed={@now?.elapsed else 0}
+      is_playing={baking.is_playing}
+    />
     if @trial is some(trial) and @now is some(now) {
       <Progress stage={trial.stages[now.at]} now={now}/>
       <Chart

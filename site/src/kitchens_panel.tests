@@ -59,3 +59,18 @@ test "both charts span the slower kitchen's time" {
   expect tab.attribute(css(".in-january .lane-heat circle"), "cx") == "390"
   expect tab.attribute(css(".in-august .lane-heat circle"), "cx") != "390"
 }
+
+test "the picture puts the dough where the card says, and its clock keeps time" {
+  tab = open_tab("/")
+  bake_through(tab)
+  expect tab.count(css(".in-oven")) == 2 and tab.count(css(".scene .lid")) == 0
+
+  // 3 h 28 min after seven, it's 10:28.
+  expect tab.attribute(css(".in-august .hour-hand"), "transform") == "rotate(314)"
+  expect tab.attribute(css(".in-august .minute-hand"), "transform") == "rotate(168)"
+  tab.click("Lid on in step 5")
+  bake_through(tab)
+  expect tab.count(css(".scene .lid")) == 2
+  tab.type("Wind back", "45")
+  expect tab.count(css(".in-oven")) == 0 and tab.count(css(".glass")) == 2
+}

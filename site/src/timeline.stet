@@ -1,6 +1,7 @@
 // The dough partway through a recipe, for playing a bake back and for charting it.
 import ./dough { Dough }
 import ./kitchens { Kitchen }
+import ./recipe { Work }
 import ./stages { Stage, total_minutes }
 import ./waiting { carry_on }
 
@@ -8,7 +9,7 @@ import ./waiting { carry_on }
 pub const frames_a_step = 30
 
 // `at` is the step's position. `minute` counts from its start, and `elapsed` from the recipe's.
-pub data Frame { at: Int, minute: Int, elapsed: Int, dough: Dough }
+pub data Frame { at: Int, work: Work, minute: Int, elapsed: Int, dough: Dough }
 
 // Each step's last frame is its end.
 pub fn frames_of(stages: [Stage], kitchen: Kitchen) -> List<Frame> {
@@ -20,7 +21,7 @@ pub fn frames_of(stages: [Stage], kitchen: Kitchen) -> List<Frame> {
       minute = stage.minutes * frame / (frames_a_step - 1)
       dough = carry_on(dough, work, kitchen, minute - reached)
       reached = minute
-      frames.push(Frame { at, minute, elapsed: began + minute, dough })
+      frames.push(Frame { at, work, minute, elapsed: began + minute, dough })
     }
   }
 

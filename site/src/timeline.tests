@@ -9,6 +9,7 @@ test "the playback of each step ends just as the step did" (cards: List<Card>, k
   for at, stage in stages {
     elapsed += stage.minutes
     last = frames[(at + 1) * frames_a_step - 1]
-    expect last == Frame { at, minute: stage.minutes, elapsed, dough: stage.after }
+    expect last
+      == Frame { at, work: cards[at].work, minute: stage.minutes, elapsed, dough: stage.after }
   }
 }
