@@ -1,6 +1,7 @@
 import widgets/toasts
 import widgets/tooltips
 import ./kitchens_panel { KitchensPanel }
+import ./notes { Notes }
 import ./recipe_panel { RecipePanel }
 
 view Page() {
@@ -17,6 +18,7 @@ view Page() {
           </strong>
         </p>
       </div>
+      <Notes/>
     </header>
     <div class="workbench">
       <RecipePanel/>
