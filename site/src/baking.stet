@@ -5,7 +5,7 @@ import ./kitchens { Kitchen }
 import ./recipe { Card }
 import ./stages { total_minutes }
 import ./timeline { frames_a_step }
-import ./trial { try_out }
+import ./trial { Trial, try_out }
 
 const frame_time = 35ms
 pub const shown_kitchens: List<Kitchen> = [:january, :august]
@@ -18,6 +18,7 @@ pub live is_out_of_date = not @trials.is_empty() and @baked_cards != bench.cards
 pub live longest_minutes = @trials.map(trial => total_minutes(trial.stages)).max() else 0
 
 pub live is_playing = play.running
+pub live tasted: List<Trial> = if @is_playing { [] } else { @trials }
 pub live last_frame = @baked_cards.size * frames_a_step - 1
 pub live playhead = @chosen_frame else @last_frame
 pub live current_card_id = @chosen_frame.map(frame => @baked_cards[frame / frames_a_step].id)

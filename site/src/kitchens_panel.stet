@@ -2,12 +2,9 @@
 import icons { Icon }
 import ./baking
 import ./kitchen_column { KitchenColumn }
-import ./trial { Trial }
 import ./verdict { Verdict }
 
 pub view KitchensPanel() {
-  live tasted: List<Trial> = if baking.is_playing { [] } else { baking.trials }
-
   <section class="kitchens" id="kitchens" aria-label="The kitchens">
     <header>
       <h2>"The kitchens"</h2>
@@ -19,7 +16,7 @@ pub view KitchensPanel() {
     <div class="pair">
       for kitchen in baking.shown_kitchens { <KitchenColumn kitchen={kitchen}/> }
     </div>
-    <Verdict trials={@tasted}/>
+    <Verdict trials={baking.tasted}/>
   </section>
 }
 

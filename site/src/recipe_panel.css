@@ -27,5 +27,14 @@ dd { margin: 0 }
 dt, .share { color: var(--muted-foreground); font-size: 0.72rem }
 .grams { font: 600 1.1rem var(--font-heading) }
 
-.go { position: sticky; bottom: 0.75rem; display: grid; gap: 0.5rem }
+.go {
+  position: sticky;
+  bottom: 0;
+  display: grid;
+  gap: 0.5rem;
+  margin-inline: -0.4rem;
+  padding: 0.9rem 0.4rem 0.75rem;
+  background: linear-gradient(transparent, var(--background) 0.9rem);
+}
+
 .go button { min-height: 3rem; font: 600 1.2rem var(--font-heading); box-shadow: 0 4px 14px #4a2c1040 }

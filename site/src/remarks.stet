@@ -41,7 +41,7 @@ table praise(aspect: Aspect) -> (Str, Str) {
   :taste => ("Nutty and rounded", "A little yeast had long enough to make flavor as well as gas.")
 }
 
-table complaint(fault: Fault) -> (Str, Str) {
+pub table complaint(fault: Fault) -> (Str, Str) {
   :small     => ("Too small", "It would be gone by Sunday. She used more flour than this.")
   :huge      => ("Too big", "They’d never have finished it. She used less flour than this.")
   :sunken    => ("Sunken", "It rose further than its strength could bear, and fell in.")

@@ -71,11 +71,14 @@ pub fn holes_in(loaf: Dough, seed: Int) -> List<Hole> {
 
   profile = profile_of(loaf)
   (outline, largest) = (profile.outline(), largest_hole(loaf))
-  heart = -profile.height * 0.3
+  heart = -profile.height * 0.4
   var chance = random.new(seed), holes = List<Hole>()
   for attempt in 0..650 {
-    radius = 0.7 + largest * (0.7 + 0.3 * chance.float()) / (1.0 + F64(attempt) / 32.0)
-    (edge, reach) = (profile.edge(turn * chance.float()), chance.float().sqrt())
+    radius = 0.7 + largest * (0.7 + 0.3 * chance.float()) / (1.0 + F64(attempt) / 42.0)
+
+    // Most of the face is above its widest point, so most of the holes go there.
+    angle = turn / 2.0 * chance.float() * (if chance.chance(0.66) { 1.0 } else { -1.0 })
+    (edge, reach) = (profile.edge(angle), chance.float().sqrt())
     center = Point { x: edge.x * reach, y: heart + (edge.y - heart) * reach }
     if outline.any(point => distance(point, center) < radius + profile.crust + 3.0) { continue }
     if holes.any(other => distance(other.center, center) < radius + other.radius + 0.5) { continue }

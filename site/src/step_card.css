@@ -33,3 +33,7 @@ select { width: auto; min-width: 0; min-height: 1.9rem; padding-block: 0; font-s
 .last-bake::before { content: "Last bake"; margin-inline-end: auto }
 .last-bake:not(:has(span)) { display: none }
 .out-of-date b { font-weight: 400 }
+
+.blame { display: flex; flex-wrap: wrap; gap: 0.25rem; margin: 0; padding: 0 }
+.blame li { margin: 0 }
+.blame:not(:has(li)) { display: none }

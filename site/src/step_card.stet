@@ -4,7 +4,9 @@ import widgets/menus
 import widgets/toasts
 import ./baking
 import ./bench
+import ./faults { Aspect }
 import ./recipe { Card, Dial, Ending, Place, Water, Work }
+import ./remarks { complaint }
 import ./sheet { Kind, kind_of }
 import ./weights { Grams, Ingredient, Portion, read_grams }
 import ./wording { time_taken }
@@ -37,13 +39,14 @@ pub view StepCard(card: Card) {
       on.pick={bench.rewrite(Card { ..card, ending: value })}
     />
     <LastBake id={card.id}/>
+    <Blame id={card.id}/>
   </article>
 }
 
 // How long this card took in each kitchen.
 view LastBake(id: Int) {
   <div class="last-bake" class.out-of-date={baking.is_out_of_date}>
-    for trial in baking.trials key trial.kitchen {
+    for trial in baking.tasted key trial.kitchen {
       stage = trial.stages.first_where(it => it.card.id == id) else continue
       <span class.danger={stage.is_stalled}>
         "{trial.kitchen.title}: "
@@ -53,6 +56,21 @@ view LastBake(id: Int) {
       </span>
     }
   </div>
+}
+
+// The criticisms that point to this card.
+view Blame(id: Int) {
+  <ul class="blame" aria-label="Faults from this step">
+    for trial in baking.tasted key trial.kitchen {
+      for aspect in Aspect.all {
+        if trial.criticism_of(aspect) is some(it) and trial.stages[it.at].card.id == id {
+          <li class="badge danger">
+            "{trial.kitchen.title}: {complaint(it.fault).0.lower_ascii()}"
+          </li>
+        }
+      }
+    }
+  </ul>
 }
 
 view CardButtons(id: Int, number: Int) {

@@ -1,6 +1,7 @@
-.verdict { display: grid; grid-template-columns: repeat(auto-fit, minmax(8rem, 1fr)); gap: 0.9rem 1.2rem }
-.tasted { grid-template-columns: minmax(0, 1fr); gap: 0 }
-h3 { grid-column: 1 / -1; font-size: 1.3rem; text-align: center }
+.verdict { display: flex; flex-wrap: wrap; gap: 0.9rem 1.2rem }
+.tasted { display: block }
+.aspect { flex: 1 1 7rem }
+h3 { width: 100%; font-size: 1.3rem; text-align: center }
 .tasted h3 { margin-bottom: 0.6rem }
 
 .tasted .aspect {
@@ -13,7 +14,7 @@ h3 { grid-column: 1 / -1; font-size: 1.3rem; text-align: center }
 
 .memory { text-align: center }
 .tasted .memory { grid-area: 1 / 2; align-self: center }
-blockquote { font: italic 1.08rem/1.3 var(--font-heading) }
+blockquote { padding: 0; border: 0; color: inherit; font: italic 1.08rem/1.3 var(--font-heading) }
 
 h4 {
   margin-bottom: 0.25rem;

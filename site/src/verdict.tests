@@ -75,3 +75,10 @@ test "a weight that's still being typed goes into the bake" {
   bake_through(tab)
   expect tab.has_text(css(".in-august .weight"), "857 g of dough")
 }
+
+test "each criticism is pinned to its card as well" {
+  tab = open_with(her_way_but(5, :clock(90)))
+  bake_through(tab)
+  expect tab.texts(css("#card-6 .blame li")) == ["January: close and heavy", "August: caverns"]
+  expect tab.count(css(".blame li")) == 2
+}
