@@ -1,8 +1,9 @@
 // The latest bake, and its playback. It has its own copy of the cards, which may since have
 // changed.
+import storage
 import ./bench
+import ./journal { Journal }
 import ./kitchens { Kitchen }
-import ./recipe { Card }
 import ./stages { total_minutes }
 import ./timeline { frames_a_step }
 import ./trial { Trial, try_out }
@@ -10,7 +11,10 @@ import ./trial { Trial, try_out }
 const frame_time = 35ms
 pub const shown_kitchens: List<Kitchen> = [:january, :august]
 
-var baked_cards = List<Card>()
+live saved = storage.slot("journal", Journal {})
+pub live entries = @saved.value.entries
+
+var baked_cards = @saved.value.latest_cards()
 var chosen_frame: Int? = none  // This is none at the end of the bake.
 
 pub live trials = shown_kitchens.filter_map(kitchen => try_out(@baked_cards, kitchen))
@@ -25,7 +29,9 @@ pub live current_card_id = @chosen_frame.map(frame => @baked_cards[frame / frame
 
 pub fn bake() {
   skip_to_end()
-  @baked_cards = bench.cards
+  cards = bench.cards
+  @saved.change(it => it.record(cards))
+  @baked_cards = cards
   Window.scroll_to("kitchens")
   if not Window.matches_media("(prefers-reduced-motion: reduce)") { play() }
 }

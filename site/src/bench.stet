@@ -35,6 +35,8 @@ pub fn rewrite(card: Card) { change(it => it.rewrite(card)) }
 
 pub fn move(drop: sortable.Move<Int>) { change(it => drop.apply(edit it.cards, card => card.id)) }
 
+pub fn lay_out(earlier: [Card]) { change(it => it.lay_out(earlier)) }
+
 pub fn step_back() {
   var restored = copy @laid_out
   if @history.undo(edit restored.cards) { @saved.set(restored) }

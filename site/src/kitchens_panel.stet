@@ -1,6 +1,7 @@
 // The kitchens side by side, and what came out of them.
 import icons { Icon }
 import ./baking
+import ./journal_table { JournalTable }
 import ./kitchen_column { KitchenColumn }
 import ./verdict { Verdict }
 
@@ -17,6 +18,7 @@ pub view KitchensPanel() {
       for kitchen in baking.shown_kitchens { <KitchenColumn kitchen={kitchen}/> }
     </div>
     <Verdict trials={baking.tasted}/>
+    <JournalTable/>
   </section>
 }
 

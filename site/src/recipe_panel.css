@@ -1,4 +1,4 @@
-.recipe { display: grid; grid-template-columns: minmax(0, 1fr); gap: 0.7rem }
+.recipe { display: grid; grid-template-columns: minmax(0, 1fr); gap: 0.7rem; scroll-margin-top: 1rem }
 header { display: flex; align-items: center }
 h2 { margin-inline-end: auto }
 .muted { font-size: 0.85rem }

@@ -12,7 +12,7 @@ import ./wording { bakers_percent }
 pub view RecipePanel() {
   live snag = find_snag(bench.cards)
 
-  <section class="recipe" aria-label="The recipe">
+  <section class="recipe" id="recipe" aria-label="The recipe">
     <header>
       <h2>"The recipe"</h2>
       <button

@@ -75,6 +75,11 @@ fn Sheet.fresh_work(self, kind: Kind) -> Work {
   }
 }
 
+pub fn Sheet.lay_out(edit self, cards: [Card]) {
+  @cards = cards
+  for card in cards { @next_id = max(@next_id, card.id + 1) }
+}
+
 pub fn Sheet.remove(edit self, id: Int) { @cards.retain(card => card.id != id) }
 
 pub fn Sheet.rewrite(edit self, card: Card) {

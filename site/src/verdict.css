@@ -1,5 +1,5 @@
 .verdict { display: flex; flex-wrap: wrap; gap: 0.9rem 1.2rem }
-.tasted { display: block }
+.tasted { display: block; margin-bottom: 1.2rem }
 .aspect { flex: 1 1 7rem }
 h3 { width: 100%; font-size: 1.3rem; text-align: center }
 .tasted h3 { margin-bottom: 0.6rem }
