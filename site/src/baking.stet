@@ -3,21 +3,21 @@
 import storage
 import ./bench
 import ./journal { Journal }
-import ./kitchens { Kitchen }
+import ./kitchens { Pair }
 import ./stages { total_minutes }
 import ./timeline { frames_a_step }
 import ./trial { Trial, try_out }
 
 const frame_time = 35ms
-pub const shown_kitchens: List<Kitchen> = [:january, :august]
 
 live saved = storage.slot("journal", Journal {})
 pub live entries = @saved.value.entries
 
+pub var pair = Pair.home
 var baked_cards = @saved.value.latest_cards()
 var chosen_frame: Int? = none  // This is none at the end of the bake.
 
-pub live trials = shown_kitchens.filter_map(kitchen => try_out(@baked_cards, kitchen))
+pub live trials = @pair.kitchens().filter_map(kitchen => try_out(@baked_cards, kitchen))
 pub live is_out_of_date = not @trials.is_empty() and @baked_cards != bench.cards
 pub live longest_minutes = @trials.map(trial => total_minutes(trial.stages)).max() else 0
 
@@ -26,6 +26,8 @@ pub live tasted: List<Trial> = if @is_playing { [] } else { @trials }
 pub live last_frame = @baked_cards.size * frames_a_step - 1
 pub live playhead = @chosen_frame else @last_frame
 pub live current_card_id = @chosen_frame.map(frame => @baked_cards[frame / frames_a_step].id)
+
+pub fn visit(chosen: Pair) { @pair = chosen }
 
 pub fn bake() {
   skip_to_end()

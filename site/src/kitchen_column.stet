@@ -11,7 +11,7 @@ import ./stages { Stage, total_minutes }
 import ./timeline { Frame, frames_of }
 import ./trial { Trial }
 import ./verdict { Stalls }
-import ./wording { time_taken }
+import ./wording { conditions, time_taken }
 
 pub view KitchenColumn(kitchen: Kitchen) {
   live trial = baking.trials.first_where(it => it.kitchen == kitchen)
@@ -19,7 +19,7 @@ pub view KitchenColumn(kitchen: Kitchen) {
   live now = @frames.get(baking.playhead)
 
   <article class="kitchen in-{kitchen.name}">
-    <h3>"{kitchen.title} " <small>"{kitchen.room} °C"</small></h3>
+    <h3>"{kitchen.title} " <small>{conditions(kitchen)}</small></h3>
     <Scene
       kitchen={kitchen}
       work={@now?.work}

@@ -6,3 +6,16 @@ pub table Kitchen | title: Str    | room: Int | tap: Int | oven_error: Int | liv
   flat            | "Jo’s flat"   | 22        | 15       | 30              | 100
   cottage         | "The cottage" | 18        | 10       | -20             | 75
 }
+
+// Kitchens are compared two at a time. Those at home are the ones that the recipe has to suit.
+pub table Pair | label: Str {
+  home         | "At home"
+  away         | "Away from home"
+}
+
+pub fn Pair.kitchens(self) -> List<Kitchen> {
+  match self {
+    :home => [:january, :august]
+    :away => [:flat, :cottage]
+  }
+}

@@ -1,23 +1,36 @@
 // The kitchens side by side, and what came out of them.
 import icons { Icon }
+import widgets/tabs
 import ./baking
 import ./journal_table { JournalTable }
 import ./kitchen_column { KitchenColumn }
+import ./kitchens { Pair }
 import ./verdict { Verdict }
 
 pub view KitchensPanel() {
   <section class="kitchens" id="kitchens" aria-label="The kitchens">
     <header>
       <h2>"The kitchens"</h2>
+      <tabs.Tabs
+        id="pairs"
+        aria-label="Which kitchens"
+        items={Pair.all}
+        selected={baking.pair}
+        on.select={baking.visit(value)}
+      >
+        view label(pair) { {pair.label} }
+      </tabs.Tabs>
     </header>
-    <div class="under-title">
-      <p class="news" role="status">{news()}</p>
-      <Playback/>
-    </div>
-    <div class="pair">
-      for kitchen in baking.shown_kitchens { <KitchenColumn kitchen={kitchen}/> }
-    </div>
-    <Verdict trials={baking.tasted}/>
+    <tabs.Panel id="pairs" class="panel">
+      <div class="under-title">
+        <p class="news" role="status">{news()}</p>
+        <Playback/>
+      </div>
+      <div class="pair">
+        for kitchen in baking.pair.kitchens() { <KitchenColumn kitchen={kitchen}/> }
+      </div>
+      <Verdict trials={baking.tasted}/>
+    </tabs.Panel>
     <JournalTable/>
   </section>
 }

@@ -74,3 +74,12 @@ test "the picture puts the dough where the card says, and its clock keeps time" 
   tab.type("Wind back", "45")
   expect tab.count(css(".in-oven")) == 0 and tab.count(css(".glass")) == 2
 }
+
+test "the same cards are followed away from home, where the ovens differ" {
+  tab = open_tab("/")
+  bake_through(tab)
+  tab.click("Away from home")
+  expect tab.texts(css(".kitchen h3 small"))
+    == ["22 °C, oven 30° hot", "18 °C, oven 20° cool, old yeast"]
+  expect tab.texts(css(".aspect-crust strong")) == ["Burnt", "Too pale"]
+}

@@ -1,5 +1,6 @@
 // Numbers and cards, as the page words them.
 import ./dough { full }
+import ./kitchens { Kitchen }
 import ./recipe { Card }
 import ./sheet { kind_of }
 
@@ -28,3 +29,11 @@ pub fn times_its_size(air: Int) -> Text {
 expect times_its_size(full - 1) == "1.9×" and times_its_size(full) == "2.0×"
 
 pub fn step_name(at: Int, card: Card) -> Text { "Step {at + 1}, {kind_of(card.work).label}" }
+
+pub fn conditions(kitchen: Kitchen) -> Text {
+  var words = "{kitchen.room} °C"
+  if kitchen.oven_error > 0 { words += ", oven {kitchen.oven_error}° hot" }
+  if kitchen.oven_error < 0 { words += ", oven {-kitchen.oven_error}° cool" }
+  if kitchen.live_yeast < 100 { words += ", old yeast" }
+  words
+}
