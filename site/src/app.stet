@@ -1,3 +1,4 @@
+import widgets/dialog
 import widgets/toasts
 import widgets/tooltips
 import ./kitchens_panel { KitchensPanel }
@@ -24,6 +25,7 @@ view Page() {
       <RecipePanel/>
       <KitchensPanel/>
     </div>
+    <dialog.ConfirmDialog/>
     <toasts.ToastList/>
     <tooltips.Tooltips/>
   </main>

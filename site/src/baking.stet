@@ -4,6 +4,7 @@ import storage
 import ./bench
 import ./journal { Journal }
 import ./kitchens { Pair }
+import ./recipe { first_guess }
 import ./stages { total_minutes }
 import ./timeline { frames_a_step }
 import ./trial { Trial, try_out }
@@ -14,7 +15,7 @@ live saved = storage.slot("journal", Journal {})
 pub live entries = @saved.value.entries
 
 pub var pair = Pair.home
-var baked_cards = @saved.value.latest_cards()
+pub var baked_cards = @saved.value.latest_cards()
 var chosen_frame: Int? = none  // This is none at the end of the bake.
 
 pub live trials = @pair.kitchens().filter_map(kitchen => try_out(@baked_cards, kitchen))
@@ -23,6 +24,10 @@ pub live longest_minutes = @trials.map(trial => total_minutes(trial.stages)).max
 
 pub live is_playing = play.running
 pub live tasted: List<Trial> = if @is_playing { [] } else { @trials }
+
+pub live is_found =
+  @pair == :home and not @tasted.is_empty() and @tasted.all(it => it.is_her_loaf())
+
 pub live last_frame = @baked_cards.size * frames_a_step - 1
 pub live playhead = @chosen_frame else @last_frame
 pub live current_card_id = @chosen_frame.map(frame => @baked_cards[frame / frames_a_step].id)
@@ -36,6 +41,14 @@ pub fn bake() {
   @baked_cards = cards
   Window.scroll_to("kitchens")
   if not Window.matches_media("(prefers-reduced-motion: reduce)") { play() }
+}
+
+pub fn start_again() {
+  skip_to_end()
+  @saved.set(Journal {})
+  @baked_cards = []
+  @pair = :home
+  bench.lay_out(first_guess)
 }
 
 action play() {

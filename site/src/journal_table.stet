@@ -1,6 +1,7 @@
 // The bakes so far, any of which can be put back on the table.
 import fields
 import extra/data_table
+import widgets/dialog
 import ./baking
 import ./bench
 import ./faults { Aspect }
@@ -20,7 +21,12 @@ pub view JournalTable() {
   // While a bake is playing, its marks would give away how it ends.
   if not @rows.is_empty() and not baking.is_playing {
     <section class="journal stack">
-      <h2>"Len’s bakes"</h2>
+      <header class="row">
+        <h2>"Len’s bakes"</h2>
+        <button type="button" class="ghost small end" on.click={await ask_to_start_again()}>
+          "Start again"
+        </button>
+      </header>
       <data_table.Table table={@table} label="Len’s bakes">
         view cell(row, field) {
           if field == "cards" {
@@ -39,6 +45,18 @@ pub view JournalTable() {
       </data_table.Table>
       if @table.page_count > 1 { <data_table.Footer table={@table}/> }
     </section>
+  }
+}
+
+fn ask_to_start_again() {
+  detail = "This forgets every bake, and goes back to Len’s first guess."
+  if await dialog.confirm(
+    "Start again?",
+    detail: detail,
+    accept: "Clear the table",
+    is_destructive: true,
+  ) {
+    baking.start_again()
   }
 }
 

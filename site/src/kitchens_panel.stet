@@ -2,6 +2,7 @@
 import icons { Icon }
 import widgets/tabs
 import ./baking
+import ./fair_copy { Homecoming }
 import ./journal_table { JournalTable }
 import ./kitchen_column { KitchenColumn }
 import ./kitchens { Pair }
@@ -26,6 +27,7 @@ pub view KitchensPanel() {
         <p class="news" role="status">{news()}</p>
         <Playback/>
       </div>
+      if baking.is_found { <Homecoming cards={baking.baked_cards}/> }
       <div class="pair">
         for kitchen in baking.pair.kitchens() { <KitchenColumn kitchen={kitchen}/> }
       </div>
@@ -60,7 +62,7 @@ fn news() -> Text {
   }
 
   if baking.trials.is_empty() {
-    return "The cards are Len’s first guess. Bake it, and see what comes out."
+    return "Nothing has been baked yet. Try the cards as they are, and see what comes out."
   }
 
   if baking.is_out_of_date {

@@ -1,8 +1,9 @@
 // Numbers and cards, as the page words them.
 import ./dough { full }
 import ./kitchens { Kitchen }
-import ./recipe { Card }
+import ./recipe { Card, Water }
 import ./sheet { kind_of }
+import ./weights { Ingredient, Portion }
 
 pub fn time_taken(minutes: Int) -> Text {
   match (minutes / 60, minutes % 60) {
@@ -36,4 +37,29 @@ pub fn conditions(kitchen: Kitchen) -> Text {
   if kitchen.oven_error < 0 { words += ", oven {-kitchen.oven_error}° cool" }
   if kitchen.live_yeast < 100 { words += ", old yeast" }
   words
+}
+
+pub fn instruction(card: Card) -> Text {
+  work = match card.work {
+    :mix(portion, water) => mixing(portion, water)
+    :fold => "Fold it over on itself"
+    :shape => "Shape it into a round"
+    :rest(place) => "Rest it {place.label}"
+    :bake(dial, true) => "Bake at {dial} °C with the lid on"
+    :bake(dial, false) => "Bake at {dial} °C with the lid off"
+  }
+
+  match card.ending {
+    :clock(minutes) => "{work} for {time_taken(minutes)}."
+    :sign(sign) => "{work} until {sign.label}."
+  }
+}
+
+fn mixing(portion: Portion, water: Water) -> Text {
+  added = Ingredient.all.filter(it => portion.grams(it) > 0).map(it => {
+    weight = "{portion.grams(it)} g {it.name}"
+    if it == :water { "{weight} ({water.label})" } else { weight }
+  })
+
+  if added.is_empty() { "Knead it" } else { "Mix in {added.join(", ")}" }
 }

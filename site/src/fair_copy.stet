@@ -1,0 +1,40 @@
+// The ending. Once the loaf is hers in both seasons, Len writes the player's recipe out afresh.
+import icons { Icon }
+import widgets/dialog
+import ./recipe { Card, totals }
+import ./weights { Ingredient }
+import ./wording { instruction }
+
+pub view Homecoming(cards: [Card]) {
+  var is_reading = false
+
+  <section class="found" aria-label="Her loaf">
+    <p>
+      "Len cuts the heel off and eats it standing up, by the window. He doesn’t say anything for a while."
+    </p>
+    <p class="said">"“There you are,” he says."</p>
+    <button type="button" class="primary" on.click={@is_reading = true}>
+      <Icon name={icons.pen_line}/>"Write it out on a clean card"
+    </button>
+  </section>
+  if @is_reading { <FairCopy cards={cards} on.close={@is_reading = false}/> }
+}
+
+view FairCopy(cards: [Card], on.close) {
+  live bowl = totals(cards)
+
+  <dialog.Dialog class="fair-copy light" aria-label="Ida’s Saturday loaf" on.close={on.close()}>
+    <h2>"Ida’s Saturday loaf"</h2>
+    <p class="needs">{Ingredient.all.map(it => "{@bowl.grams(it)} g {it.name}").join(" · ")}</p>
+    <ol>
+      for card in cards { <li>{instruction(card)}</li> }
+    </ol>
+    <p class="signed">
+      "For our Jo. It takes as long as it takes. Keep this one away from the teapot. Dad x"
+    </p>
+    <footer>
+      <button type="button" on.click={Window.print()}><Icon name={icons.printer}/>"Print"</button>
+      <button type="button" class="primary" on.click={on.close()}>"Close"</button>
+    </footer>
+  </dialog.Dialog>
+}
