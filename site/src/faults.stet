@@ -9,9 +9,11 @@ pub type Limit = at_least(Int) | at_most(Int)
 pub table Fault | aspect: Aspect | gauge: Gauge | limit: Limit {
   small         | :shape         | :flour       | :at_least(400)
   huge          | :shape         | :flour       | :at_most(650)
+  brick         | :shape         | :live_yeast  | :at_least(1)
   sunken        | :shape         | :torn        | :at_most(6 * percent)
   slack         | :shape         | :water       | :at_most(780)
   sprawling     | :shape         | :roundness   | :at_least(55 * percent)
+  squat         | :shape         | :air         | :at_least(45 * percent)
   lifeless      | :holes         | :live_yeast  | :at_least(1)
   ragged        | :holes         | :torn        | :at_most(6 * percent)
   stiff         | :holes         | :water       | :at_least(670)
@@ -28,6 +30,7 @@ pub table Fault | aspect: Aspect | gauge: Gauge | limit: Limit {
   leathery      | :crust         | :unsteamed   | :at_most(3)
   unsalted      | :taste         | :salt        | :at_least(16)
   salty         | :taste         | :salt        | :at_most(24)
+  pasty         | :taste         | :live_yeast  | :at_least(1)
   beery         | :taste         | :yeast       | :at_most(11)
   sour          | :taste         | :ripeness    | :at_most(90 * percent)
   bland         | :taste         | :ripeness    | :at_least(27 * percent)

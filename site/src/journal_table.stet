@@ -80,5 +80,5 @@ fn summary(entry: Entry, kitchen: Kitchen) -> Text {
   mark = entry.marks.first_where(it => it.kitchen == kitchen) else return ""
   if mark.is_her_loaf { return "Her loaf" }
   score = "{mark.aspects_right} of {Aspect.all.size}"
-  if mark.has_stalled { "{score}, a sign never came" } else { score }
+  if mark.has_stalled { "{score}, stalled" } else { score }
 }

@@ -12,7 +12,7 @@ test "each different bake is listed with its marks, and outlasts a reload" {
   bake_through(tab)
   tab.reload()
   expect tab.texts(css(".journal tbody td")).filter(text => text != "Lay out again") == [
-    "2", "Her loaf", "5 of 5, a sign never came", "Her loaf", "Her loaf",
+    "2", "Her loaf", "5 of 5, stalled", "Her loaf", "Her loaf",
     "1", "Her loaf", "Her loaf", "Her loaf", "Her loaf",
   ]
   expect tab.count(css(".stall")) == 1

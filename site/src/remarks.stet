@@ -36,17 +36,19 @@ pub fn finding(trial: Trial, aspect: Aspect) -> (Text, Text) {
 table praise(aspect: Aspect) -> (Str, Str) {
   :shape => ("Tall and round", "A tight skin sent the rise upward instead of outward.")
   :holes => ("Open and even", "Strong dough held its bubbles, and the oven caught them near their best.")
-  :crumb => ("Moist and springy", "It cooked right through, and had time to set before the knife.")
+  :crumb => ("Moist and well set", "It cooked right through, and had time to set before the knife.")
   :crust => ("Thin and deep brown", "Steam kept it supple while it rose, and then the heat browned it.")
-  :taste => ("Nutty and rounded", "A little yeast had long enough to make flavor as well as gas.")
+  :taste => ("Nutty and rounded", "A little yeast had long enough to make flavour as well as gas.")
 }
 
 pub table complaint(fault: Fault) -> (Str, Str) {
   :small     => ("Too small", "It would be gone by Sunday. She used more flour than this.")
   :huge      => ("Too big", "They’d never have finished it. She used less flour than this.")
+  :brick     => ("A brick", "With no live yeast, it came out the size that it went in.")
   :sunken    => ("Sunken", "It rose further than its strength could bear, and fell in.")
   :slack     => ("A puddle", "Dough this wet runs outward, however well it’s shaped.")
   :sprawling => ("Sprawling", "Without a freshly tightened skin, dough spreads as it rises.")
+  :squat     => ("Squat", "It had hardly risen when it went into the oven.")
   :lifeless  => ("No holes at all", "Nothing was alive to make gas. The yeast was left out, or scalded.")
   :ragged    => ("Ragged", "The bubbles stretched until their walls tore, and the gas got out.")
   :stiff     => ("Tight little holes", "There was too little water for the bubbles to stretch.")
@@ -63,9 +65,10 @@ pub table complaint(fault: Fault) -> (Str, Str) {
   :leathery  => ("Thick and dull", "With no steam around it at the start, the crust dried hard.")
   :unsalted  => ("Short of salt", "It tastes of cardboard, and the yeast had little to hold it back.")
   :salty     => ("Salty", "The salt drowns the wheat, and it slowed the yeast as well.")
+  :pasty     => ("Flour paste", "Most of bread’s flavour is made by living yeast, and this had none.")
   :beery     => ("Tastes of yeast", "So much yeast hurries the rise, and leaves a smell of beer.")
   :sour      => ("Sour", "It fermented for so long that the acid took over.")
-  :bland     => ("Bland", "Flavor takes time. A longer rest gives it that, and so does less yeast.")
+  :bland     => ("Bland", "Flavour takes time. A longer rest gives it that, and so does less yeast.")
 }
 
 // Says what the blamed step did, in a sentence that follows its name.
@@ -93,10 +96,9 @@ fn describe(gauge: Gauge, dough: Dough) -> (Text, Text) {
     :yeast => ("the yeast", of_flour)
     :live_yeast => ("the live yeast", "{reading / 1000} g")
     :blend => ("the mixing", "{score}%")
-    :strength | :toughness => ("its strength", "{dough.strength / percent}")
+    :strength | :toughness | :torn => ("its strength", "{dough.strength / percent}")
     :roundness => ("its skin", "{score}% taut")
     :air => ("its size", times_its_size(reading))
-    :torn => ("the strength lost to tearing", score)
     :ripeness => ("its ripeness", score)
     :peak_warmth => ("the middle", "{reading / degree} °C")
     :coolness => ("the middle", "{dough.warmth / degree} °C")

@@ -56,6 +56,10 @@ test "a wrong weight is put down to the Mix card" {
   expect blamed(:lifeless, with_mix(hers, :kettle)) == 0
 }
 
+test "a loaf with dead yeast isn't praised for its rise or its flavor" {
+  expect blamed(each(Fault.brick, Fault.pasty), with_mix(hers, :kettle)) == 0
+}
+
 test "when one step of her recipe is spoiled, that's the step that is blamed" {
   expect blamed(:streaky, with_ending(0, :clock(2))) == 0
   expect blamed(:weak, with_ending(2, :clock(1))) == 2
@@ -63,6 +67,7 @@ test "when one step of her recipe is spoiled, that's the step that is blamed" {
   expect blamed(:ragged, with_ending(5, :clock(240))) == 5
   expect blamed(:sour, with_ending(3, :clock(720)), :january) == 3
   expect blamed(:sprawling, with_ending(4, :clock(1))) == 4
+  expect blamed(:squat, with_ending(5, :clock(10))) == 5
   expect blamed(:dense, with_ending(5, :clock(10))) == 5
   expect blamed(:bland, with_ending(5, :clock(5))) == 5
   expect blamed(:cavernous, with_ending(5, :clock(100))) == 5

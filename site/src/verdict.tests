@@ -44,17 +44,17 @@ test "a criticism of a card that has gone doesn't pass to the one that replaces 
 
 test "an excess, a loss and a missing step each have their own evidence" {
   // Under the lid, 25 minutes brown it by 0.6% each, and then 30 more by 2.4%.
-  (cards, cause) = each(
-    (her_way_but(7, :clock(30)), "Step 8, Bake, took the browning from 15% to 87%."),
-    (her_way.filter(card => card.id != 6), "Step 5, Shape, took its size from 2.0× down to 1.3×."),
-    (
-      her_way.filter(card => card.id != 5),
-      "Step 6, Bake, baked it with its skin still at 0% taut.",
-    ),
+  burnt = "Step 8, Bake, took the browning from 15% to 87%."
+  deflated = "Step 5, Shape, took its size from 2.0× down to 1.3×."
+  unshaped = "Step 6, Bake, baked it with its skin still at 0% taut."
+  (cards, causes) = each(
+    (her_way_but(7, :clock(30)), "{burnt}"),
+    (her_way.filter(card => card.id != 6), "{deflated} {deflated}"),  // It's both squat and dense.
+    (her_way.filter(card => card.id != 5), "{unshaped}"),
   )
   tab = open_with(cards)
   bake_through(tab)
-  expect tab.texts(css(".in-january .cause")) == [cause]
+  expect tab.texts(css(".in-january .cause")).join(" ") == causes
 }
 
 test "a sign that will never come is reported for that kitchen alone" {
