@@ -18,6 +18,8 @@ pub const cooked_through = 94 * degree
 // A crust takes this many minutes to form, and needs the lid's steam until then.
 pub const crust_minutes = 15
 
+pub type Share = Int where 0 <= it <= full
+
 pub data Dough {
   bowl: Bowl = Bowl {},
   live_yeast_mg: Int = 0,
@@ -34,7 +36,7 @@ pub data Dough {
   unsteamed_minutes: Int = 0,
   peak_warmth: Int = 0,  // The hottest that the middle has been in the oven.
   color: Int = 0,
-  dried: Int = 0,  // The share of the water that has left as steam.
+  dried: Share = 0,  // The share of the water that has left as steam.
 }
 
 // The dough as a step begins, before any time has passed.
@@ -93,6 +95,9 @@ pub fn Dough.steam_grams(self) -> Int { @bowl.water * @dried / full }
 
 pub fn Dough.grams(self) -> Int {
   claim result + @steam_grams() == @bowl.total()
+
+  // A loaf never gains weight, and loses nothing but water.
+  claim @bowl.flour + @bowl.salt + @bowl.yeast <= result <= @bowl.total()
 
   @bowl.total() - @steam_grams()
 }

@@ -42,3 +42,9 @@ pub fn Fault.is_in(self, dough: Dough) -> Bool {
     :at_most(most) => @gauge.read(dough) > most
   }
 }
+
+pub fn faults_in(loaf: Dough) -> List<Fault> {
+  claim every fault: Fault { result.has(fault) == fault.is_in(loaf) }
+
+  Fault.all.filter(fault => fault.is_in(loaf))
+}

@@ -1,7 +1,7 @@
 // A trial is one recipe followed in one kitchen, and what Len made of the loaf.
 import ./blame { largest_lasting_rise, last_missed_chance, left_short, rose_for_good }
 import ./dough { Dough }
-import ./faults { Aspect, Fault }
+import ./faults { Aspect, Fault, faults_in }
 import ./gauges { Gauge }
 import ./kitchens { Kitchen }
 import ./recipe { Card, find_snag }
@@ -48,7 +48,7 @@ pub fn try_out(cards: [Card], kitchen: Kitchen) -> Trial? {
 
   if find_snag(cards) is not none { return none }
   stages = follow(cards, kitchen)
-  faults = Fault.all.filter(fault => fault.is_in(loaf_of(stages)))
+  faults = faults_in(loaf_of(stages))
   criticisms = faults.map(fault => Criticism { fault, at: culprit(stages, fault) })
   Trial { kitchen, stages, criticisms }
 }
