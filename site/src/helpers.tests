@@ -1,5 +1,5 @@
 import json
-import test_tabs { BrowserTab, open_tab }
+import test_tabs { BrowserTab, css, open_tab }
 import ./recipe { Card, Ending, her_way }
 import ./sheet { Sheet }
 
@@ -18,4 +18,10 @@ pub fn her_way_but(at: Int, ending: Ending) -> List<Card> {
   var cards = her_way
   cards[at].ending = ending
   cards
+}
+
+// A number in a drawing, to one decimal place.
+pub fn rounded(tab: BrowserTab, selector: Str, attribute: Str) -> Text? {
+  text = try tab.attribute(css(selector), attribute)
+  (try text.to_float()).to_fixed(1)
 }

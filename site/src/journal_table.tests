@@ -1,5 +1,5 @@
 import test_tabs { css, open_tab }
-import ./helpers { bake_through, open_with }
+import ./helpers { bake_through, her_way_but, open_with }
 import ./recipe { her_way }
 
 with test_tabs
@@ -36,4 +36,12 @@ test "two tabs that bake at once share a journal, and each shows its own loaves"
   first.click("Skip to the loaves")
   expect first.count(css(".journal tbody tr")) == 2
   expect first.count(css(".in-august .band")) == 5 and second.count(css(".in-august .band")) == 4
+}
+
+test "ten minutes with the lid off only suits Jo's hot oven" {
+  tab = open_with(her_way_but(7, :clock(10)))
+  bake_through(tab)
+
+  // The others are pale. The two cold kitchens' loaves also only get from 70 °C to about 88 °C.
+  expect tab.texts(css(".journal tbody td"))[1..5] == ["3 of 5", "4 of 5", "Her loaf", "3 of 5"]
 }

@@ -47,11 +47,11 @@ view CutFace(loaf: Dough, seed: Int) {
     <stop stop-color="#9a723c"/>
     <stop offset="1" stop-color="#dfc48f"/>
   </linearGradient>
-  <g class="face" style.color="hsl({@shade.hue} {@shade.saturation}% {@shade.lightness}%)">
+  <g class="face">
     <path
       class="far-side"
       d={@path}
-      fill="currentColor"
+      fill="hsl({@shade.hue} {@shade.saturation}% {@shade.lightness}%)"
       transform="translate(11 -3) scale(0.98 1.03)"
     />
     <g clip-path="url(#face-{seed})">
@@ -60,7 +60,7 @@ view CutFace(loaf: Dough, seed: Int) {
         class="soft"
         d={@path}
         fill="none"
-        stroke="currentColor"
+        stroke="hsl({@shade.hue} {@shade.saturation}% {@shade.lightness}%)"
         stroke-width={@profile.crust * 3.5}
         opacity="0.45"
       />
@@ -79,7 +79,7 @@ view CutFace(loaf: Dough, seed: Int) {
         class="crust"
         d={@path}
         fill="none"
-        stroke="currentColor"
+        stroke="hsl({@shade.hue} {@shade.saturation}% {@shade.lightness}%)"
         stroke-width={@profile.crust * 2.0}
         stroke-linejoin="round"
       />

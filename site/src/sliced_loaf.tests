@@ -1,5 +1,5 @@
 import test_tabs { css, open_tab }
-import ./helpers { bake_through, open_with }
+import ./helpers { bake_through, open_with, rounded }
 
 with test_tabs
 
@@ -24,4 +24,15 @@ test "her loaf has holes and no blemishes, and with scalded yeast it has no hole
   tab.type("Water’s warmth in step 1", "water hot from the kettle")
   bake_through(tab)
   expect tab.count(css(".hole")) == 0
+}
+
+test "the crust's color and thickness come from the bake" {
+  tab = open_tab("/")
+  bake_through(tab)
+
+  // Browning of just under 50% is halfway between the shades for 40% and 60%.
+  expect tab.attribute(css(".in-august .crust"), "stroke") == "hsl(31 65% 49%)"
+
+  // That's twice the sum of 2.5, 12 × 15.75% for drying, and 4.5 for having no lid.
+  expect rounded(tab, ".in-august .crust", "stroke-width") == "17.8"
 }

@@ -81,4 +81,7 @@ test "each criticism is pinned to its card as well" {
   bake_through(tab)
   expect tab.texts(css("#card-6 .blame li")) == ["January: close and heavy", "August: caverns"]
   expect tab.count(css(".blame li")) == 2
+  tab.click("Remove step 2")
+  bake_through(tab)
+  expect tab.texts(css("[aria-label='Step 5: Rest'] .blame li")).has("January: close and heavy")
 }
