@@ -19,6 +19,7 @@ pub fn largest_lasting_rise(readings: [Int]) -> Int {
 
   var floor = readings[readings.size - 1], best = 0, best_rise = 0
   for at in reverse 0..(readings.size - 1) {
+    // No later reading is under `floor`, so a rise up to there was never taken away.
     invariant every later in (at + 1)..readings.size { readings[later] >= floor }
     invariant if best_rise > 0 {
       rose_for_good(readings, best)
