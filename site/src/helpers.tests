@@ -1,6 +1,6 @@
 import json
 import test_tabs { BrowserTab, css, open_tab }
-import ./recipe { Card, Ending, her_way }
+import ./recipe { Card, Ending, Work, her_way, numbered }
 import ./sheet { Sheet }
 
 pub fn open_with(cards: [Card]) -> BrowserTab {
@@ -18,6 +18,12 @@ pub fn her_way_but(at: Int, ending: Ending) -> List<Card> {
   var cards = her_way
   cards[at].ending = ending
   cards
+}
+
+// Her way, but mixed only until no dry flour is left, and with these steps after the Fold.
+pub fn short_mix_with(after_fold: [(Work, Ending)]) -> List<Card> {
+  steps = her_way_but(0, :sign(:blended)).map(card => (card.work, card.ending))
+  numbered(steps[..3] + after_fold + steps[3..])
 }
 
 // A number in a drawing, to one decimal place.

@@ -1,6 +1,7 @@
 import test_tabs { css, open_tab }
-import ./helpers { bake_through, her_way_but, open_with }
-import ./recipe { her_way }
+import ./helpers { bake_through, her_way_but, open_with, short_mix_with }
+import ./recipe { Card, her_way }
+import ./weights { Portion }
 
 with test_tabs
 
@@ -84,4 +85,59 @@ test "each criticism is pinned to its card as well" {
   tab.click("Remove step 2")
   bake_through(tab)
   expect tab.texts(css("[aria-label='Step 5: Rest'] .blame li")).has("January: close and heavy")
+}
+
+test "a short mix is named, and not the Fold or the kneading that could add no more" {
+  (cards, fourth_took) = each<(List<Card>, Text?)>(
+    (short_mix_with([]), none),
+    (short_mix_with([(:fold, :sign(:resists))]), "0 min"),
+    (short_mix_with([(:mix(Portion {}, :tap), :clock(5))]), "5 min"),
+  )
+  tab = open_with(cards)
+  bake_through(tab)
+  if fourth_took is some(time) {
+    expect tab.texts(css("#card-4 .last-bake b")) == [time, time]
+  }
+
+  cause = "Step 1, Mix, left its strength at 20."
+  expect tab.texts(css(".cause")) == [cause, cause]
+  expect tab.texts(css("#card-1 .blame li"))
+    == ["January: crumbly, like cake", "August: crumbly, like cake"]
+  expect tab.count(css(".blame li")) == 2
+  tab.click(css(".aspect-holes .in-august .link"))
+  expect tab.is_focused(css("#card-1"))
+}
+
+test "a mix of two minutes answers for both its weakness and its streaks" {
+  tab = open_with(her_way_but(0, :clock(2)))
+  bake_through(tab)
+  for kitchen in ["january", "august"] {
+    expect tab.texts(css(".in-{kitchen} .cause"))
+      == ["Step 1, Mix, left its strength at 10.", "Step 1, Mix, left the mixing at 50%."]
+  }
+
+  expect tab.count(css("#card-1 .blame li")) == 4
+}
+
+test "a Fold or a Rest that did stop short is named" {
+  (cards, id, fault, cause) = each(
+    (her_way_but(2, :clock(1)), 3, "crumbly, like cake", "Step 3, Fold, left its strength at 49."),
+    (
+      her_way_but(5, :sign(:half_risen)),
+      6,
+      "close and heavy",
+      "Step 6, Rest, left its size at 1.5×.",
+    ),
+  )
+  tab = open_with(cards)
+  bake_through(tab)
+  expect tab.texts(css(".aspect-holes .cause")) == [cause, cause]
+  badges = tab.texts(css("#card-{id} .blame li"))
+  expect badges.has("January: {fault}") and badges.has("August: {fault}")
+}
+
+test "a rest and a second Fold make up for a short mix" {
+  tab = open_with(short_mix_with([(:rest(:counter), :clock(20)), (:fold, :sign(:resists))]))
+  bake_through(tab)
+  expect tab.count(css(".cause")) == 0 and tab.count(css(".found")) == 1
 }
