@@ -46,14 +46,22 @@ pub fn Gauge.read(self, dough: Dough) -> Int {
 
 claim every gauge: Gauge { gauge.read(Dough {}) == 0 }
 
-// Whether raising this gauge was the step's job, so that it answers for a shortfall.
+pub fn Gauge.ingredient(self) -> Ingredient? {
+  match self {
+    :flour => :flour
+    :water => :water
+    :salt => :salt
+    :yeast | :live_yeast => :yeast
+    else => none
+  }
+}
+
+// Whether raising this gauge was the step's job.
 pub fn Gauge.is_job_of(self, stage: Stage) -> Bool {
   work = stage.card.work
   match self {
-    :flour => weighs_out(stage, :flour)
-    :water => weighs_out(stage, :water)
-    :salt => weighs_out(stage, :salt)
-    :yeast | :live_yeast => weighs_out(stage, :yeast)
+    :flour | :water | :salt | :yeast | :live_yeast =>
+      @ingredient() is some(ingredient) and weighs_out(stage, ingredient)
     :blend => work is :mix(_, _)
     :strength => work is :fold | :mix(_, _)
     :roundness => work is :shape
@@ -61,6 +69,16 @@ pub fn Gauge.is_job_of(self, stage: Stage) -> Bool {
     :coolness => stage.after.is_baked  // The last step decides how hot the loaf is when it's cut.
     :peak_warmth | :color => work is :bake(_, _)
     :toughness | :torn | :unsteamed | :dried => false
+  }
+}
+
+// Whether the recipe has none at all of the kind of step that this gauge depends on. Every recipe
+// has a Mix card and a Bake card.
+pub fn Gauge.lacks_its_step(self, stages: [Stage]) -> Bool {
+  match self {
+    :strength => not stages.any(stage => stage.card.work is :fold)
+    :coolness => not stages.any(stage => stage.card.work is :rest(_) and stage.before.is_baked)
+    else => not stages.any(stage => @is_job_of(stage))
   }
 }
 

@@ -1,6 +1,7 @@
 // A trial is one recipe followed in one kitchen, and what Len made of the loaf.
 import ./blame { largest_lasting_rise, last_missed_chance, left_short, rose_for_good }
 import ./dough { Dough }
+import ./effort { left_undone }
 import ./faults { Aspect, Fault, faults_in }
 import ./gauges { Gauge }
 import ./kitchens { Kitchen }
@@ -18,6 +19,23 @@ pub type Trial {
   claim every criticism in @criticisms {
     criticism.fault.is_in(loaf_of(@stages)) and contributed(@stages, criticism.at, criticism.fault)
   }
+  claim every criticism in @criticisms { is_fair(@stages, criticism.at, criticism.fault, @kitchen) }
+
+// A step that did all that it could is never blamed in place of one that fell short. The exception
+// is a kind of step that's missing altogether, since that has no card to point to.
+spec fn is_fair(stages: [Stage], at: Int, fault: Fault, kitchen: Kitchen) -> Bool {
+  :at_least(least) = fault.limit else return true
+  fell_short(stages, at, fault.gauge, least, kitchen)
+    or fault.gauge.lacks_its_step(stages)
+    or every other in 0..stages.size { not fell_short(stages, other, fault.gauge, least, kitchen) }
+}
+
+// The step left some of its job undone, or took some away.
+spec fn fell_short(stages: [Stage], at: Int, gauge: Gauge, least: Int, kitchen: Kitchen) -> Bool {
+  0 <= at < stages.size
+    and (left_undone(stages, at, gauge, least, kitchen) > 0
+      or readings(stages, gauge)[at + 1] < readings(stages, gauge)[at])
+}
 
 // A step contributes to an excess by adding to it. It contributes to a shortfall by causing it, by
 // failing at its job of making it up, or by baking a dough for which no step had that job.
