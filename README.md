@@ -21,12 +21,17 @@ The proofs are about calls that return. That the model doesn't panic is only tes
 
 **Ingredient totals are exact in whole grams** (recipe.stet, stages.stet, dough.stet). It's proved that the recipe's totals, and the dough in every kitchen, are the sums of the Mix cards. It's also proved that a loaf and its steam add up to the dough, and that a loaf never gains weight or loses more than its water.
 
-**Every criticism points to a step that contributed to the fault** (trial.stet, blame.stet). A fault is too much or too little of something that can be measured after each step. It's proved that a loaf gets a criticism for each fault that it has and for no other, and that:
+**Every criticism points to a step that contributed to the fault** (trial.stet, blame.stet, effort.stet). A fault is too much or too little of something that can be measured after each step. It's proved that a loaf gets a criticism for each fault that it has and for no other, and that:
 
 - for too much, the step raised the measure, and no later step took all of that away;
-- for too little, the measure was short from the end of that step on. The step either brought it down from enough, or had the job of raising it, or baked a dough for which no step had that job.
+- for too little, the step *stopped short*, or it *took some away* and no later step raised the measure to enough. So a card that did all that it could is never named while another card did either.
+- for too little, if every card did its best, or the kind of step that the measure needs is missing altogether, there may be no such step to name. Then the step may instead be one that had the job, or that baked a dough for which no step had it, and the measure was short from there on.
 
-The faults' limits, what each one measures, and which steps have which job are only tested (faults.stet, gauges.stet). So is the choice among several steps that contributed. The tests spoil one step of a good recipe at a time, and expect that step to be named.
+A card *stopped short* if raising the measure was its job, and the loaf would have had more with the card's best ending, while the other steps kept their times. That's the ending, of those on the card, that leaves the measure highest, so a Rest that runs past its peak counts too. For an ingredient, a card stopped short if it could have put more in, and no later card made up the lack. Only a card's own jobs count: a Mix isn't named for the air that a weak dough can't hold.
+
+**Which card is named for too little:** the one that cost the loaf most, by what it left undone or took away, and the later in a tie. Len looks back only as far as the last card that stopped short or, not being a Rest, took from a dough that had enough. If every card did its best, or a kind of step is missing (no Fold for strength, no Shape for the skin, no Rest to rise or to cool in), he names the last card that had the job or brought the measure down from enough, or else the first Bake.
+
+That choice among the steps that contributed is only tested. So are the working out of whether a card stopped short (effort.stet), the faults' limits, what each one measures, which steps have which job, and when one is missing (faults.stet, gauges.stet). The tests spoil one step of a good recipe at a time, and expect that step to be named. They also change her recipe at random, and try every ending of the card that's named.
 
 **Also only tested:** that the puzzle can be solved from the clues, that January's times fail in August and the reverse, how the model behaves, and all that the page shows, draws and saves. The model is made up for the game, and hasn't been measured against real bread.
 

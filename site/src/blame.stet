@@ -7,6 +7,15 @@ pub spec fn rose_for_good(readings: [Int], at: Int) -> Bool {
     and every later in (at + 1)..readings.size { readings[later] > readings[at] }
 }
 
+// The step lowered the gauge, and no later step raised it to `least` or more.
+pub fn fell_for_good(readings: [Int], at: Int, least: Int) -> Bool {
+  0 <= at < readings.size - 1
+    and readings[at + 1] < readings[at]
+    and every later in (at + 2)..readings.size {
+      readings[later] < least or readings[later] <= readings[later - 1]
+    }
+}
+
 // The gauge was under `least` when the step ended, and after every step since.
 pub spec fn left_short(readings: [Int], at: Int, least: Int) -> Bool {
   0 <= at < readings.size - 1 and every later in (at + 1)..readings.size { readings[later] < least }
@@ -58,6 +67,8 @@ expect largest_lasting_rise([0, 90, 95, 100]) == 0
 
 // Most of the first rise was knocked out again, so the second counts for more.
 expect largest_lasting_rise([0, 100, 30, 120]) == 2
+expect fell_for_good([0, 70, 55, 45], 1, 50) and fell_for_good([0, 40, 20, 45], 1, 50)
+expect not fell_for_good([0, 70, 20, 50, 45], 1, 50) and not fell_for_good([0, 40, 40], 1, 50)
 expect last_missed_chance([0, 40, 45, 44], 50, [true, true, false]) == 1
 expect last_missed_chance([0, 60, 45, 44], 50, [true, false, false]) == 1
 expect last_missed_chance([0, 0, 0], 50, [false, false]) is none

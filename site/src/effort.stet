@@ -2,6 +2,8 @@
 import ./dough { Dough }
 import ./gauges { Gauge }
 import ./kitchens { Kitchen }
+import ./sheet { kind_of }
+import ./signs { shows }
 import ./stages { Stage, loaf_of }
 import ./waiting { carry_on }
 import ./weights { Grams }
@@ -33,13 +35,21 @@ pub fn left_undone(stages: [Stage], at: Int, gauge: Gauge, least: Int, kitchen: 
   max(gauge.read(dough) - gauge.read(loaf_of(stages)), 0)
 }
 
-// The dough when the gauge was highest in this stage, or would have been if it was still rising.
+// The dough at whichever of its card's endings leaves the gauge highest. One pass tries them all,
+// and it only goes beyond the longest time while the gauge is still rising.
 fn at_its_best(stage: Stage, gauge: Gauge, kitchen: Kitchen) -> Dough {
-  var dough = stage.before.begin(stage.card.work, kitchen), best = dough, minute = 0
+  work = stage.card.work
+  var times = kind_of(work).times(), signs = kind_of(work).signs()
+  var dough = stage.before.begin(work, kitchen), best = stage.after, minute = 0
   loop {
-    next = dough.minute_later(stage.card.work, kitchen)
-    if minute >= stage.minutes and gauge.read(next) <= gauge.read(dough) { return best }
-    if gauge.read(next) > gauge.read(best) { best = next }
+    if times.any(time => time == minute) or signs.any(sign => shows(dough, sign)) {
+      if gauge.read(dough) > gauge.read(best) { best = dough }
+      times.retain(time => time > minute)
+      signs.retain(sign => not shows(dough, sign))
+    }
+
+    next = dough.minute_later(work, kitchen)
+    if times.is_empty() and gauge.read(next) <= gauge.read(dough) { return best }
     dough = next
     minute += 1
   }

@@ -80,7 +80,7 @@ pub fn evidence(fault: Fault, stage: Stage) -> Text {
     _ if stage.before.bowl.flour == 0 => "left {noun} at {after}."
     :at_most(_) => "took {noun} from {before} to {after}."
     :at_least(_) if gauge.is_job_of(stage) => "left {noun} at {after}."
-    :at_least(least) if gauge.read(stage.before) >= least =>
+    :at_least(_) if gauge.read(stage.after) < gauge.read(stage.before) =>
       "took {noun} from {before} down to {after}."
     :at_least(_) => "baked it with {noun} still at {after}."
   }

@@ -1,5 +1,7 @@
 // A trial is one recipe followed in one kitchen, and what Len made of the loaf.
-import ./blame { largest_lasting_rise, last_missed_chance, left_short, rose_for_good }
+import ./blame {
+  fell_for_good, largest_lasting_rise, last_missed_chance, left_short, rose_for_good,
+}
 import ./dough { Dough }
 import ./effort { left_undone }
 import ./faults { Aspect, Fault, faults_in }
@@ -17,9 +19,26 @@ pub type Trial {
   pub readonly criticisms: List<Criticism>,
 }
   claim every criticism in @criticisms {
-    criticism.fault.is_in(loaf_of(@stages)) and contributed(@stages, criticism.at, criticism.fault)
+    criticism.fault.is_in(loaf_of(@stages))
+      and contributed(@stages, criticism.at, criticism.fault, @kitchen)
   }
   claim every criticism in @criticisms { is_fair(@stages, criticism.at, criticism.fault, @kitchen) }
+
+// A step contributes to an excess by adding to it, and to a shortfall by leaving some of its job
+// undone or taking some away. Failing those, as `is_fair` says, it contributes by not making it up
+// though that was its job, or by baking a dough for which no step had that job.
+pub spec fn contributed(stages: [Stage], at: Int, fault: Fault, kitchen: Kitchen) -> Bool {
+  gauge = fault.gauge
+  match fault.limit {
+    :at_most(_) => rose_for_good(readings(stages, gauge), at)
+    :at_least(least) => 0 <= at < stages.size
+      and (left_undone(stages, at, gauge, least, kitchen) > 0
+        or fell_for_good(readings(stages, gauge), at, least)
+        or (left_short(readings(stages, gauge), at, least)
+          and (gauge.is_job_of(stages[at])
+            or (is_baking(stages[at]) and not stages.any(stage => gauge.is_job_of(stage))))))
+  }
+}
 
 // A step that did all that it could is never blamed in place of one that fell short. The exception
 // is a kind of step that's missing altogether, since that has no card to point to.
@@ -35,19 +54,6 @@ spec fn fell_short(stages: [Stage], at: Int, gauge: Gauge, least: Int, kitchen: 
   0 <= at < stages.size
     and (left_undone(stages, at, gauge, least, kitchen) > 0
       or readings(stages, gauge)[at + 1] < readings(stages, gauge)[at])
-}
-
-// A step contributes to an excess by adding to it. It contributes to a shortfall by causing it, by
-// failing at its job of making it up, or by baking a dough for which no step had that job.
-pub spec fn contributed(stages: [Stage], at: Int, fault: Fault) -> Bool {
-  gauge = fault.gauge
-  match fault.limit {
-    :at_most(_) => rose_for_good(readings(stages, gauge), at)
-    :at_least(least) => left_short(readings(stages, gauge), at, least)
-      and (readings(stages, gauge)[at] >= least
-        or gauge.is_job_of(stages[at])
-        or (is_baking(stages[at]) and not stages.any(stage => gauge.is_job_of(stage))))
-  }
 }
 
 // Returns none for cards that can't be followed.
@@ -67,7 +73,7 @@ pub fn try_out(cards: [Card], kitchen: Kitchen) -> Trial? {
   if find_snag(cards) is not none { return none }
   stages = follow(cards, kitchen)
   faults = faults_in(loaf_of(stages))
-  criticisms = faults.map(fault => Criticism { fault, at: culprit(stages, fault) })
+  criticisms = faults.map(fault => Criticism { fault, at: culprit(stages, fault, kitchen) })
   Trial { kitchen, stages, criticisms }
 }
 
@@ -86,15 +92,62 @@ pub fn Trial.has_stalled(self) -> Bool { @stages.any(stage => stage.is_stalled) 
 // A good loaf from a recipe that can't be followed to the letter is only luck.
 pub fn Trial.is_her_loaf(self) -> Bool { @criticisms.is_empty() and not @has_stalled() }
 
-fn culprit(stages: [Stage], fault: Fault) -> Int {
+fn culprit(stages: [Stage], fault: Fault, kitchen: Kitchen) -> Int {
   require stages.any(is_baking) and fault.is_in(loaf_of(stages))
-  claim contributed(stages, result, fault)
+  claim contributed(stages, result, fault, kitchen)
+  claim is_fair(stages, result, fault, kitchen)
 
   levels = readings(stages, fault.gauge)
   :at_least(least) = fault.limit else return largest_lasting_rise(levels)
+  if not fault.gauge.lacks_its_step(stages) {
+    if costliest_lapse(stages, fault.gauge, least, kitchen) is some(at) { return at }
+  }
+
   had_the_job = stages.map(stage => fault.gauge.is_job_of(stage))
   if last_missed_chance(levels, least, had_the_job) is some(at) { return at }
   stages.find_where(is_baking) else panic("every recipe that's followed has a Bake card")
+}
+
+// Finds the step that cost the loaf most, looking back as far as the last one that left some of its
+// job undone or spoiled a dough that had enough. Returns none if every step did its best.
+fn costliest_lapse(stages: [Stage], gauge: Gauge, least: Int, kitchen: Kitchen) -> Int? {
+  require gauge.read(loaf_of(stages)) < least
+  claim if result is some(at) {
+    0 <= at < stages.size
+      and (left_undone(stages, at, gauge, least, kitchen) > 0
+        or fell_for_good(readings(stages, gauge), at, least))
+  } else {
+    every at in 0..stages.size { not fell_short(stages, at, gauge, least, kitchen) }
+  }
+
+  levels = readings(stages, gauge)
+  var worst: Int? = none, worst_cost = 0
+  for at in reverse 0..stages.size {
+    invariant if worst is none {
+      worst_cost == 0 and every later in (at + 1)..levels.size { levels[later] < least }
+    }
+
+    invariant if worst is none {
+      every later in (at + 1)..stages.size { not fell_short(stages, later, gauge, least, kitchen) }
+    }
+
+    invariant if worst is some(found) {
+      0 <= found < stages.size
+        and (left_undone(stages, found, gauge, least, kitchen) > 0
+          or fell_for_good(levels, found, least))
+    }
+
+    undone = left_undone(stages, at, gauge, least, kitchen)
+    taken = if fell_for_good(levels, at, least) { levels[at] - levels[at + 1] } else { 0 }
+    cost = max(undone, taken)
+    if cost > worst_cost { (worst, worst_cost) = (at, cost) }
+
+    // Every rest slackens a dough a little, and the steps before it have to allow for that.
+    spoiled_it = taken > 0 and levels[at] >= least and stages[at].card.work is not :rest(_)
+    if undone > 0 or spoiled_it { break }
+  }
+
+  worst
 }
 
 // The gauge's reading in the empty bowl, and then after each step.

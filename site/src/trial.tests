@@ -1,4 +1,5 @@
 import random
+import ./helpers { short_mix_with }
 import ./recipe { Ending, Water, Work, first_guess, her_way }
 import ./sheet { Kind, Sheet, kind_of }
 import ./weights { Portion }
@@ -26,6 +27,11 @@ fn with_mix(portion: Portion, water: Water = :warm) -> List<Card> {
 }
 
 fn without(at: Int) -> List<Card> { her_way.filter(card => card.id != at + 1) }
+
+fn with_extra(take cards: List<Card>, at: Int, work: Work, ending: Ending) -> List<Card> {
+  cards.insert(at, Card { id: cards.size + 1, work, ending })
+  cards
+}
 
 // The position of the step that Len blames, provided that this fault is one that he mentions.
 fn blamed(fault: Fault, cards: [Card], kitchen: Kitchen = :august) -> Int? {
@@ -86,6 +92,58 @@ test "a missing step is put down to the step that went ahead without it" {
   expect blamed(:sprawling, without(4)) == 5
   expect blamed(:dense, without(5)) == 4
   expect blamed(:smeared, without(8)) == 7
+}
+
+test "a missing kind of step isn't put down to some other step that took a little away" {
+  unfolded = with_ending(0, :clock(20)).filter(card => card.work is not :fold)
+  expect blamed(:weak, unfolded) == 0
+  expect blamed(:smeared, with_extra(without(8), 8, :bake(230, false), :sign(:golden))) == 8
+}
+
+test "a step that stopped short is named, though it was a rest that tipped the loaf under" {
+  expect blamed(:weak, with_ending(0, :clock(5)), each(Kitchen.january, Kitchen.august)) == 0
+  expect blamed(:weak, with_ending(2, :clock(2)), :january) == 2
+}
+
+test "a short step isn't named if the next one finished its job" {
+  var cards = short_mix_with([(:fold, :sign(:resists))])
+  cards[2].ending = :clock(1)
+  expect blamed(:weak, cards) == 0
+}
+
+test "of two steps that stopped short, the later is named" {
+  var cards = short_mix_with([])
+  cards[2].ending = :clock(2)
+  expect blamed(:weak, cards) == 2
+}
+
+test "a rest is named if it took away more than any step could have added" {
+  expect blamed(:weak, with_work(3, :rest(:fridge)), :january) == 3
+}
+
+test "a step that spoils a dough that had enough is named" {
+  expect blamed(:dense, with_extra(her_way, 6, :shape, :clock(1))) == 6
+  expect blamed(:smeared, with_extra(her_way, 9, :bake(230, false), :clock(5))) == 9
+  expect blamed(:stiff, with_extra(her_way, 1, :mix(Portion { flour: 100 }, :tap), :clock(5))) == 1
+}
+
+test "a short step isn't named if a later one would have wiped out its best" {
+  expect blamed(:sprawling, with_extra(with_ending(4, :clock(2)), 5, :fold, :clock(1))) == 5
+}
+
+test "a Mix card that weighs out all that the scale takes isn't named for too little" {
+  var cards = with_mix(Portion { ..hers, flour: 1000, water: 10 })
+  cards = with_extra(cards, 1, :mix(Portion { flour: 1000, water: 1000 }, :warm), :clock(5))
+  expect blamed(:stiff, cards) == 0
+  cards[1].work = :mix(Portion { flour: 1000, water: 999 }, :warm)
+  expect blamed(:stiff, cards) == 1
+}
+
+test "a rest that's still rising isn't named if none of its endings would do better" {
+  var cards = with_ending(3, :clock(1440))
+  cards[0].ending = :clock(10)
+  cards[5].ending = :clock(480)
+  expect tried(cards, :january).criticisms.has(Criticism { fault: :dense, at: 3 })
 }
 
 test "folding again and again makes a tough loaf, and the first needless fold is blamed" {
@@ -156,10 +214,10 @@ test "a card on which nothing can help is only named if that's so of every card"
   for _ in 0..20 {
     trial = try_out(tinkered(edit rng), kitchen) else continue
     for criticism in trial.criticisms {
+      if criticism.fault.limit is :at_most(_) { continue }
       gauge = criticism.fault.gauge
-      if criticism.fault.limit is :at_least(_) and did_its_best(trial, criticism.at, gauge) {
-        for other in 0..trial.stages.size { expect did_its_best(trial, other, gauge) }
-      }
+      expect not did_its_best(trial, criticism.at, gauge)
+        or every other in 0..trial.stages.size { did_its_best(trial, other, gauge) }
     }
   }
 }
