@@ -3,7 +3,7 @@ import ./dough { Dough, degree, percent }
 import ./faults { Aspect, Fault }
 import ./gauges { Gauge }
 import ./stages { Stage }
-import ./trial { Trial }
+import ./trial { Criticism, Trial }
 import ./wording { bakers_percent, times_its_size }
 
 pub table title(aspect: Aspect) -> Str {
@@ -25,12 +25,27 @@ pub table recollection(aspect: Aspect) -> Str {
 // Returns a headline, and then the explanation.
 pub fn finding(trial: Trial, aspect: Aspect) -> (Text, Text) {
   (headline, explanation) = if trial.criticism_of(aspect) is some(it) {
-    complaint(it.fault)
+    (complaint(it.fault).0, explain(it, trial.stages))
   } else {
     praise(aspect)
   }
 
   (headline, explanation)
+}
+
+// Some faults come about in several ways, and the explanation has to suit the card that's named.
+fn explain(criticism: Criticism, stages: [Stage]) -> Str {
+  stage = stages[criticism.at]
+  match (criticism.fault, stage.card.work) {
+    (:weak, :mix(_, _)) if stage.after.strength < stage.before.strength => "The walls between the bubbles were weak. Flour that goes in late thins out the dough’s strength."
+    (:weak, :mix(_, _)) if Gauge.strength.lacks_its_step(stages) => "The walls between the bubbles were weak. Wet dough needs full mixing and then folding, and this was never folded."
+    (:weak, :mix(_, _)) => "The walls between the bubbles were weak. The mixing stopped before it had built the strength that it could."
+    (:weak, :rest(_)) =>
+      "The walls between the bubbles were weak. Dough loses strength all the while that it rests."
+    (:squat | :dense, :mix(_, _) | :fold | :shape) =>
+      "Handling knocked air out of it, and it didn’t rise enough again before the oven."
+    else => complaint(criticism.fault).1
+  }
 }
 
 table praise(aspect: Aspect) -> (Str, Str) {
@@ -80,8 +95,11 @@ pub fn evidence(fault: Fault, stage: Stage) -> Text {
     _ if stage.before.bowl.flour == 0 => "left {noun} at {after}."
     :at_most(_) => "took {noun} from {before} to {after}."
     :at_least(_) if gauge.is_job_of(stage) => "left {noun} at {after}."
-    :at_least(_) if gauge.read(stage.after) < gauge.read(stage.before) =>
+    :at_least(_) if gauge.read(stage.after) < gauge.read(stage.before) => if before == after {
+      "took a little off {noun}, leaving it at {after}."
+    } else {
       "took {noun} from {before} down to {after}."
+    }
     :at_least(_) => "baked it with {noun} still at {after}."
   }
 }

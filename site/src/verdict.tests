@@ -101,6 +101,7 @@ test "a short mix is named, and not the Fold or the kneading that could add no m
 
   cause = "Step 1, Mix, left its strength at 20."
   expect tab.texts(css(".cause")) == [cause, cause]
+  expect tab.has_text(css(".aspect-holes .in-january"), "The mixing stopped before")
   expect tab.texts(css("#card-1 .blame li"))
     == ["January: crumbly, like cake", "August: crumbly, like cake"]
   expect tab.count(css(".blame li")) == 2

@@ -1,0 +1,57 @@
+import ./helpers { her_way_but, short_mix_with }
+import ./recipe { Card, first_guess, her_way }
+import ./trial { try_out }
+import ./weights { Portion }
+
+// What Len says of the holes in January: the explanation, and then what the named step did.
+fn said_of_holes(cards: [Card]) -> Text {
+  trial = try_out(cards, :january) else panic("these cards can be followed")
+  it = trial.criticism_of(:holes) else panic("these cards spoil the holes")
+  "{finding(trial, :holes).1} Step {it.at + 1} {evidence(it.fault, trial.stages[it.at])}"
+}
+
+fn mix_card(portion: Portion) -> Card {
+  Card { id: 10, work: :mix(portion, :tap), ending: :clock(5) }
+}
+
+test "a weak loaf is explained by what the named card did" {
+  var chilled = her_way
+  chilled[3].work = :rest(:fridge)
+  var floured_late = her_way[..3] + [mix_card(Portion { flour: 100 })] + her_way[3..]
+  floured_late[0].work = :mix(Portion { flour: 400, water: 360, salt: 10, yeast: 4 }, :warm)
+  (cards, words) = each(
+    (
+      short_mix_with([]),
+      "The mixing stopped before it had built the strength that it could. Step 1 left its strength at 20.",
+    ),
+    (
+      her_way_but(2, :clock(1)),
+      "Wet dough gets its strength from folding. Step 3 left its strength at 49.",
+    ),
+    (
+      first_guess,
+      "Wet dough needs full mixing and then folding, and this was never folded. Step 1 left its strength at 50.",
+    ),
+    (
+      chilled,
+      "Dough loses strength all the while that it rests. Step 4 took its strength from 65 down to 53.",
+    ),
+    (
+      floured_late,
+      "Flour that goes in late thins out the dough’s strength. Step 4 left its strength at 47.",
+    ),
+  )
+  expect said_of_holes(cards) == "The walls between the bubbles were weak. {words}"
+}
+
+test "a heavy loaf is explained by a short rise, or by the handling that knocked it back" {
+  knocked = "Handling knocked air out of it, and it didn’t rise enough again before the oven."
+  expect said_of_holes(her_way_but(5, :sign(:half_risen)))
+    == "The bubbles hadn’t filled up when the oven set them. Step 6 left its size at 1.5×."
+  expect said_of_holes(her_way[..5] + her_way[6..])
+    == "{knocked} Step 5 took its size from 2.0× down to 1.3×."
+
+  barely_risen = [her_way[0], her_way[2], Card { ..her_way[1], ending: :clock(10) }]
+  expect said_of_holes(barely_risen + [mix_card(Portion {})] + her_way[6..])
+    == "{knocked} Step 4 took a little off its size, leaving it at 1.0×."
+}
