@@ -2,7 +2,7 @@
 
 Ida baked the same loaf every Saturday. Len has her stained card, and what he remembers. This page is a puzzle: find one recipe that makes her loaf in both a January and an August kitchen.
 
-- Press the stains on her card for clues.
+- Read her card down its eight numbered lines, and press the stains for clues.
 - Arrange Mix, Fold, Rest, Shape and Bake cards, and end each by the clock or by a sign.
 - Bake. Both kitchens follow the cards, and each loaf is sliced and set against Len's memory. Every criticism links to a card.
 - "Wind back" replays any moment, and "Away from home" tries two more kitchens.

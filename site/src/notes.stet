@@ -61,7 +61,12 @@ pub view Notes() {
       <h2>"Saturday loaf"</h2>
       <ol>
         for at, line in lines {
-          <li>"{line.before} " <Stain line={line} is_flipped={at % 3 == 1}/> " {line.after}"</li>
+          <li>
+            <span class="margin">{at + 1}</span>
+            <div class="words">
+              "{line.before} " <Stain line={line} is_flipped={at % 3 == 1}/> " {line.after}"
+            </div>
+          </li>
         }
       </ol>
     </div>
