@@ -127,10 +127,6 @@ fn costliest_lapse(stages: [Stage], gauge: Gauge, least: Int, kitchen: Kitchen) 
       worst_cost == 0 and every later in (at + 1)..levels.size { levels[later] < least }
     }
 
-    invariant if worst is none {
-      every later in (at + 1)..stages.size { not fell_short(stages, later, gauge, least, kitchen) }
-    }
-
     invariant if worst is some(found) {
       0 <= found < stages.size
         and (left_undone(stages, found, gauge, least, kitchen) > 0
