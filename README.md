@@ -24,8 +24,8 @@ The proofs are about calls that return. That the model doesn't panic is only tes
 **Every criticism points to a step that contributed to the fault** (trial.stet, blame.stet, effort.stet). A fault is too much or too little of something that can be measured after each step. It's proved that a loaf gets a criticism for each fault that it has and for no other, and that:
 
 - for too much, the step raised the measure, and no later step took all of that away;
-- for too little, the step *stopped short*, or it *took some away* and no later step raised the measure to enough. So a card that did all that it could is never named while another card did either.
-- for too little, if every card did its best, or the kind of step that the measure needs is missing altogether, there may be no such step to name. Then the step may instead be one that had the job, or that baked a dough for which no step had it, and the measure was short from there on.
+- for too little, the step *stopped short*, or it *took some away* and no later step raised the measure to enough. Otherwise the measure was short from that step on, and the step either had the job of raising it, or baked a dough for which no step had that job;
+- a card that neither stopped short nor took any away is named for too little only if that's so of every card, or if the kind of step that the measure needs is missing altogether.
 
 A card *stopped short* if raising the measure was its job, and the loaf would have had more with the card's best ending, while the other steps kept their times. That's the ending, of those on the card, that leaves the measure highest, so a Rest that runs past its peak counts too. For an ingredient, a card stopped short if it could have put more in, and no later card made up the lack. Only a card's own jobs count: a Mix isn't named for the air that a weak dough can't hold.
 
