@@ -70,8 +70,37 @@ pub fn totals(cards: [Card]) -> Bowl {
 // Why a list of cards can't be followed at all. A position counts from 0.
 pub type Snag = no_mix_first | no_dough | no_bake | handled_after_baking(position: Int)
 
+// A recipe begins by mixing flour and water, has a Bake card, and after that only rests or bakes.
+pub spec fn can_be_followed(cards: [Card]) -> Bool {
+  starts_with_dough(cards)
+    and cards.any(card => card.work is :bake(_, _))
+    and every at in 0..cards.size { not handles_a_baked_loaf(cards, at) }
+}
+
+spec fn starts_with_mixing(cards: [Card]) -> Bool { cards.size > 0 and cards[0].work is :mix(_, _) }
+
+spec fn starts_with_dough(cards: [Card]) -> Bool {
+  cards.size > 0 and cards[0].work is :mix(portion, _) and portion.flour > 0 and portion.water > 0
+}
+
+spec fn handles_a_baked_loaf(cards: [Card], at: Int) -> Bool {
+  0 <= at < cards.size
+    and cards[at].work is not :rest(_) | :bake(_, _)
+    and any earlier in 0..at { cards[earlier].work is :bake(_, _) }
+}
+
 pub fn find_snag(cards: [Card]) -> Snag? {
-  claim if result is none { cards.any(card => card.work is :bake(_, _)) }
+  claim (result is none) == can_be_followed(cards)
+
+  // The reason that the player is given is a true one.
+  claim match result {
+    none => true
+    some(:no_mix_first) => not starts_with_mixing(cards)
+    some(:no_dough) => starts_with_mixing(cards) and not starts_with_dough(cards)
+    some(:no_bake) => not cards.any(card => card.work is :bake(_, _))
+    some(:handled_after_baking(position)) => handles_a_baked_loaf(cards, position)
+      and every earlier in 0..position { not handles_a_baked_loaf(cards, earlier) }
+  }
 
   some(:mix(portion, _)) = cards.first()?.work else return :no_mix_first
   if portion.flour == 0 or portion.water == 0 { return :no_dough }

@@ -7,7 +7,7 @@ import ./effort { left_undone }
 import ./faults { Aspect, Fault, faults_in }
 import ./gauges { Gauge }
 import ./kitchens { Kitchen }
-import ./recipe { Card, find_snag }
+import ./recipe { Card, can_be_followed, find_snag }
 import ./stages { Stage, follow, loaf_of }
 
 // `at` is the position of the step that contributed to the fault.
@@ -58,7 +58,7 @@ spec fn fell_short(stages: [Stage], at: Int, gauge: Gauge, least: Int, kitchen: 
 
 // Returns none for cards that can't be followed.
 pub fn try_out(cards: [Card], kitchen: Kitchen) -> Trial? {
-  claim (result is none) == (find_snag(cards) is not none)
+  claim (result is not none) == can_be_followed(cards)
   claim if result is some(trial) {
     trial.kitchen == kitchen and trial.stages == follow(cards, kitchen)
   }
