@@ -45,6 +45,9 @@ pub fn Fault.is_in(self, dough: Dough) -> Bool {
 
 pub fn faults_in(loaf: Dough) -> List<Fault> {
   claim every fault: Fault { result.has(fault) == fault.is_in(loaf) }
+  claim every later in 0..result.size {
+    every earlier in 0..later { Int(result[earlier]) < Int(result[later]) }
+  }
 
   Fault.all.filter(fault => fault.is_in(loaf))
 }

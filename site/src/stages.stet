@@ -72,6 +72,10 @@ pub spec fn is_unbroken(stages: [Stage]) -> Bool {
   }
 }
 
-pub fn loaf_of(stages: [Stage]) -> Dough { stages.last()?.after else Dough {} }
+pub fn loaf_of(stages: [Stage]) -> Dough {
+  claim if stages.size > 0 { result == stages[stages.size - 1].after }
+
+  stages.last()?.after else Dough {}
+}
 
 pub fn total_minutes(stages: [Stage]) -> Int { stages.sum(stage => stage.minutes) }

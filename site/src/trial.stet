@@ -23,6 +23,16 @@ pub type Trial {
       and contributed(@stages, criticism.at, criticism.fault, @kitchen)
   }
   claim every criticism in @criticisms { is_fair(@stages, criticism.at, criticism.fault, @kitchen) }
+  // No fault is passed over.
+  claim every fault: Fault {
+    not fault.is_in(loaf_of(@stages)) or @criticisms.any(it => it.fault == fault)
+  }
+  // They're in the order of the table of faults, which has causes before their symptoms.
+  claim every later in 0..@criticisms.size {
+    every earlier in 0..later {
+      Int(@criticisms[earlier].fault) < Int(@criticisms[later].fault)
+    }
+  }
 
 // A step contributes to an excess by adding to it, and to a shortfall by leaving some of its job
 // undone or taking some away. Failing those, as `is_fair` says, it contributes by not making it up
@@ -63,13 +73,6 @@ pub fn try_out(cards: [Card], kitchen: Kitchen) -> Trial? {
     trial.kitchen == kitchen and trial.stages == follow(cards, kitchen)
   }
 
-  // No fault is passed over.
-  claim if result is some(trial) {
-    every fault: Fault {
-      not fault.is_in(trial.loaf()) or trial.criticisms.any(it => it.fault == fault)
-    }
-  }
-
   if find_snag(cards) is not none { return none }
   stages = follow(cards, kitchen)
   faults = faults_in(loaf_of(stages))
@@ -79,18 +82,52 @@ pub fn try_out(cards: [Card], kitchen: Kitchen) -> Trial? {
 
 pub fn Trial.loaf(self) -> Dough { loaf_of(@stages) }
 
+// Len mentions the first fault of each aspect, and only praises an aspect that has none.
 pub fn Trial.criticism_of(self, aspect: Aspect) -> Criticism? {
+  claim (result is none) == is_as_remembered(loaf_of(@stages), aspect)
+  claim if result is some(shown) {
+    @criticisms.has(shown) and shown.fault.aspect == aspect and every fault: Fault {
+      if fault.aspect == aspect and fault.is_in(loaf_of(@stages)) { Int(shown.fault) <= Int(fault) }
+    }
+  }
+
   @criticisms.first_where(criticism => criticism.fault.aspect == aspect)
 }
 
 pub fn Trial.aspects_right(self) -> Int {
+  claim result == Aspect.all.count(aspect => is_as_remembered(loaf_of(@stages), aspect))
+
+  proof count_same(
+    Aspect.all,
+    aspect => @criticism_of(aspect) is none,
+    aspect => is_as_remembered(loaf_of(@stages), aspect),
+  )
+
   Aspect.all.count(aspect => @criticism_of(aspect) is none)
 }
 
-pub fn Trial.has_stalled(self) -> Bool { @stages.any(stage => stage.is_stalled) }
+pub fn Trial.has_stalled(self) -> Bool {
+  claim result == any stage in @stages { stage.is_stalled }
+
+  @stages.any(stage => stage.is_stalled)
+}
 
 // A good loaf from a recipe that can't be followed to the letter is only luck.
-pub fn Trial.is_her_loaf(self) -> Bool { @criticisms.is_empty() and not @has_stalled() }
+pub fn Trial.is_her_loaf(self) -> Bool {
+  spec every_sign_came = every stage in @stages { not stage.is_stalled }
+  claim result == (every_sign_came and every fault: Fault { not fault.is_in(loaf_of(@stages)) })
+
+  // Len never turns a loaf down without saying why, or accepts one that he has criticized.
+  claim result == (every_sign_came and every aspect: Aspect { @criticism_of(aspect) is none })
+
+  @criticisms.is_empty() and not @has_stalled()
+}
+
+spec fn is_as_remembered(loaf: Dough, aspect: Aspect) -> Bool {
+  every fault: Fault {
+    if fault.aspect == aspect { not fault.is_in(loaf) }
+  }
+}
 
 fn culprit(stages: [Stage], fault: Fault, kitchen: Kitchen) -> Int {
   require stages.any(is_baking) and fault.is_in(loaf_of(stages))
