@@ -8,7 +8,17 @@ pub spec fn rose_for_good(readings: [Int], at: Int) -> Bool {
 }
 
 // The step lowered the gauge, and no later step raised it to `least` or more.
+pub spec fn lost_for_good(readings: [Int], at: Int, least: Int) -> Bool {
+  0 <= at < readings.size - 1
+    and readings[at + 1] < readings[at]
+    and every later in (at + 2)..readings.size {
+      if readings[later] > readings[later - 1] { readings[later] < least }
+    }
+}
+
 pub fn fell_for_good(readings: [Int], at: Int, least: Int) -> Bool {
+  claim result == lost_for_good(readings, at, least)
+
   0 <= at < readings.size - 1
     and readings[at + 1] < readings[at]
     and every later in (at + 2)..readings.size {

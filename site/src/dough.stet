@@ -42,6 +42,7 @@ pub data Dough {
 // The dough as a step begins, before any time has passed.
 pub fn Dough.begin(self, work: Work, kitchen: Kitchen) -> Dough {
   claim result.bowl == @bowl.plus(work.portion())
+  claim result.is_baked == (@is_baked or work is :bake(_, _))
 
   match work {
     :mix(portion, water) => @with_added(portion, water, kitchen)
@@ -51,7 +52,7 @@ pub fn Dough.begin(self, work: Work, kitchen: Kitchen) -> Dough {
 }
 
 pub fn Dough.minute_later(self, work: Work, kitchen: Kitchen) -> Dough {
-  claim result.bowl == @bowl
+  claim result.bowl == @bowl and result.is_baked == @is_baked
   claim result == self or result.change_left(work, kitchen) < @change_left(work, kitchen)
 
   match work {

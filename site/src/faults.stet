@@ -1,5 +1,6 @@
 // The ways in which a loaf can differ from the one that Len remembers.
 import ./dough { Dough, cooked_through, degree, percent }
+import ./fairness { has_fault }
 import ./gauges { Gauge }
 
 pub type Aspect = shape | holes | crumb | crust | taste
@@ -37,6 +38,8 @@ pub table Fault | aspect: Aspect | gauge: Gauge | limit: Limit {
 }
 
 pub fn Fault.is_in(self, dough: Dough) -> Bool {
+  claim result == has_fault(dough, self)
+
   match @limit {
     :at_least(least) => @gauge.read(dough) < least
     :at_most(most) => @gauge.read(dough) > most
@@ -44,7 +47,7 @@ pub fn Fault.is_in(self, dough: Dough) -> Bool {
 }
 
 pub fn faults_in(loaf: Dough) -> List<Fault> {
-  claim every fault: Fault { result.has(fault) == fault.is_in(loaf) }
+  claim every fault: Fault { result.has(fault) == has_fault(loaf, fault) }
   claim every later in 0..result.size {
     every earlier in 0..later { Int(result[earlier]) < Int(result[later]) }
   }

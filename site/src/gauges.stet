@@ -1,5 +1,6 @@
 // A gauge is one thing that can be measured in a dough, at any step. All read 0 in an empty bowl.
 import ./dough { Dough, percent }
+import ./fairness { measure }
 import ./stages { Stage }
 import ./weights { Ingredient }
 
@@ -23,6 +24,8 @@ pub type Gauge =
   | dried
 
 pub fn Gauge.read(self, dough: Dough) -> Int {
+  claim result == measure(dough, self)
+
   match self {
     :flour => dough.bowl.flour
     :water => dough.bowl.per_kilo(:water)

@@ -36,6 +36,7 @@ fn follow_card(card: Card, before: Dough, kitchen: Kitchen) -> Stage {
   claim result.card == card and result.before == before
   claim result.obeys_its_card(kitchen)
   claim result.after.bowl == before.bowl.plus(card.work.portion())
+  claim result.after.is_baked == (before.is_baked or card.work is :bake(_, _))
 
   start = before.begin(card.work, kitchen)
   end: Size? = match card.ending {
@@ -53,6 +54,11 @@ pub fn follow(cards: [Card], kitchen: Kitchen) -> List<Stage> {
   claim every at, stage in result { stage.card == cards[at] and stage.obeys_its_card(kitchen) }
   claim is_unbroken(result)
   claim adds_up(loaf_of(result).bowl, cards)
+  claim every stage in result {
+    stage.after.bowl.flour == stage.before.bowl.flour + stage.card.work.portion().flour
+      and stage.after.is_baked == (stage.before.is_baked or stage.card.work is :bake(_, _))
+  }
+
   claim terminates
 
   var stages = List<Stage>()

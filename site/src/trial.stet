@@ -1,9 +1,10 @@
 // A trial is one recipe followed in one kitchen, and what Len made of the loaf.
-import ./blame {
-  fell_for_good, largest_lasting_rise, last_missed_chance, left_short, rose_for_good,
-}
+import ./blame { fell_for_good, largest_lasting_rise, last_missed_chance, lost_for_good }
 import ./dough { Dough }
 import ./effort { left_undone }
+import ./fairness {
+  contributed, fell_short, has_fault, is_fair, is_in_order, jobs_agree, missing_steps_agree,
+}
 import ./faults { Aspect, Fault, faults_in }
 import ./gauges { Gauge }
 import ./kitchens { Kitchen }
@@ -19,13 +20,13 @@ pub type Trial {
   pub readonly criticisms: List<Criticism>,
 }
   claim every criticism in @criticisms {
-    criticism.fault.is_in(loaf_of(@stages))
+    has_fault(loaf_of(@stages), criticism.fault)
       and contributed(@stages, criticism.at, criticism.fault, @kitchen)
   }
   claim every criticism in @criticisms { is_fair(@stages, criticism.at, criticism.fault, @kitchen) }
   // No fault is passed over.
   claim every fault: Fault {
-    not fault.is_in(loaf_of(@stages)) or @criticisms.any(it => it.fault == fault)
+    not has_fault(loaf_of(@stages), fault) or @criticisms.any(it => it.fault == fault)
   }
   // They're in the order of the table of faults, which has causes before their symptoms.
   claim every later in 0..@criticisms.size {
@@ -33,38 +34,6 @@ pub type Trial {
       Int(@criticisms[earlier].fault) < Int(@criticisms[later].fault)
     }
   }
-
-// A step contributes to an excess by adding to it, and to a shortfall by leaving some of its job
-// undone or taking some away. Failing those, as `is_fair` says, it contributes by not making it up
-// though that was its job, or by baking a dough for which no step had that job.
-pub spec fn contributed(stages: [Stage], at: Int, fault: Fault, kitchen: Kitchen) -> Bool {
-  gauge = fault.gauge
-  match fault.limit {
-    :at_most(_) => rose_for_good(readings(stages, gauge), at)
-    :at_least(least) => 0 <= at < stages.size
-      and (left_undone(stages, at, gauge, least, kitchen) > 0
-        or fell_for_good(readings(stages, gauge), at, least)
-        or (left_short(readings(stages, gauge), at, least)
-          and (gauge.is_job_of(stages[at])
-            or (is_baking(stages[at]) and not stages.any(stage => gauge.is_job_of(stage))))))
-  }
-}
-
-// A step that did all that it could is never blamed in place of one that fell short. The exception
-// is a kind of step that's missing altogether, since that has no card to point to.
-spec fn is_fair(stages: [Stage], at: Int, fault: Fault, kitchen: Kitchen) -> Bool {
-  :at_least(least) = fault.limit else return true
-  fell_short(stages, at, fault.gauge, least, kitchen)
-    or fault.gauge.lacks_its_step(stages)
-    or every other in 0..stages.size { not fell_short(stages, other, fault.gauge, least, kitchen) }
-}
-
-// The step left some of its job undone, or took some away.
-spec fn fell_short(stages: [Stage], at: Int, gauge: Gauge, least: Int, kitchen: Kitchen) -> Bool {
-  0 <= at < stages.size
-    and (left_undone(stages, at, gauge, least, kitchen) > 0
-      or readings(stages, gauge)[at + 1] < readings(stages, gauge)[at])
-}
 
 // Returns none for cards that can't be followed.
 pub fn try_out(cards: [Card], kitchen: Kitchen) -> Trial? {
@@ -75,6 +44,7 @@ pub fn try_out(cards: [Card], kitchen: Kitchen) -> Trial? {
 
   if find_snag(cards) is not none { return none }
   stages = follow(cards, kitchen)
+  proof fairness.following_keeps_order(cards, kitchen, stages)
   faults = faults_in(loaf_of(stages))
   criticisms = faults.map(fault => Criticism { fault, at: culprit(stages, fault, kitchen) })
   Trial { kitchen, stages, criticisms }
@@ -87,7 +57,9 @@ pub fn Trial.criticism_of(self, aspect: Aspect) -> Criticism? {
   claim (result is none) == is_as_remembered(loaf_of(@stages), aspect)
   claim if result is some(shown) {
     @criticisms.has(shown) and shown.fault.aspect == aspect and every fault: Fault {
-      if fault.aspect == aspect and fault.is_in(loaf_of(@stages)) { Int(shown.fault) <= Int(fault) }
+      if fault.aspect == aspect and has_fault(loaf_of(@stages), fault) {
+        Int(shown.fault) <= Int(fault)
+      }
     }
   }
 
@@ -115,7 +87,8 @@ pub fn Trial.has_stalled(self) -> Bool {
 // A good loaf from a recipe that can't be followed to the letter is only luck.
 pub fn Trial.is_her_loaf(self) -> Bool {
   spec every_sign_came = every stage in @stages { not stage.is_stalled }
-  claim result == (every_sign_came and every fault: Fault { not fault.is_in(loaf_of(@stages)) })
+  claim result
+    == (every_sign_came and every fault: Fault { not has_fault(loaf_of(@stages), fault) })
 
   // Len never turns a loaf down without saying why, or accepts one that he has criticized.
   claim result == (every_sign_came and every aspect: Aspect { @criticism_of(aspect) is none })
@@ -125,17 +98,20 @@ pub fn Trial.is_her_loaf(self) -> Bool {
 
 spec fn is_as_remembered(loaf: Dough, aspect: Aspect) -> Bool {
   every fault: Fault {
-    if fault.aspect == aspect { not fault.is_in(loaf) }
+    if fault.aspect == aspect { not has_fault(loaf, fault) }
   }
 }
 
 fn culprit(stages: [Stage], fault: Fault, kitchen: Kitchen) -> Int {
   require stages.any(is_baking) and fault.is_in(loaf_of(stages))
+  proved require is_in_order(stages)
   claim contributed(stages, result, fault, kitchen)
   claim is_fair(stages, result, fault, kitchen)
 
   levels = readings(stages, fault.gauge)
   :at_least(least) = fault.limit else return largest_lasting_rise(levels)
+  proof jobs_agree(stages, fault.gauge)
+  proof missing_steps_agree(stages, fault)
   if not fault.gauge.lacks_its_step(stages) {
     if costliest_lapse(stages, fault.gauge, least, kitchen) is some(at) { return at }
   }
@@ -152,7 +128,7 @@ fn costliest_lapse(stages: [Stage], gauge: Gauge, least: Int, kitchen: Kitchen) 
   claim if result is some(at) {
     0 <= at < stages.size
       and (left_undone(stages, at, gauge, least, kitchen) > 0
-        or fell_for_good(readings(stages, gauge), at, least))
+        or lost_for_good(fairness.levels(stages, gauge), at, least))
   } else {
     every at in 0..stages.size { not fell_short(stages, at, gauge, least, kitchen) }
   }
@@ -167,7 +143,7 @@ fn costliest_lapse(stages: [Stage], gauge: Gauge, least: Int, kitchen: Kitchen) 
     invariant if worst is some(found) {
       0 <= found < stages.size
         and (left_undone(stages, found, gauge, least, kitchen) > 0
-          or fell_for_good(levels, found, least))
+          or lost_for_good(levels, found, least))
     }
 
     undone = left_undone(stages, at, gauge, least, kitchen)
@@ -185,8 +161,7 @@ fn costliest_lapse(stages: [Stage], gauge: Gauge, least: Int, kitchen: Kitchen) 
 
 // The gauge's reading in the empty bowl, and then after each step.
 fn readings(stages: [Stage], gauge: Gauge) -> List<Int> {
-  claim result.size == stages.size + 1 and result[0] == 0
-  claim every at, stage in stages { result[at + 1] == gauge.read(stage.after) }
+  claim result == fairness.levels(stages, gauge)
 
   List.filled_by(stages.size + 1, at => if at == 0 { 0 } else { gauge.read(stages[at - 1].after) })
 }

@@ -12,11 +12,12 @@ pub spec fn later(dough: Dough, work: Work, kitchen: Kitchen, minutes: Int) -> D
 
 pub fn carry_on(start: Dough, work: Work, kitchen: Kitchen, minutes: Size) -> Dough {
   claim result == later(start, work, kitchen, minutes)
-  claim result.bowl == start.bowl
+  claim result.bowl == start.bowl and result.is_baked == start.is_baked
 
   var dough = start
   for minute in 0..minutes {
-    invariant dough == later(start, work, kitchen, minute) and dough.bowl == start.bowl
+    invariant dough == later(start, work, kitchen, minute)
+    invariant dough.bowl == start.bowl and dough.is_baked == start.is_baked
 
     dough = dough.minute_later(work, kitchen)
   }

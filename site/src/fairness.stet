@@ -1,0 +1,164 @@
+// What it means for a criticism to be deserved. The claims use these definitions and the code uses
+// its own, so that a slip in either fails a proof. Don't merge them, however alike they look.
+import ./blame { left_short, lost_for_good, rose_for_good }
+import ./dough { Dough }
+import ./effort { left_undone }
+import ./faults { Fault }
+import ./gauges { Gauge }
+import ./kitchens { Kitchen }
+import ./recipe { Card, can_be_followed }
+import ./stages { Stage, follow }
+
+// A loaf that's just on the limit is sound.
+pub spec fn has_fault(loaf: Dough, fault: Fault) -> Bool {
+  match fault.limit {
+    :at_least(least) => not (measure(loaf, fault.gauge) >= least)
+    :at_most(most) => not (measure(loaf, fault.gauge) <= most)
+  }
+}
+
+// A step contributes to an excess by adding to it, and to a shortfall by leaving some of its job
+// undone or taking some away. Failing those, as `is_fair` says, it contributes by not making it up
+// though that was its job, or by baking a dough for which no step had that job.
+pub spec fn contributed(stages: [Stage], at: Int, fault: Fault, kitchen: Kitchen) -> Bool {
+  gauge = fault.gauge
+  match fault.limit {
+    :at_most(_) => rose_for_good(levels(stages, gauge), at)
+    :at_least(least) => 0 <= at < stages.size
+      and (left_undone(stages, at, gauge, least, kitchen) > 0
+        or lost_for_good(levels(stages, gauge), at, least)
+        or (left_short(levels(stages, gauge), at, least)
+          and (has_the_job(stages, at, gauge)
+            or (stages[at].card.work is :bake(_, _) and is_nobodys_job(stages, gauge)))))
+  }
+}
+
+// A step that did all that it could is never blamed in place of one that fell short. The exception
+// is a kind of step that's missing altogether, since that has no card to point to.
+pub spec fn is_fair(stages: [Stage], at: Int, fault: Fault, kitchen: Kitchen) -> Bool {
+  :at_least(least) = fault.limit else return true
+  fell_short(stages, at, fault.gauge, least, kitchen)
+    or misses_a_kind_of_step(stages, fault.gauge)
+    or every other in 0..stages.size { not fell_short(stages, other, fault.gauge, least, kitchen) }
+}
+
+// The step left some of its job undone, or took some away.
+pub spec fn fell_short(
+  stages: [Stage],
+  at: Int,
+  gauge: Gauge,
+  least: Int,
+  kitchen: Kitchen,
+) -> Bool {
+  0 <= at < stages.size
+    and (left_undone(stages, at, gauge, least, kitchen) > 0
+      or levels(stages, gauge)[at + 1] < levels(stages, gauge)[at])
+}
+
+// What's measured in the empty bowl, and then after each step.
+pub spec fn levels(stages: [Stage], gauge: Gauge) -> [Int] {
+  [0] + stages.map(stage => measure(stage.after, gauge))
+}
+
+pub spec fn measure(dough: Dough, gauge: Gauge) -> Int {
+  opaque
+
+  match gauge {
+    :flour => dough.bowl.flour
+    :water | :salt | :yeast if dough.bowl.flour == 0 => 0
+    :water => 1000 * dough.bowl.water / dough.bowl.flour
+    :salt => 1000 * dough.bowl.salt / dough.bowl.flour
+    :yeast => 1000 * dough.bowl.yeast / dough.bowl.flour
+    :live_yeast => dough.live_yeast_mg
+    :blend => dough.blend
+    :strength => dough.strength
+    :toughness => if dough.strength > 68_000 { dough.strength - 68_000 } else { 0 }
+    :roundness => dough.roundness
+    :air => dough.air
+    :torn => dough.torn
+    :ripeness => dough.ripeness
+    :peak_warmth => dough.peak_warmth
+    :coolness => if dough.is_baked { -dough.warmth } else { 0 }
+    :color => dough.color
+    :unsteamed => dough.unsteamed_minutes
+    :dried => dough.dried
+  }
+}
+
+// Whose job it is to raise a gauge, as a player can tell from the cards alone.
+pub spec fn has_the_job(stages: [Stage], at: Int, gauge: Gauge) -> Bool {
+  opaque
+
+  0 <= at < stages.size and match stages[at].card.work {
+    :mix(portion, _) => match gauge {
+      :blend | :strength => true
+      :flour => at == 0 or portion.flour > 0
+      :water => at == 0 or portion.water > 0
+      :salt => at == 0 or portion.salt > 0
+      :yeast | :live_yeast => at == 0 or portion.yeast > 0
+      else => false
+    }
+    :fold => gauge is :strength
+    :shape => gauge is :roundness
+    :rest(_) if follows_a_bake(stages, at) => gauge is :coolness
+    :rest(_) => gauge is :air | :ripeness
+    :bake(_, _) => gauge is :peak_warmth | :color | :coolness
+  }
+}
+
+spec fn follows_a_bake(stages: [Stage], at: Int) -> Bool {
+  any earlier, stage in stages { earlier < at and stage.card.work is :bake(_, _) }
+}
+
+spec fn is_nobodys_job(stages: [Stage], gauge: Gauge) -> Bool {
+  every at in 0..stages.size { not has_the_job(stages, at, gauge) }
+}
+
+// There's no Fold for strength, no Shape for the skin, or no Rest to rise or to cool in.
+pub spec fn misses_a_kind_of_step(stages: [Stage], gauge: Gauge) -> Bool {
+  opaque
+
+  match gauge {
+    :strength => every stage in stages { stage.card.work is not :fold }
+    :roundness => every stage in stages { stage.card.work is not :shape }
+    :air | :ripeness => every at, stage in stages {
+      if stage.card.work is :rest(_) { follows_a_bake(stages, at) }
+    }
+    :coolness => every at, stage in stages {
+      if stage.card.work is :rest(_) { not follows_a_bake(stages, at) }
+    }
+    else => false
+  }
+}
+
+// The code tells a step's job from the dough that it was given. That agrees with the cards
+// wherever this holds, as it does for any recipe that can be followed.
+pub spec fn is_in_order(stages: [Stage]) -> Bool {
+  stages.size > 0
+    and stages[0].card.work is :mix(_, _)
+    and stages.any(stage => stage.card.work is :bake(_, _))
+    and every at, stage in stages {
+      (stage.before.bowl.flour == 0) == (at == 0)
+        and stage.before.is_baked == follows_a_bake(stages, at)
+        and stage.after.is_baked == (stage.before.is_baked or stage.card.work is :bake(_, _))
+        and (not stage.before.is_baked or stage.card.work is :rest(_) | :bake(_, _))
+    }
+}
+
+pub proof fn following_keeps_order(cards: [Card], kitchen: Kitchen, stages: [Stage]) {
+  require can_be_followed(cards) and stages == follow(cards, kitchen)
+  claim is_in_order(stages)
+
+  prove every at in 0..stages.size { stages[at].after.bowl.flour > 0 }
+  prove every at in 0..stages.size { stages[at].before.is_baked == follows_a_bake(stages, at) }
+}
+
+pub proof fn jobs_agree(stages: [Stage], gauge: Gauge) {
+  require is_in_order(stages)
+  claim every at, stage in stages { gauge.is_job_of(stage) == has_the_job(stages, at, gauge) }
+}
+
+pub proof fn missing_steps_agree(stages: [Stage], fault: Fault) {
+  require is_in_order(stages) and fault.limit is :at_least(_)
+  claim fault.gauge.lacks_its_step(stages) == misses_a_kind_of_step(stages, fault.gauge)
+}
