@@ -1,17 +1,29 @@
 // Whether a step did all that it could toward a gauge that ended up too low.
 import ./dough { Dough }
+import ./fairness { measure }
 import ./gauges { Gauge }
+import ./hindsight {
+  Rerun, could_have_left, is_an_ending, is_its_best, is_the_gain, is_the_lack, is_yet_to_show,
+  level_at,
+}
 import ./kitchens { Kitchen }
+import ./recipe { Minutes, Sign }
 import ./sheet { kind_of }
 import ./signs { shows }
-import ./stages { Stage, loaf_of }
+import ./stages { Stage, during, loaf_of }
 import ./waiting { carry_on }
 import ./weights { Grams }
 
 // How much more the loaf would have had, if this step had done its job as well as it could.
 pub fn left_undone(stages: [Stage], at: Int, gauge: Gauge, least: Int, kitchen: Kitchen) -> Int {
   claim result >= 0
-  claim if result > 0 { gauge.is_job_of(stages[at]) }
+  claim if not gauge.is_job_of(stages[at]) {
+    result == 0
+  } else if gauge is :flour | :water | :salt | :yeast | :live_yeast {
+    is_the_lack(result, stages, at, gauge, least)
+  } else {
+    is_the_gain(result, stages, at, gauge, kitchen)
+  }
 
   stage = stages[at]
   if not gauge.is_job_of(stage) { return 0 }
@@ -25,23 +37,52 @@ pub fn left_undone(stages: [Stage], at: Int, gauge: Gauge, least: Int, kitchen: 
   }
 
   var dough = at_its_best(stage, gauge, kitchen)
+  spec at_best = dough
   if gauge.read(dough) == gauge.read(stage.after) { return 0 }
 
   // A later step may have finished the job or wiped it out, and then nothing was lost here.
-  for next in stages[(at + 1)..] {
+  spec var doughs: [Dough] = [dough]
+  for done, next in stages[(at + 1)..] {
+    invariant doughs.size == done + 1 and doughs[0] == at_best and doughs[done] == dough
+    invariant Rerun { doughs }.keeps_the_times_of(stages[at..=(at + done)], kitchen)
+
     dough = carry_on(dough.begin(next.card.work, kitchen), next.card.work, kitchen, next.minutes)
+    spec doughs += [dough]
   }
 
+  prove Rerun { doughs }.keeps_the_times_of(stages[at..], kitchen)
   max(gauge.read(dough) - gauge.read(loaf_of(stages)), 0)
 }
 
 // The dough at whichever of its card's endings leaves the gauge highest. One pass tries them all,
 // and it only goes beyond the longest time while the gauge is still rising.
 fn at_its_best(stage: Stage, gauge: Gauge, kitchen: Kitchen) -> Dough {
+  claim is_its_best(result, stage, gauge, kitchen)
+  claim terminates
+
   work = stage.card.work
   var times = kind_of(work).times(), signs = kind_of(work).signs()
   var dough = stage.before.begin(work, kitchen), best = stage.after, minute = 0
   loop {
+    invariant minute >= 0 and dough == during(stage.card, stage.before, kitchen, minute)
+    invariant every time: Minutes {
+      times.has(time) == (kind_of(work).times().has(time) and time >= minute)
+    }
+
+    invariant every sign: Sign {
+      signs.has(sign)
+        == (kind_of(work).signs().has(sign) and is_yet_to_show(sign, stage, kitchen, minute))
+    }
+
+    invariant could_have_left(best, stage, gauge, kitchen)
+    invariant every earlier in 0..minute {
+      if is_an_ending(earlier, stage, kitchen) {
+        level_at(earlier, stage, gauge, kitchen) <= measure(best, gauge)
+      }
+    }
+
+    decreases (max(24 * 60 + 1 - minute, 0), dough.change_left(work, kitchen))
+
     if times.any(time => time == minute) or signs.any(sign => shows(dough, sign)) {
       if gauge.read(dough) > gauge.read(best) { best = dough }
       times.retain(time => time > minute)

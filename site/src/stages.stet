@@ -16,7 +16,7 @@ table patience(work: Work) -> Size {
   :bake(_, _)     => 60
 }
 
-spec fn during(card: Card, before: Dough, kitchen: Kitchen, minute: Int) -> Dough {
+pub spec fn during(card: Card, before: Dough, kitchen: Kitchen, minute: Int) -> Dough {
   later(before.begin(card.work, kitchen), card.work, kitchen, minute)
 }
 

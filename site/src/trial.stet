@@ -38,6 +38,7 @@ pub type Trial {
 // Returns none for cards that can't be followed.
 pub fn try_out(cards: [Card], kitchen: Kitchen) -> Trial? {
   claim (result is not none) == can_be_followed(cards)
+  claim terminates
   claim if result is some(trial) {
     trial.kitchen == kitchen and trial.stages == follow(cards, kitchen)
   }

@@ -1,0 +1,106 @@
+// What a card could have done for the loaf. These are the definitions that effort.stet is held to.
+import ./dough { Dough }
+import ./fairness { measure }
+import ./gauges { Gauge }
+import ./kitchens { Kitchen }
+import ./recipe { Sign }
+import ./sheet { kind_of }
+import ./signs { shows }
+import ./stages { Stage, during, loaf_of }
+
+// What a Mix card left undone of an ingredient is the least that the dough lacked from then on,
+// unless the card raised it by all that the scale takes.
+pub spec fn is_the_lack(lack: Int, stages: [Stage], at: Int, gauge: Gauge, least: Int) -> Bool {
+  if not (0 <= at < stages.size) { return false }
+  if fills_the_scale(stages[at], gauge) { return lack == 0 }
+  (every stage in stages[at..] { lack <= max(least - measure(stage.after, gauge), 0) })
+    and any stage in stages[at..] { lack == max(least - measure(stage.after, gauge), 0) }
+}
+
+spec fn fills_the_scale(stage: Stage, gauge: Gauge) -> Bool {
+  :mix(portion, _) = stage.card.work else return false
+  grams = match gauge {
+    :flour => portion.flour
+    :water => portion.water
+    :salt => portion.salt
+    else => portion.yeast
+  }
+
+  grams == 1000 and measure(stage.after, gauge) > measure(stage.before, gauge)
+}
+
+// What any other card left undone is how much more the loaf would have had with its best ending.
+pub spec fn is_the_gain(
+  gain: Int,
+  stages: [Stage],
+  at: Int,
+  gauge: Gauge,
+  kitchen: Kitchen,
+) -> Bool {
+  if not (0 <= at < stages.size) { return false }
+  (gain == 0 and is_its_best(stages[at].after, stages[at], gauge, kitchen)) or any rerun: Rerun {
+    rerun.keeps_the_times_of(stages[at..], kitchen)
+      and rerun.doughs[0] != stages[at].after
+      and is_its_best(rerun.doughs[0], stages[at], gauge, kitchen)
+      and gain == max(
+        measure(rerun.doughs[rerun.doughs.size - 1], gauge) - measure(loaf_of(stages), gauge),
+        0,
+      )
+  }
+}
+
+// The dough after each of some steps, had the first of them ended another way.
+pub spec data Rerun { doughs: [Dough] }
+
+pub spec fn Rerun.keeps_the_times_of(self, steps: [Stage], kitchen: Kitchen) -> Bool {
+  @doughs.size == steps.size and every at in 1..steps.size {
+    @doughs[at] == during(steps[at].card, @doughs[at - 1], kitchen, steps[at].minutes)
+  }
+}
+
+// The step could have left this dough, and no ending in reach leaves the gauge any higher.
+pub spec fn is_its_best(dough: Dough, stage: Stage, gauge: Gauge, kitchen: Kitchen) -> Bool {
+  could_have_left(dough, stage, gauge, kitchen) and every minute: Int {
+    if is_an_ending(minute, stage, kitchen) and is_in_reach(minute, stage, gauge, kitchen) {
+      level_at(minute, stage, gauge, kitchen) <= measure(dough, gauge)
+    }
+  }
+}
+
+// It's the dough that the step did leave, or a better one from another of its card's endings.
+pub spec fn could_have_left(dough: Dough, stage: Stage, gauge: Gauge, kitchen: Kitchen) -> Bool {
+  dough == stage.after
+    or (measure(dough, gauge) > measure(stage.after, gauge) and any minute: Int {
+      is_an_ending(minute, stage, kitchen)
+        and dough == during(stage.card, stage.before, kitchen, minute)
+    })
+}
+
+// This is one of the times that the card offers, or the minute when one of its signs first shows.
+pub spec fn is_an_ending(minute: Int, stage: Stage, kitchen: Kitchen) -> Bool {
+  kind = kind_of(stage.card.work)
+  minute >= 0
+    and ((any time in kind.times() { time == minute }) or any sign in kind.signs() {
+      is_yet_to_show(sign, stage, kitchen, minute)
+        and shows(during(stage.card, stage.before, kitchen, minute), sign)
+    })
+}
+
+pub spec fn is_yet_to_show(sign: Sign, stage: Stage, kitchen: Kitchen, minute: Int) -> Bool {
+  every earlier in 0..minute {
+    not shows(during(stage.card, stage.before, kitchen, earlier), sign)
+  }
+}
+
+// A sign that comes after the card's longest time only counts if the gauge rose all the way from
+// that time to the sign.
+spec fn is_in_reach(minute: Int, stage: Stage, gauge: Gauge, kitchen: Kitchen) -> Bool {
+  every earlier in 0..minute {
+    (any time in kind_of(stage.card.work).times() { time > earlier })
+      or level_at(earlier + 1, stage, gauge, kitchen) > level_at(earlier, stage, gauge, kitchen)
+  }
+}
+
+pub spec fn level_at(minute: Int, stage: Stage, gauge: Gauge, kitchen: Kitchen) -> Int {
+  measure(during(stage.card, stage.before, kitchen, minute), gauge)
+}
