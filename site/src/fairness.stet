@@ -26,11 +26,33 @@ pub spec fn contributed(stages: [Stage], at: Int, fault: Fault, kitchen: Kitchen
     :at_most(_) => rose_for_good(levels(stages, gauge), at)
     :at_least(least) => 0 <= at < stages.size
       and (left_undone(stages, at, gauge, least, kitchen) > 0
-        or lost_for_good(levels(stages, gauge), at, least)
+        or (lost_for_good(levels(stages, gauge), at, least)
+          and (levels(stages, gauge)[at] >= least
+            or not is_a_bystander(stages, at, gauge, least, kitchen)))
         or (left_short(levels(stages, gauge), at, least)
           and (has_the_job(stages, at, gauge)
             or (stages[at].card.work is :bake(_, _) and is_nobodys_job(stages, gauge)))))
   }
+}
+
+// Every Rest before the oven takes a little strength. A brief one doesn't answer for that while
+// some card stopped short.
+pub spec fn is_a_bystander(
+  stages: [Stage],
+  at: Int,
+  gauge: Gauge,
+  least: Int,
+  kitchen: Kitchen,
+) -> Bool {
+  only_paused(stages, at, gauge)
+    and any other in 0..stages.size { left_undone(stages, other, gauge, least, kitchen) > 0 }
+}
+
+pub spec fn only_paused(stages: [Stage], at: Int, gauge: Gauge) -> Bool {
+  0 <= at < stages.size
+    and gauge is :strength
+    and stages[at].card.work is :rest(_)
+    and stages[at].minutes <= 20
 }
 
 // A step that did all that it could is never blamed in place of one that fell short. The exception

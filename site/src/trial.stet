@@ -3,13 +3,17 @@ import ./blame { fell_for_good, largest_lasting_rise, last_missed_chance, lost_f
 import ./dough { Dough }
 import ./effort { left_undone }
 import ./fairness {
-  contributed, fell_short, has_fault, is_fair, is_in_order, jobs_agree, missing_steps_agree,
+  contributed, fell_short, has_fault, is_a_bystander, is_fair, is_in_order, jobs_agree,
+  missing_steps_agree, only_paused,
 }
 import ./faults { Aspect, Fault, faults_in }
 import ./gauges { Gauge }
 import ./kitchens { Kitchen }
 import ./recipe { Card, can_be_followed, find_snag }
 import ./stages { Stage, follow, loaf_of }
+
+// A Rest that's no longer than this takes little strength, so it's the last card to be blamed.
+const pause_minutes = 20
 
 // `at` is the position of the step that contributed to the fault.
 pub data Criticism { fault: Fault, at: Int }
@@ -134,11 +138,13 @@ fn costliest_lapse(stages: [Stage], gauge: Gauge, least: Int, kitchen: Kitchen) 
     every at in 0..stages.size { not fell_short(stages, at, gauge, least, kitchen) }
   }
 
+  claim if result is some(at) { not is_a_bystander(stages, at, gauge, least, kitchen) }
+
   levels = readings(stages, gauge)
-  var worst: Int? = none, worst_cost = 0
+  var worst: Int? = none, worst_rank = (false, 0)
   for at in reverse 0..stages.size {
     invariant if worst is none {
-      worst_cost == 0 and every later in (at + 1)..levels.size { levels[later] < least }
+      worst_rank == (false, 0) and every later in (at + 1)..levels.size { levels[later] < least }
     }
 
     invariant if worst is some(found) {
@@ -147,13 +153,21 @@ fn costliest_lapse(stages: [Stage], gauge: Gauge, least: Int, kitchen: Kitchen) 
           or lost_for_good(levels, found, least))
     }
 
+    invariant if worst is some(found) { worst_rank.0 != only_paused(stages, found, gauge) }
+    invariant every later in at..stages.size {
+      left_undone(stages, later, gauge, least, kitchen) == 0
+    }
+
     undone = left_undone(stages, at, gauge, least, kitchen)
     taken = if fell_for_good(levels, at, least) { levels[at] - levels[at + 1] } else { 0 }
     cost = max(undone, taken)
-    if cost > worst_cost { (worst, worst_cost) = (at, cost) }
+    is_rest = stages[at].card.work is :rest(_)
+    is_pause = gauge == :strength and is_rest and stages[at].minutes <= pause_minutes
+    rank = (not is_pause, cost)
+    if cost > 0 and rank > worst_rank { (worst, worst_rank) = (at, rank) }
 
     // Every rest slackens a dough a little, and the steps before it have to allow for that.
-    spoiled_it = taken > 0 and levels[at] >= least and stages[at].card.work is not :rest(_)
+    spoiled_it = taken > 0 and levels[at] >= least and not is_rest
     if undone > 0 or spoiled_it { break }
   }
 

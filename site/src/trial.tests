@@ -1,6 +1,6 @@
 import random
 import ./helpers { short_mix_with }
-import ./recipe { Ending, Water, Work, first_guess, her_way }
+import ./recipe { Ending, Water, Work, first_guess, her_way, numbered }
 import ./sheet { Kind, Sheet, kind_of }
 import ./weights { Portion }
 
@@ -31,6 +31,17 @@ fn without(at: Int) -> List<Card> { her_way.filter(card => card.id != at + 1) }
 fn with_extra(take cards: List<Card>, at: Int, work: Work, ending: Ending) -> List<Card> {
   cards.insert(at, Card { id: cards.size + 1, work, ending })
   cards
+}
+
+// A Mix of one minute, with the rest of her flour and water kneaded in after the Fold, and no rise.
+fn flour_in_two_lots(first_lot: Int) -> List<Card> {
+  numbered([
+    (:mix(Portion { ..hers, flour: first_lot, water: 250 }, :warm), :clock(1)),
+    (:rest(:counter), :clock(20)),
+    (:fold, :sign(:resists)),
+    (:mix(Portion { flour: 500 - first_lot, water: 110 }, :warm), :clock(10)),
+    (:bake(230, true), :clock(25)),
+  ])
 }
 
 // The position of the step that Len blames, provided that this fault is one that he mentions.
@@ -103,6 +114,17 @@ test "a missing kind of step isn't put down to some other step that took a littl
 test "a step that stopped short is named, though it was a rest that tipped the loaf under" {
   expect blamed(:weak, with_ending(0, :clock(5)), each(Kitchen.january, Kitchen.august)) == 0
   expect blamed(:weak, with_ending(2, :clock(2)), :january) == 2
+}
+
+test "a short Mix is named and not the 20 min Rest after it, however little the Mix left undone" {
+  // So wet a dough can only be kneaded to 25.25, and five minutes take it to 25.
+  wet: (Work, Ending) =
+    (:mix(Portion { ..hers, flour: 600, water: 519, yeast: 1 }, :warm), :clock(5))
+  rests = List.filled(10, (Work.rest(:counter), Ending.clock(20)))
+  often_rested =
+    numbered([wet] + rests + [(:fold, :sign(:resists)), (:bake(230, true), :clock(25))])
+  expect blamed(:weak, often_rested) == 0
+  expect blamed(:weak, flour_in_two_lots(345)) == 0
 }
 
 test "a short step isn't named if the next one finished its job" {
