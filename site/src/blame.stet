@@ -31,10 +31,25 @@ pub spec fn left_short(readings: [Int], at: Int, least: Int) -> Bool {
   0 <= at < readings.size - 1 and every later in (at + 1)..readings.size { readings[later] < least }
 }
 
+// No step added more for good than this one, and no later one added as much.
+pub spec fn rose_the_most(readings: [Int], at: Int) -> Bool {
+  0 <= at < readings.size - 1 and every other in 0..(readings.size - 1) {
+    lead = (lowest_from(readings, at + 1) - readings[at])
+      - (lowest_from(readings, other + 1) - readings[other])
+    lead > 0 or (lead == 0 and other <= at)
+  }
+}
+
+spec fn lowest_from(readings: [Int], from: Int) -> Int {
+  if not (0 <= from < readings.size - 1) { return readings.last() else 0 }
+  min(readings[from], lowest_from(readings, from + 1))
+}
+
 // Finds the step that added the most, counting only what later steps didn't take away again.
 pub fn largest_lasting_rise(readings: [Int]) -> Int {
   require readings.size >= 2 and readings[0] < readings[readings.size - 1]
   claim rose_for_good(readings, result)
+  claim rose_the_most(readings, result)
 
   var floor = readings[readings.size - 1], best = 0, best_rise = 0
   for at in reverse 0..(readings.size - 1) {
@@ -44,6 +59,16 @@ pub fn largest_lasting_rise(readings: [Int]) -> Int {
       rose_for_good(readings, best)
     } else {
       floor == readings[readings.size - 1]
+    }
+
+    invariant floor == lowest_from(readings, at) and best_rise >= 0
+    invariant if best_rise > 0 {
+      at <= best and best_rise == lowest_from(readings, best + 1) - readings[best]
+    }
+
+    invariant every other in at..(readings.size - 1) {
+      lead = best_rise - (lowest_from(readings, other + 1) - readings[other])
+      lead > 0 or (lead == 0 and (other <= best or best_rise == 0))
     }
 
     rise = floor - readings[at]
@@ -59,7 +84,9 @@ pub fn largest_lasting_rise(readings: [Int]) -> Int {
 pub fn last_missed_chance(readings: [Int], least: Int, had_the_job: [Bool]) -> Int? {
   require readings.size == had_the_job.size + 1 and readings[had_the_job.size] < least
   claim if result is some(at) {
-    left_short(readings, at, least) and (had_the_job[at] or readings[at] >= least)
+    left_short(readings, at, least)
+      and (had_the_job[at] or readings[at] >= least)
+      and every later in (at + 1)..had_the_job.size { not had_the_job[later] }
   }
 
   claim if result is none {

@@ -21,6 +21,8 @@ pub spec fn has_fault(loaf: Dough, fault: Fault) -> Bool {
 // undone or taking some away. Failing those, as `is_fair` says, it contributes by not making it up
 // though that was its job, or by baking a dough for which no step had that job.
 pub spec fn contributed(stages: [Stage], at: Int, fault: Fault, kitchen: Kitchen) -> Bool {
+  opaque
+
   gauge = fault.gauge
   match fault.limit {
     :at_most(_) => rose_for_good(levels(stages, gauge), at)
@@ -58,6 +60,8 @@ pub spec fn only_paused(stages: [Stage], at: Int, gauge: Gauge) -> Bool {
 // A step that did all that it could is never blamed in place of one that fell short. The exception
 // is a kind of step that's missing altogether, since that has no card to point to.
 pub spec fn is_fair(stages: [Stage], at: Int, fault: Fault, kitchen: Kitchen) -> Bool {
+  opaque
+
   :at_least(least) = fault.limit else return true
   fell_short(stages, at, fault.gauge, least, kitchen)
     or misses_a_kind_of_step(stages, fault.gauge)

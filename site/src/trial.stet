@@ -9,6 +9,7 @@ import ./fairness {
 import ./faults { Aspect, Fault, faults_in }
 import ./gauges { Gauge }
 import ./kitchens { Kitchen }
+import ./ranking { cost_of, cost_the_most, is_in_view, is_most_to_blame, outranks }
 import ./recipe { Card, can_be_followed, find_snag }
 import ./stages { Stage, follow, loaf_of }
 
@@ -28,6 +29,9 @@ pub type Trial {
       and contributed(@stages, criticism.at, criticism.fault, @kitchen)
   }
   claim every criticism in @criticisms { is_fair(@stages, criticism.at, criticism.fault, @kitchen) }
+  claim every criticism in @criticisms {
+    is_most_to_blame(@stages, criticism.at, criticism.fault, @kitchen)
+  }
   // No fault is passed over.
   claim every fault: Fault {
     not has_fault(loaf_of(@stages), fault) or @criticisms.any(it => it.fault == fault)
@@ -112,6 +116,7 @@ fn culprit(stages: [Stage], fault: Fault, kitchen: Kitchen) -> Int {
   proved require is_in_order(stages)
   claim contributed(stages, result, fault, kitchen)
   claim is_fair(stages, result, fault, kitchen)
+  claim is_most_to_blame(stages, result, fault, kitchen)
 
   levels = readings(stages, fault.gauge)
   :at_least(least) = fault.limit else return largest_lasting_rise(levels)
@@ -139,6 +144,7 @@ fn costliest_lapse(stages: [Stage], gauge: Gauge, least: Int, kitchen: Kitchen) 
   }
 
   claim if result is some(at) { not is_a_bystander(stages, at, gauge, least, kitchen) }
+  claim if result is some(at) { cost_the_most(stages, at, gauge, least, kitchen) }
 
   levels = readings(stages, gauge)
   var worst: Int? = none, worst_rank = (false, 0)
@@ -156,6 +162,16 @@ fn costliest_lapse(stages: [Stage], gauge: Gauge, least: Int, kitchen: Kitchen) 
     invariant if worst is some(found) { worst_rank.0 != only_paused(stages, found, gauge) }
     invariant every later in at..stages.size {
       left_undone(stages, later, gauge, least, kitchen) == 0
+    }
+
+    invariant is_in_view(stages, at - 1, gauge, least, kitchen)
+    invariant if worst is some(found) {
+      at <= found
+        and 0 < worst_rank.1
+        and worst_rank.1 == cost_of(stages, found, gauge, least, kitchen)
+        and every other in at..stages.size { outranks(stages, found, other, gauge, least, kitchen) }
+    } else {
+      every other in at..stages.size { cost_of(stages, other, gauge, least, kitchen) == 0 }
     }
 
     undone = left_undone(stages, at, gauge, least, kitchen)

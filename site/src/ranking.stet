@@ -1,0 +1,100 @@
+// Which card is named, of those that contributed. This is the rule that trial.stet is held to.
+import ./blame { lost_for_good, rose_the_most }
+import ./effort { left_undone }
+import ./fairness { fell_short, has_the_job, levels, misses_a_kind_of_step, only_paused }
+import ./faults { Fault }
+import ./gauges { Gauge }
+import ./kitchens { Kitchen }
+import ./stages { Stage }
+
+pub spec fn is_most_to_blame(stages: [Stage], at: Int, fault: Fault, kitchen: Kitchen) -> Bool {
+  opaque
+
+  gauge = fault.gauge
+  :at_least(least) = fault.limit else return rose_the_most(levels(stages, gauge), at)
+  is_nobodys_lapse = misses_a_kind_of_step(stages, gauge)
+    or every other in 0..stages.size { not fell_short(stages, other, gauge, least, kitchen) }
+  if is_nobodys_lapse {
+    had_the_last_chance(stages, at, gauge, least)
+  } else {
+    cost_the_most(stages, at, gauge, least, kitchen)
+  }
+}
+
+// It's the last step that had the job or was given a dough with enough, or else the first Bake.
+spec fn had_the_last_chance(stages: [Stage], at: Int, gauge: Gauge, least: Int) -> Bool {
+  if had_a_chance(stages, at, gauge, least) {
+    return every later in (at + 1)..stages.size { not had_a_chance(stages, later, gauge, least) }
+  }
+
+  0 <= at < stages.size and stages[at].card.work is :bake(_, _) and every other, stage in stages {
+    not had_a_chance(stages, other, gauge, least)
+      and (other >= at or stage.card.work is not :bake(_, _))
+  }
+}
+
+spec fn had_a_chance(stages: [Stage], at: Int, gauge: Gauge, least: Int) -> Bool {
+  0 <= at < stages.size and (has_the_job(stages, at, gauge) or levels(stages, gauge)[at] >= least)
+}
+
+// Of the lapses that Len looks back at, a brief Rest comes last. Otherwise the costliest is named,
+// and the later in a tie.
+pub spec fn cost_the_most(
+  stages: [Stage],
+  at: Int,
+  gauge: Gauge,
+  least: Int,
+  kitchen: Kitchen,
+) -> Bool {
+  cost_of(stages, at, gauge, least, kitchen) > 0
+    and is_in_view(stages, at, gauge, least, kitchen)
+    and every other in 0..stages.size {
+      if is_in_view(stages, other, gauge, least, kitchen) {
+        outranks(stages, at, other, gauge, least, kitchen)
+      }
+    }
+}
+
+pub spec fn outranks(
+  stages: [Stage],
+  at: Int,
+  other: Int,
+  gauge: Gauge,
+  least: Int,
+  kitchen: Kitchen,
+) -> Bool {
+  others_cost = cost_of(stages, other, gauge, least, kitchen)
+  if others_cost == 0 { return true }
+  if only_paused(stages, at, gauge) != only_paused(stages, other, gauge) {
+    return only_paused(stages, other, gauge)
+  }
+
+  lead = cost_of(stages, at, gauge, least, kitchen) - others_cost
+  lead > 0 or (lead == 0 and other <= at)
+}
+
+// What the step left undone or took away, whichever is more.
+pub spec fn cost_of(stages: [Stage], at: Int, gauge: Gauge, least: Int, kitchen: Kitchen) -> Int {
+  if not (0 <= at < stages.size) { return 0 }
+  undone = left_undone(stages, at, gauge, least, kitchen)
+  if not lost_for_good(levels(stages, gauge), at, least) { return undone }
+  max(undone, levels(stages, gauge)[at] - levels(stages, gauge)[at + 1])
+}
+
+// No later step stopped short or, not being a Rest, took for good from a dough that had enough.
+pub spec fn is_in_view(
+  stages: [Stage],
+  at: Int,
+  gauge: Gauge,
+  least: Int,
+  kitchen: Kitchen,
+) -> Bool {
+  every later, stage in stages {
+    if later > at {
+      left_undone(stages, later, gauge, least, kitchen) == 0
+        and (stage.card.work is :rest(_)
+          or levels(stages, gauge)[later] < least
+          or not lost_for_good(levels(stages, gauge), later, least))
+    }
+  }
+}
