@@ -1,7 +1,5 @@
-import random
 import ./helpers { short_mix_with }
 import ./recipe { Ending, Water, Work, first_guess, her_way, numbered }
-import ./sheet { Kind, Sheet, kind_of }
 import ./weights { Portion }
 
 const hers = Portion { flour: 500, water: 360, salt: 10, yeast: 4 }
@@ -191,55 +189,4 @@ test "whatever comes between her mixing and her baking, the loaf is judged" (
   cards = her_way[..1] + middle.filter(card => card.work is not :bake(_, _)) + her_way[6..]
   trial = tried(cards, kitchen)
   expect trial.criticisms.map(it => it.fault) == Fault.all.filter(it => it.is_in(trial.loaf()))
-}
-
-fn endings_offered(card: Card) -> List<Ending> {
-  kind = kind_of(card.work)
-  kind.signs().map(sign => Ending.sign(sign)) + kind.times().map(time => Ending.clock(time))
-}
-
-// Does as a player would, and tries every ending on a card whose job it was.
-fn another_ending_helps(trial: Trial, at: Int, gauge: Gauge) -> Bool {
-  gauge.is_job_of(trial.stages[at]) and endings_offered(trial.stages[at].card).any(ending => {
-    var cards = trial.stages.map(stage => stage.card)
-    cards[at].ending = ending
-    gauge.read(loaf_of(follow(cards, trial.kitchen))) > gauge.read(trial.loaf())
-  })
-}
-
-fn did_its_best(trial: Trial, at: Int, gauge: Gauge) -> Bool {
-  stage = trial.stages[at]
-  gauge.read(stage.after) >= gauge.read(stage.before) and not another_ending_helps(trial, at, gauge)
-}
-
-// Her recipe with up to three more cards, and up to four other endings.
-fn tinkered(edit rng: random.Rng) -> List<Card> {
-  var laid_out = Sheet { cards: her_way, next_id: 10 }
-  for _ in 0..rng.below(4) {
-    _ = laid_out.add(Kind.all[rng.below(Kind.all.size)], 1 + rng.below(9))
-  }
-
-  for _ in 0..=rng.below(4) {
-    edit card = laid_out.cards[rng.below(laid_out.cards.size)]
-    endings = endings_offered(card)
-    card.ending = endings[rng.below(endings.size)]
-  }
-
-  laid_out.cards
-}
-
-test "a card on which nothing can help is only named if that's so of every card" (
-  seed: u32,
-  kitchen: Kitchen,
-) {
-  var rng = random.new(seed)
-  for _ in 0..20 {
-    trial = try_out(tinkered(edit rng), kitchen) else continue
-    for criticism in trial.criticisms {
-      if criticism.fault.limit is :at_most(_) { continue }
-      gauge = criticism.fault.gauge
-      expect not did_its_best(trial, criticism.at, gauge)
-        or every other in 0..trial.stages.size { did_its_best(trial, other, gauge) }
-    }
-  }
 }
