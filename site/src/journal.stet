@@ -1,7 +1,7 @@
 // Len's record of what he has tried.
 import json { Json }
 import ./kitchens { Kitchen }
-import ./recipe { Card }
+import ./recipe { Card, can_be_followed }
 import ./trial { try_out }
 
 pub const max_entries = 30
@@ -17,6 +17,15 @@ pub fn Journal.latest_cards(self) -> List<Card> { @entries.first()?.cards else [
 
 // Baking the same cards twice running gives the same loaves, so it's only written down once.
 pub fn Journal.record(edit self, cards: [Card]) {
+  spec earlier = old @entries
+  claim if cards == old @latest_cards() {
+    @entries == earlier
+  } else {
+    @entries.size > 0
+      and @entries[0].cards == cards
+      and @entries[1..] == earlier[..min(earlier.size, 29)]
+  }
+
   if cards == @latest_cards() { return }
 
   marks = Kitchen.all.filter_map(kitchen => mark(cards, kitchen))
@@ -26,6 +35,12 @@ pub fn Journal.record(edit self, cards: [Card]) {
 }
 
 fn mark(cards: [Card], kitchen: Kitchen) -> Mark? {
+  claim (result is not none) == can_be_followed(cards)
+  claim if result is some(given) {
+    given.kitchen == kitchen
+      and given.is_her_loaf == (given.aspects_right == 5 and not given.has_stalled)
+  }
+
   trial = try try_out(cards, kitchen)
   Mark {
     kitchen,

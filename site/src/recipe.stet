@@ -47,6 +47,12 @@ pub data Card { key id: Int, work: Work, ending: Ending }
 pub Card is Json
 
 pub fn Work.portion(self) -> Portion {
+  // Only a Mix card weighs anything out.
+  claim match self {
+    :mix(weighed, _) => result == weighed
+    else => result.flour + result.water + result.salt + result.yeast == 0
+  }
+
   if self is :mix(portion, _) { portion } else { Portion {} }
 }
 

@@ -56,6 +56,17 @@ pub fn Sheet.is_full(self) -> Bool { @cards.size >= max_cards }
 
 // The new card goes after the one with this id, or else last. Returns its id, if there was room.
 pub fn Sheet.add(edit self, kind: Kind, after_id: Int?) -> Int? {
+  claim (result is none) == (old @cards.size >= 16)
+  claim if result is some(id) {
+    id == old @next_id and @next_id > id and any at, card in @cards {
+      card.id == id
+        and kind_of(card.work) == kind
+        and @cards[..at] + @cards[(at + 1)..] == old @cards
+    }
+  } else {
+    self == old self
+  }
+
   if @is_full() { return none }
   at = @cards.find_where(card => card.id == after_id).map(it => it + 1) else @cards.size
   card = Card { id: @next_id, work: @fresh_work(kind), ending: :clock(kind.usual_minutes) }
@@ -76,6 +87,9 @@ fn Sheet.fresh_work(self, kind: Kind) -> Work {
 }
 
 pub fn Sheet.lay_out(edit self, cards: [Card]) {
+  claim @cards == cards
+  claim @next_id >= old @next_id and every card in cards { card.id < @next_id }
+
   @cards = cards
   for card in cards { @next_id = max(@next_id, card.id + 1) }
 }

@@ -43,6 +43,8 @@ pub fn Portion.reweighed(self, ingredient: Ingredient, grams: Grams) -> Portion 
 pub data Bowl { flour: Size = 0, water: Size = 0, salt: Size = 0, yeast: Size = 0 }
 
 pub fn Bowl.grams(self, ingredient: Ingredient) -> Int {
+  claim result == [@flour, @water, @salt, @yeast][Int(ingredient)]
+
   match ingredient {
     :flour => @flour
     :water => @water
