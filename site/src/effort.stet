@@ -81,6 +81,8 @@ fn at_its_best(stage: Stage, gauge: Gauge, kitchen: Kitchen) -> Dough {
       }
     }
 
+    // The times run out within a day, and after that it only goes on while the dough changes.
+    invariant minute <= 24 * 60 or times.is_empty()
     decreases (max(24 * 60 + 1 - minute, 0), dough.change_left(work, kitchen))
 
     if times.any(time => time == minute) or signs.any(sign => shows(dough, sign)) {
@@ -89,7 +91,14 @@ fn at_its_best(stage: Stage, gauge: Gauge, kitchen: Kitchen) -> Dough {
       signs.retain(sign => not shows(dough, sign))
     }
 
+    // So the times that are left are just those that are still to come.
+    prove every time in times { time > minute }
+    prove times.is_empty() == every time in kind_of(work).times() { time <= minute }
+
     next = dough.minute_later(work, kitchen)
+    prove next == during(stage.card, stage.before, kitchen, minute + 1)
+    prove level_at(minute + 1, stage, gauge, kitchen) == measure(next, gauge)
+      and level_at(minute, stage, gauge, kitchen) == measure(dough, gauge)
     if times.is_empty() and gauge.read(next) <= gauge.read(dough) { return best }
     dough = next
     minute += 1
