@@ -50,7 +50,6 @@ pub fn left_undone(stages: [Stage], at: Int, gauge: Gauge, least: Int, kitchen: 
     spec doughs += [dough]
   }
 
-  prove Rerun { doughs }.keeps_the_times_of(stages[at..], kitchen)
   max(gauge.read(dough) - gauge.read(loaf_of(stages)), 0)
 }
 
@@ -96,7 +95,6 @@ fn at_its_best(stage: Stage, gauge: Gauge, kitchen: Kitchen) -> Dough {
     prove times.is_empty() == every time in kind_of(work).times() { time <= minute }
 
     next = dough.minute_later(work, kitchen)
-    prove next == during(stage.card, stage.before, kitchen, minute + 1)
     prove level_at(minute + 1, stage, gauge, kitchen) == measure(next, gauge)
       and level_at(minute, stage, gauge, kitchen) == measure(dough, gauge)
     if times.is_empty() and gauge.read(next) <= gauge.read(dough) { return best }

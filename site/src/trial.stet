@@ -78,12 +78,6 @@ pub fn Trial.criticism_of(self, aspect: Aspect) -> Criticism? {
 pub fn Trial.aspects_right(self) -> Int {
   claim result == Aspect.all.count(aspect => is_as_remembered(loaf_of(@stages), aspect))
 
-  proof count_same(
-    Aspect.all,
-    aspect => @criticism_of(aspect) is none,
-    aspect => is_as_remembered(loaf_of(@stages), aspect),
-  )
-
   Aspect.all.count(aspect => @criticism_of(aspect) is none)
 }
 
@@ -132,7 +126,8 @@ fn culprit(stages: [Stage], fault: Fault, kitchen: Kitchen) -> Int {
 }
 
 // Finds the step that cost the loaf most, looking back as far as the last one that left some of its
-// job undone or spoiled a dough that had enough. Returns none if every step did its best.
+// job undone or spoiled a dough that had enough. A mere pause ranks below any other lapse. Returns
+// none if every step did its best.
 fn costliest_lapse(stages: [Stage], gauge: Gauge, least: Int, kitchen: Kitchen) -> Int? {
   require gauge.read(loaf_of(stages)) < least
   claim if result is some(at) {
@@ -149,29 +144,21 @@ fn costliest_lapse(stages: [Stage], gauge: Gauge, least: Int, kitchen: Kitchen) 
   levels = readings(stages, gauge)
   var worst: Int? = none, worst_rank = (false, 0)
   for at in reverse 0..stages.size {
-    invariant if worst is none {
-      worst_rank == (false, 0) and every later in (at + 1)..levels.size { levels[later] < least }
-    }
-
-    invariant if worst is some(found) {
-      0 <= found < stages.size
-        and (left_undone(stages, found, gauge, least, kitchen) > 0
-          or lost_for_good(levels, found, least))
-    }
-
-    invariant if worst is some(found) { worst_rank.0 != only_paused(stages, found, gauge) }
-    invariant every later in at..stages.size {
-      left_undone(stages, later, gauge, least, kitchen) == 0
-    }
-
+    // Nothing has ended the search yet, and `worst` outranks every step that it has passed.
     invariant is_in_view(stages, at - 1, gauge, least, kitchen)
     invariant if worst is some(found) {
-      at <= found
-        and 0 < worst_rank.1
+      at <= found < stages.size
+        and worst_rank.0 != only_paused(stages, found, gauge)
         and worst_rank.1 == cost_of(stages, found, gauge, least, kitchen)
+        and worst_rank.1 > 0
         and every other in at..stages.size { outranks(stages, found, other, gauge, least, kitchen) }
-    } else {
-      every other in at..stages.size { cost_of(stages, other, gauge, least, kitchen) == 0 }
+    }
+
+    // If there has been no lapse so far, the dough can't have had enough.
+    invariant if worst is none {
+      worst_rank == (false, 0) and every other in at..stages.size {
+        cost_of(stages, other, gauge, least, kitchen) == 0 and levels[other + 1] < least
+      }
     }
 
     undone = left_undone(stages, at, gauge, least, kitchen)

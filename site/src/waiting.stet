@@ -17,7 +17,6 @@ pub fn carry_on(start: Dough, work: Work, kitchen: Kitchen, minutes: Size) -> Do
   var dough = start
   for minute in 0..minutes {
     invariant dough == later(start, work, kitchen, minute)
-    invariant dough.bowl == start.bowl and dough.is_baked == start.is_baked
 
     dough = dough.minute_later(work, kitchen)
   }
