@@ -15,25 +15,36 @@ It's written in Stet, whose pages are experimental. It has only been tried in Ch
 
 ## The rules, and what's proved
 
-The proofs are about calls that return. That the model doesn't panic is only tested, on generated recipes.
+The proofs are about calls that return. It's proved that judging a recipe always ends, but that it doesn't panic is only tested, on generated recipes. The ranges of weights, times and oven dials are checked at run time, as they're typed or read from storage.
 
 **A step that waits for a sign ends when the dough first shows it, or reports that it never will** (waiting.stet, stages.stet). It's proved that the step ends in the first minute that shows the sign, that "never" is reported only if no minute at all would show it, and that the search always ends. There's no time limit: a dough that's left long enough stops changing exactly, and the search runs until then. What each sign means, such as how large "doubled" is, is only tested.
 
 **Ingredient totals are exact in whole grams** (recipe.stet, stages.stet, dough.stet). It's proved that the recipe's totals, and the dough in every kitchen, are the sums of the Mix cards. It's also proved that a loaf and its steam add up to the dough, and that a loaf never gains weight or loses more than its water.
 
-**Every criticism points to a step that contributed to the fault** (trial.stet, blame.stet, effort.stet). A fault is too much or too little of something that can be measured after each step. It's proved that a loaf gets a criticism for each fault that it has and for no other, and that:
+**Every criticism points to a step that contributed to the fault** (trial.stet, fairness.stet). A fault is too much or too little of something that can be measured after each step. It's proved that a loaf gets one criticism for each fault that it has and for no other, and that:
 
 - for too much, the step raised the measure, and no later step took all of that away;
 - for too little, the step *stopped short*, or it *took some away* and no later step raised the measure to enough. Otherwise the measure was short from that step on, and the step either had the job of raising it, or baked a dough for which no step had that job;
-- a card that neither stopped short nor took any away is named for too little only if that's so of every card, or if the kind of step that the measure needs is missing altogether.
+- a card that neither stopped short nor took any away is named for too little only if that's so of every card, or if the kind of step that the measure needs is missing altogether;
+- a Rest of 20 min or less is never named for a weak loaf while any card stopped short, unless there's no Fold and that Rest took the dough from strong enough to weak.
 
 A card *stopped short* if raising the measure was its job, and the loaf would have had more with the card's best ending, while the other steps kept their times. That's the ending, of those on the card, that leaves the measure highest, so a Rest that runs past its peak counts too. For an ingredient, a card stopped short if it could have put more in, and no later card made up the lack. Only a card's own jobs count: a Mix isn't named for the air that a weak dough can't hold.
 
-**Which card is named for too little:** the one that cost the loaf most, by what it left undone or took away, and the later in a tie. Len looks back only as far as the last card that stopped short or, not being a Rest, took from a dough that had enough. If every card did its best, or a kind of step is missing (no Fold for strength, no Shape for the skin, no Rest to rise or to cool in), he names the last card that had the job or brought the measure down from enough, or else the first Bake.
+It's proved that what a card left undone is worked out in just that way (effort.stet, hindsight.stet). The proof counts a sign that comes after the card's longest time only if the measure goes on rising until then. That no other late sign does better, and that the earliest of equally good endings is taken, are only tested.
 
-That choice among the steps that contributed is only tested. So are the working out of whether a card stopped short (effort.stet), the faults' limits, what each one measures, which steps have which job, and when one is missing (faults.stet, gauges.stet). The tests spoil one step of a good recipe at a time, and expect that step to be named. They also change her recipe at random, and try every ending of the card that's named.
+**Which card is named** is proved too (ranking.stet). For too much, it's the one that added most for good. For too little, it's the one that cost most, by what it left undone or took away, except that for strength a Rest of 20 min or less comes last. A tie goes to the later card. Len looks back only as far as the last card that stopped short or, not being a Rest, took from a dough that had enough. If every card did its best, or a kind of step is missing (no Fold for strength, no Shape for the skin, no Rest to rise or to cool in), he names the last card that had the job or brought the measure down from enough, or else the first Bake.
 
-**Also only tested:** that the puzzle can be solved from the clues, that January's times fail in August and the reverse, how the model behaves, and all that the page shows, draws and saves. The model is made up for the game, and hasn't been measured against real bread.
+The claims have their own definitions of each measure, of which cards have which job, and of when a step is missing, and the code is proved to agree with them. A plain model in fairness.tests has its own as well, and drawn recipes are tested against it. All three share the dough model, the endings that a card offers, and the table of faults. That table's measures, limits and order are only tested.
+
+**What Len says follows from the loaf's faults** (trial.stet, journal.stet). It's proved that an aspect has a criticism to show just when it has a fault, that this is one of the criticisms above, and that it's for the aspect's first fault. The score counts the aspects with no fault, and a loaf is hers just when it has no fault and every sign came. That it takes both January and August to win is only tested.
+
+**A recipe is refused only for a true reason** (recipe.stet). It's proved that a recipe is followed just when it begins by mixing flour and water, has a Bake card, and after that only rests or bakes. It's also proved that a card can be added just when there are fewer than 16 (sheet.stet), and that recording a new bake keeps the 29 before it (journal.stet).
+
+**Also only tested:** that the puzzle can be solved from the clues, that January's times fail in August and the reverse, how the model behaves, and all that the page words, shows, draws and saves. The model is made up for the game, and hasn't been measured against real bread.
+
+## An open question
+
+Should a card be named for a loss that later kneading made good? Mix part of the flour for 1 min, rest for 20, fold, knead in the remainder and bake. The loaf can be just as weak with a full first Mix, so that card didn't stop short, and just as weak without the Rest. Yet the Rest is named, as the only card that left the dough weaker than it found it. The second Mix would be a better pointer, but naming it would loosen the rule that a card that did its best isn't named while another took some away. So that rule stands, and trial.tests has the case.
 
 ## Decided here, where the brief is silent
 
@@ -47,6 +58,6 @@ That choice among the steps that contributed is only tested. So are the working 
 
 ## The code
 
-It's all in site/src. The rules have no vars or views: besides those above, they're in weights, kitchens, signs, sheet and journal, and timeline, slice, wording and remarks work out what's shown. The state is in bench and baking, and the rest are views.
+It's all in site/src. The rules have no vars or views: besides those above, they're in weights, kitchens, signs, faults, gauges and blame, and timeline, slice, wording and remarks work out what's shown. Fairness, hindsight and ranking hold only definitions for the claims, and are never built into the page. The state is in bench and baking, and the rest are views.
 
 The page uses Stet's look, sortable, data_table, undo, icons, dialog, menus, tabs, toasts and tooltips. The comparison with Len's memory isn't a data_table, since it's five passages of prose with nothing to sort. It has no shortcuts widget, since its few commands are all buttons in view.

@@ -125,6 +125,18 @@ test "a short Mix is named and not the 20 min Rest after it, however little the 
   expect blamed(:weak, flour_in_two_lots(345)) == 0
 }
 
+// README.md has this as an open question.
+test "a 20 min Rest is named if no other card fell short, though kneading made its loss good" {
+  cards = flour_in_two_lots(335)
+  var fully_mixed = copy cards
+  fully_mixed[0].ending = :clock(20)
+  for other in [cards, fully_mixed, cards.filter(card => card.work is not :rest(_))] {
+    expect tried(other, :august).loaf().strength == 47_000
+  }
+
+  expect blamed(:weak, cards) == 1
+}
+
 test "a short step isn't named if the next one finished its job" {
   var cards = short_mix_with([(:fold, :sign(:resists))])
   cards[2].ending = :clock(1)
