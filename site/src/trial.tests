@@ -125,16 +125,32 @@ test "a short Mix is named and not the 20 min Rest after it, however little the 
   expect blamed(:weak, flour_in_two_lots(345)) == 0
 }
 
-// README.md has this as an open question.
-test "a 20 min Rest is named if no other card fell short, though kneading made its loss good" {
-  cards = flour_in_two_lots(335)
+test "late flour is named, and not a Rest whose loss was made good by kneading it in" {
+  var cards = flour_in_two_lots(335)
+  cards[1].ending = :clock(each(20, 30))
   var fully_mixed = copy cards
   fully_mixed[0].ending = :clock(20)
   for other in [cards, fully_mixed, cards.filter(card => card.work is not :rest(_))] {
     expect tried(other, :august).loaf().strength == 47_000
   }
 
-  expect blamed(:weak, cards) == 1
+  expect blamed(:weak, cards) == 3
+}
+
+test "late flour is named, and not a Fold after it that took no time" {
+  cards = with_extra(flour_in_two_lots(335), 4, :fold, :sign(:resists))
+    .filter(card => card.work is not :rest(_))
+  expect tried(cards, :august).stages[3].minutes == 0 and blamed(:weak, cards) == 2
+}
+
+test "a card isn't named for taking what a later one would have taken anyway" {
+  knead: Work = :mix(Portion {}, :tap)
+  expect blamed(:dense, with_extra(without(5), 5, knead, :clock(5))) == 5
+
+  // The second Shape starts the skin afresh, so it doesn't matter that a Fold undid the first.
+  var reshaped = with_extra(her_way, 5, :fold, :clock(1))
+  reshaped = with_extra(reshaped, 6, :shape, :clock(2))
+  expect blamed(:sprawling, with_extra(reshaped, 7, knead, :clock(5))) == 7
 }
 
 test "a short step isn't named if the next one finished its job" {
