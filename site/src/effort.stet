@@ -3,8 +3,8 @@ import ./dough { Dough }
 import ./fairness { measure }
 import ./gauges { Gauge }
 import ./hindsight {
-  Rerun, could_have_left, is_an_ending, is_its_best, is_the_gain, is_the_lack, is_yet_to_show,
-  level_at,
+  Rerun, could_have_left, is_an_ending, is_its_best, is_the_gain, is_the_gain_from, is_the_lack,
+  is_yet_to_show, level_at,
 }
 import ./kitchens { Kitchen }
 import ./recipe { Minutes, Sign }
@@ -36,21 +36,29 @@ pub fn left_undone(stages: [Stage], at: Int, gauge: Gauge, least: Int, kitchen: 
     return max(least - highest, 0)
   }
 
-  var dough = at_its_best(stage, gauge, kitchen)
-  spec at_best = dough
-  if gauge.read(dough) == gauge.read(stage.after) { return 0 }
+  best = at_its_best(stage, gauge, kitchen)
+  if gauge.read(best) == gauge.read(stage.after) { return 0 }
 
   // A later step may have finished the job or wiped it out, and then nothing was lost here.
+  max(gain_from(best, stages, at, gauge, kitchen), 0)
+}
+
+// How much more the loaf would have had, if this step had left another dough.
+pub fn gain_from(other: Dough, stages: [Stage], at: Int, gauge: Gauge, kitchen: Kitchen) -> Int {
+  require 0 <= at < stages.size
+  claim is_the_gain_from(result, other, stages, at, gauge, kitchen)
+
+  var dough = other
   spec var doughs: [Dough] = [dough]
   for done, next in stages[(at + 1)..] {
-    invariant doughs.size == done + 1 and doughs[0] == at_best and doughs[done] == dough
+    invariant doughs.size == done + 1 and doughs[0] == other and doughs[done] == dough
     invariant Rerun { doughs }.keeps_the_times_of(stages[at..=(at + done)], kitchen)
 
     dough = carry_on(dough.begin(next.card.work, kitchen), next.card.work, kitchen, next.minutes)
     spec doughs += [dough]
   }
 
-  max(gauge.read(dough) - gauge.read(loaf_of(stages)), 0)
+  gauge.read(dough) - gauge.read(loaf_of(stages))
 }
 
 // The dough at whichever of its card's endings leaves the gauge highest. One pass tries them all,

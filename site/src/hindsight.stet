@@ -42,10 +42,23 @@ pub spec fn is_the_gain(
     rerun.keeps_the_times_of(stages[at..], kitchen)
       and rerun.doughs[0] != stages[at].after
       and is_its_best(rerun.doughs[0], stages[at], gauge, kitchen)
-      and gain == max(
-        measure(rerun.doughs[rerun.doughs.size - 1], gauge) - measure(loaf_of(stages), gauge),
-        0,
-      )
+      and gain == max(rerun.gain_over(stages, gauge), 0)
+  }
+}
+
+// It's how much more the loaf would have had, if the step had left this dough.
+pub spec fn is_the_gain_from(
+  gain: Int,
+  dough: Dough,
+  stages: [Stage],
+  at: Int,
+  gauge: Gauge,
+  kitchen: Kitchen,
+) -> Bool {
+  0 <= at < stages.size and any rerun: Rerun {
+    rerun.keeps_the_times_of(stages[at..], kitchen)
+      and rerun.doughs[0] == dough
+      and gain == rerun.gain_over(stages, gauge)
   }
 }
 
@@ -56,6 +69,10 @@ pub spec fn Rerun.keeps_the_times_of(self, steps: [Stage], kitchen: Kitchen) -> 
   @doughs.size == steps.size and every at in 1..steps.size {
     @doughs[at] == during(steps[at].card, @doughs[at - 1], kitchen, steps[at].minutes)
   }
+}
+
+spec fn Rerun.gain_over(self, stages: [Stage], gauge: Gauge) -> Int {
+  measure(@doughs.last() else Dough {}, gauge) - measure(loaf_of(stages), gauge)
 }
 
 // The step could have left this dough, and no ending in reach leaves the gauge any higher.
