@@ -2,7 +2,7 @@
 // its own, so that a slip in either fails a proof. Don't merge them, however alike they look.
 import ./blame { left_short, lost_for_good, rose_for_good }
 import ./dough { Dough }
-import ./effort { left_undone }
+import ./effort { gain_from, left_undone }
 import ./faults { Fault }
 import ./gauges { Gauge }
 import ./kitchens { Kitchen }
@@ -79,6 +79,37 @@ pub spec fn fell_short(
   0 <= at < stages.size
     and (left_undone(stages, at, gauge, least, kitchen) > 0
       or levels(stages, gauge)[at + 1] < levels(stages, gauge)[at])
+}
+
+// The player is never sent to a card that did the loaf no harm, while another card did some. The
+// exception is again a kind of step that's missing altogether.
+pub spec fn is_no_scapegoat(stages: [Stage], at: Int, fault: Fault, kitchen: Kitchen) -> Bool {
+  opaque
+
+  :at_least(least) = fault.limit else return true
+  did_harm(stages, at, fault.gauge, least, kitchen)
+    or misses_a_kind_of_step(stages, fault.gauge)
+    or every other in 0..stages.size { not did_harm(stages, other, fault.gauge, least, kitchen) }
+}
+
+// The step stopped short, undid a Fold, or took what the loaf would have had without it.
+pub spec fn did_harm(stages: [Stage], at: Int, gauge: Gauge, least: Int, kitchen: Kitchen) -> Bool {
+  0 <= at < stages.size
+    and (left_undone(stages, at, gauge, least, kitchen) > 0
+      or undid_a_fold(stages, at, gauge, least)
+      or (lost_for_good(levels(stages, gauge), at, least)
+        and gain_from(stages[at].before, stages, at, gauge, kitchen) > 0))
+}
+
+// Flour that goes in after a Fold thins out its strength, even if the same card then kneads the
+// dough to more than it had. That counts if the dough is weak from then on.
+pub spec fn undid_a_fold(stages: [Stage], at: Int, gauge: Gauge, least: Int) -> Bool {
+  0 <= at < stages.size
+    and gauge is :strength
+    and stages[at].card.work is :mix(portion, _)
+    and portion.flour > 0
+    and left_short(levels(stages, gauge), at, least)
+    and any earlier in 0..at { stages[earlier].card.work is :fold }
 }
 
 // What's measured in the empty bowl, and then after each step.

@@ -3,8 +3,8 @@ import ./blame { fell_for_good, largest_lasting_rise, last_missed_chance, lost_f
 import ./dough { Dough }
 import ./effort { left_undone }
 import ./fairness {
-  contributed, fell_short, has_fault, is_a_bystander, is_fair, is_in_order, jobs_agree,
-  missing_steps_agree, only_paused,
+  contributed, fell_short, has_fault, is_a_bystander, is_fair, is_in_order, is_no_scapegoat,
+  jobs_agree, missing_steps_agree, only_paused,
 }
 import ./faults { Aspect, Fault, faults_in }
 import ./gauges { Gauge }
@@ -29,6 +29,9 @@ pub type Trial {
       and contributed(@stages, criticism.at, criticism.fault, @kitchen)
   }
   claim every criticism in @criticisms { is_fair(@stages, criticism.at, criticism.fault, @kitchen) }
+  claim every criticism in @criticisms {
+    is_no_scapegoat(@stages, criticism.at, criticism.fault, @kitchen)
+  }
   claim every criticism in @criticisms {
     is_most_to_blame(@stages, criticism.at, criticism.fault, @kitchen)
   }
@@ -110,6 +113,7 @@ fn culprit(stages: [Stage], fault: Fault, kitchen: Kitchen) -> Int {
   proved require is_in_order(stages)
   claim contributed(stages, result, fault, kitchen)
   claim is_fair(stages, result, fault, kitchen)
+  claim is_no_scapegoat(stages, result, fault, kitchen)
   claim is_most_to_blame(stages, result, fault, kitchen)
 
   levels = readings(stages, fault.gauge)
