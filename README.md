@@ -26,13 +26,16 @@ The proofs are about calls that return. It's proved that judging a recipe always
 - for too much, the step raised the measure, and no later step took all of that away;
 - for too little, the step *stopped short*, or it *took some away* and no later step raised the measure to enough. Otherwise the measure was short from that step on, and the step either had the job of raising it, or baked a dough for which no step had that job;
 - a card that neither stopped short nor took any away is named for too little only if that's so of every card, or if the kind of step that the measure needs is missing altogether;
+- unless such a step is missing, a card that *did no harm* is never named for too little while another did some;
 - a Rest of 20 min or less is never named for a weak loaf while any card stopped short, unless there's no Fold and that Rest took the dough from strong enough to weak.
 
 A card *stopped short* if raising the measure was its job, and the loaf would have had more with the card's best ending, while the other steps kept their times. That's the ending, of those on the card, that leaves the measure highest, so a Rest that runs past its peak counts too. For an ingredient, a card stopped short if it could have put more in, and no later card made up the lack. Only a card's own jobs count: a Mix isn't named for the air that a weak dough can't hold.
 
+A card *did harm* if it stopped short, or if it took some away for good and the loaf would have had more without it, again with the others keeping their times. Flour that goes in after a Fold counts as taking strength away and as doing harm, if the dough is weak from then on, even where kneading it in hides the loss.
+
 It's proved that what a card left undone is worked out in just that way (effort.stet, hindsight.stet). The proof counts a sign that comes after the card's longest time only if the measure goes on rising until then. That no other late sign does better, and that the earliest of equally good endings is taken, are only tested.
 
-**Which card is named** is proved too (ranking.stet). For too much, it's the one that added most for good. For too little, it's the one that cost most, by what it left undone or took away, except that for strength a Rest of 20 min or less comes last. A tie goes to the later card. Len looks back only as far as the last card that stopped short or, not being a Rest, took from a dough that had enough. If every card did its best, or a kind of step is missing (no Fold for strength, no Shape for the skin, no Rest to rise or to cool in), he names the last card that had the job or brought the measure down from enough, or else the first Bake.
+**Which card is named** is proved too (ranking.stet). For too much, it's the one that added most for good. For too little, cards that did harm come first. Of those, it's the one that cost most, by what it left undone or took away, except that for strength a Rest of 20 min or less comes last. A tie goes to the later card. Len looks back only as far as the last card that stopped short or, not being a Rest, did harm to a dough that had enough. If every card did its best, or a kind of step is missing (no Fold for strength, no Shape for the skin, no Rest to rise or to cool in), he names the last card that had the job or brought the measure down from enough, or else the first Bake.
 
 The claims have their own definitions of each measure, of which cards have which job, and of when a step is missing, and the code is proved to agree with them. A plain model in fairness.tests has its own as well, and drawn recipes are tested against it. All three share the dough model, the endings that a card offers, and the table of faults. That table's measures, limits and order are only tested.
 
@@ -41,10 +44,6 @@ The claims have their own definitions of each measure, of which cards have which
 **A recipe is refused only for a true reason** (recipe.stet). It's proved that a recipe is followed just when it begins by mixing flour and water, has a Bake card, and after that only rests or bakes. It's also proved that a card can be added just when there are fewer than 16 (sheet.stet), and that recording a new bake keeps the 29 before it (journal.stet).
 
 **Also only tested:** that the puzzle can be solved from the clues, that January's times fail in August and the reverse, how the model behaves, and all that the page words, shows, draws and saves. The model is made up for the game, and hasn't been measured against real bread.
-
-## An open question
-
-Should a card be named for a loss that later kneading made good? Mix part of the flour for 1 min, rest for 20, fold, knead in the remainder and bake. The loaf can be just as weak with a full first Mix, so that card didn't stop short, and just as weak without the Rest. Yet the Rest is named, as the only card that left the dough weaker than it found it. The second Mix would be a better pointer, but naming it would loosen the rule that a card that did its best isn't named while another took some away. So that rule stands, and trial.tests has the case.
 
 ## Decided here, where the brief is silent
 

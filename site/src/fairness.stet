@@ -78,7 +78,8 @@ pub spec fn fell_short(
 ) -> Bool {
   0 <= at < stages.size
     and (left_undone(stages, at, gauge, least, kitchen) > 0
-      or levels(stages, gauge)[at + 1] < levels(stages, gauge)[at])
+      or levels(stages, gauge)[at + 1] < levels(stages, gauge)[at]
+      or undid_a_fold(stages, at, gauge, least))
 }
 
 // The player is never sent to a card that did the loaf no harm, while another card did some. The

@@ -131,8 +131,15 @@ fn plainly_undone(trial: Trial, at: Int, gauge: Gauge, least: Int) -> Int {
   earlier = trial.stages[..at].map(it => it.card)
   tries = endings_offered(stage.card)
     .map(ending => follow(earlier + [Card { ..stage.card, ending }], kitchen)[at])
-  var dough = tries.sorted_by(it => (-reading(gauge, it.after), it.minutes))[0].after
-  if reading(gauge, dough) <= reading(gauge, stage.after) { return 0 }
+  best = tries.sorted_by(it => (-reading(gauge, it.after), it.minutes))[0].after
+  if reading(gauge, best) <= reading(gauge, stage.after) { return 0 }
+  plain_gain(trial, at, gauge, best)
+}
+
+// What the loaf gains if the step leaves this dough, and the later ones keep their times.
+fn plain_gain(trial: Trial, at: Int, gauge: Gauge, other: Dough) -> Int {
+  kitchen = trial.kitchen
+  var dough = other
   for next in trial.stages[(at + 1)..] {
     dough = carry_on(dough.begin(next.card.work, kitchen), next.card.work, kitchen, next.minutes)
   }
@@ -153,18 +160,27 @@ fn is_missing_a_step(trial: Trial, gauge: Gauge) -> Bool {
 
 fn named_for_too_little(trial: Trial, gauge: Gauge, least: Int) -> Int {
   steps = trial.stages.map(it => (reading(gauge, it.before), reading(gauge, it.after)))
-  var lapses = List<(Bool, Int, Int)>()
+  var lapses = List<(Bool, Bool, Int, Int)>()
   for at, (before, after) in reverse steps {
     is_rest = trial.stages[at].card.work is :rest(_)
     is_brief = gauge == :strength and is_rest and trial.stages[at].minutes <= 20
     was_made_up = steps[(at + 1)..].any(((from, to)) => to > from and to >= least)
     taken = if was_made_up { 0 } else { max(before - after, 0) }
     undone = plainly_undone(trial, at, gauge, least)
-    if undone + taken > 0 { lapses.push((not is_brief, max(undone, taken), at)) }
-    if undone > 0 or (taken > 0 and before >= least and not is_rest) { break }
+    is_floured_late = gauge == :strength
+      and trial.stages[at].after.bowl.flour > trial.stages[at].before.bowl.flour
+      and trial.stages[..at].any(it => it.card.work is :fold)
+      and steps[at..].all(((_, to)) => to < least)
+    is_better_without = plain_gain(trial, at, gauge, trial.stages[at].before) > 0
+    is_harmful = undone > 0 or is_floured_late or (taken > 0 and is_better_without)
+    if is_harmful or taken > 0 {
+      lapses.push((is_harmful, not is_brief, max(undone, taken), at))
+    }
+
+    if undone > 0 or (is_harmful and before >= least and not is_rest) { break }
   }
 
-  if not is_missing_a_step(trial, gauge) and lapses.max() is some(worst) { return worst.2 }
+  if not is_missing_a_step(trial, gauge) and lapses.max() is some(worst) { return worst.3 }
   for at, (before, _) in reverse steps {
     if is_its_job(trial, at, gauge) or before >= least { return at }
   }

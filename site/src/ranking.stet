@@ -1,7 +1,7 @@
 // Which card is named, of those that contributed. This is the rule that trial.stet is held to.
 import ./blame { lost_for_good, rose_the_most }
 import ./effort { left_undone }
-import ./fairness { fell_short, has_the_job, levels, misses_a_kind_of_step, only_paused }
+import ./fairness { did_harm, fell_short, has_the_job, levels, misses_a_kind_of_step, only_paused }
 import ./faults { Fault }
 import ./gauges { Gauge }
 import ./kitchens { Kitchen }
@@ -37,8 +37,8 @@ spec fn had_a_chance(stages: [Stage], at: Int, gauge: Gauge, least: Int) -> Bool
   0 <= at < stages.size and (has_the_job(stages, at, gauge) or levels(stages, gauge)[at] >= least)
 }
 
-// Of the lapses that Len looks back at, a brief Rest comes last. Otherwise the costliest is named,
-// and the later in a tie.
+// Of the lapses that Len looks back at, those that did harm come first, and in each group a brief
+// Rest comes last. Otherwise the costliest is named, and the later in a tie.
 pub spec fn cost_the_most(
   stages: [Stage],
   at: Int,
@@ -46,13 +46,17 @@ pub spec fn cost_the_most(
   least: Int,
   kitchen: Kitchen,
 ) -> Bool {
-  cost_of(stages, at, gauge, least, kitchen) > 0
+  is_a_lapse(stages, at, gauge, least, kitchen)
     and is_in_view(stages, at, gauge, least, kitchen)
     and every other in 0..stages.size {
       if is_in_view(stages, other, gauge, least, kitchen) {
         outranks(stages, at, other, gauge, least, kitchen)
       }
     }
+}
+
+pub spec fn is_a_lapse(stages: [Stage], at: Int, gauge: Gauge, least: Int, kitchen: Kitchen) -> Bool {
+  did_harm(stages, at, gauge, least, kitchen) or lost_for_good(levels(stages, gauge), at, least)
 }
 
 pub spec fn outranks(
@@ -63,13 +67,14 @@ pub spec fn outranks(
   least: Int,
   kitchen: Kitchen,
 ) -> Bool {
-  others_cost = cost_of(stages, other, gauge, least, kitchen)
-  if others_cost == 0 { return true }
+  if not is_a_lapse(stages, other, gauge, least, kitchen) { return true }
+  is_harmful = did_harm(stages, at, gauge, least, kitchen)
+  if is_harmful != did_harm(stages, other, gauge, least, kitchen) { return is_harmful }
   if only_paused(stages, at, gauge) != only_paused(stages, other, gauge) {
     return only_paused(stages, other, gauge)
   }
 
-  lead = cost_of(stages, at, gauge, least, kitchen) - others_cost
+  lead = cost_of(stages, at, gauge, least, kitchen) - cost_of(stages, other, gauge, least, kitchen)
   lead > 0 or (lead == 0 and other <= at)
 }
 
@@ -81,7 +86,7 @@ pub spec fn cost_of(stages: [Stage], at: Int, gauge: Gauge, least: Int, kitchen:
   max(undone, levels(stages, gauge)[at] - levels(stages, gauge)[at + 1])
 }
 
-// No later step stopped short or, not being a Rest, took for good from a dough that had enough.
+// No later step stopped short or, not being a Rest, did harm to a dough that had enough.
 pub spec fn is_in_view(
   stages: [Stage],
   at: Int,
@@ -94,7 +99,7 @@ pub spec fn is_in_view(
       left_undone(stages, later, gauge, least, kitchen) == 0
         and (stage.card.work is :rest(_)
           or levels(stages, gauge)[later] < least
-          or not lost_for_good(levels(stages, gauge), later, least))
+          or not did_harm(stages, later, gauge, least, kitchen))
     }
   }
 }
