@@ -2,6 +2,7 @@ import json
 import test_tabs { BrowserTab, css, open_tab }
 import ./recipe { Card, Ending, Work, her_way, numbered }
 import ./sheet { Sheet }
+import ./weights { Portion }
 
 pub fn open_with(cards: [Card]) -> BrowserTab {
   tab = open_tab("/")
@@ -24,6 +25,17 @@ pub fn her_way_but(at: Int, ending: Ending) -> List<Card> {
 pub fn short_mix_with(after_fold: [(Work, Ending)]) -> List<Card> {
   steps = her_way_but(0, :sign(:blended)).map(card => (card.work, card.ending))
   numbered(steps[..3] + after_fold + steps[3..])
+}
+
+// A Mix of one minute, with the rest of her flour and water kneaded in after the Fold, and no rise.
+pub fn flour_in_two_lots(first_lot: Int) -> List<Card> {
+  numbered([
+    (:mix(Portion { flour: first_lot, water: 250, salt: 10, yeast: 4 }, :warm), :clock(1)),
+    (:rest(:counter), :clock(20)),
+    (:fold, :sign(:resists)),
+    (:mix(Portion { flour: 500 - first_lot, water: 110 }, :warm), :clock(10)),
+    (:bake(230, true), :clock(25)),
+  ])
 }
 
 // A number in a drawing, to one decimal place.

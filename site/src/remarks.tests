@@ -1,4 +1,4 @@
-import ./helpers { her_way_but, short_mix_with }
+import ./helpers { flour_in_two_lots, her_way_but, short_mix_with }
 import ./recipe { Card, first_guess, her_way }
 import ./trial { try_out }
 import ./weights { Portion }
@@ -54,4 +54,25 @@ test "a heavy loaf is explained by a short rise, or by the handling that knocked
   barely_risen = [her_way[0], her_way[2], Card { ..her_way[1], ending: :clock(10) }]
   expect said_of_holes(barely_risen + [mix_card(Portion {})] + her_way[6..])
     == "{knocked} Step 4 took a little off its size, leaving it at 1.0×."
+}
+
+test "a Mix that kneaded its late flour fully isn't said to have stopped short" {
+  expect said_of_holes(flour_in_two_lots(335))
+    == "The walls between the bubbles were weak. Flour that goes in late thins out the dough’s strength. Step 4 left its strength at 47."
+}
+
+test "a Rest that went on past its peak isn't explained as one that was too short" {
+  var cards = her_way[..4] + her_way[2..4] + her_way[6..]
+  (cards[3].ending, cards[5].ending) = (:clock(1440), :clock(1440))
+  cards[0].work = :mix(Portion { flour: 500, water: 360, salt: 10, yeast: 1 }, :warm)
+  expect said_of_holes(cards)
+    == "It was left past its peak, when gas leaks out faster than the yeast can make it. Step 6 left its size at 1.4×."
+}
+
+test "a second Bake isn't credited with the heat that the middle only had in the first" {
+  cards = her_way[..7] + [her_way[8], Card { ..her_way[7], ending: :clock(5) }]
+  trial = try_out(cards, :january) else panic("these cards can be followed")
+  expect trial.criticism_of(:crumb) == Criticism { fault: :gummy, at: 8 }
+  expect trial.loaf().warmth / degree == 45
+  expect evidence(:gummy, trial.stages[8]) == "got the middle no hotter than 45 °C."
 }

@@ -1,4 +1,4 @@
-import ./helpers { short_mix_with }
+import ./helpers { flour_in_two_lots, short_mix_with }
 import ./recipe { Ending, Water, Work, first_guess, her_way, numbered }
 import ./weights { Portion }
 
@@ -29,17 +29,6 @@ fn without(at: Int) -> List<Card> { her_way.filter(card => card.id != at + 1) }
 fn with_extra(take cards: List<Card>, at: Int, work: Work, ending: Ending) -> List<Card> {
   cards.insert(at, Card { id: cards.size + 1, work, ending })
   cards
-}
-
-// A Mix of one minute, with the rest of her flour and water kneaded in after the Fold, and no rise.
-fn flour_in_two_lots(first_lot: Int) -> List<Card> {
-  numbered([
-    (:mix(Portion { ..hers, flour: first_lot, water: 250 }, :warm), :clock(1)),
-    (:rest(:counter), :clock(20)),
-    (:fold, :sign(:resists)),
-    (:mix(Portion { flour: 500 - first_lot, water: 110 }, :warm), :clock(10)),
-    (:bake(230, true), :clock(25)),
-  ])
 }
 
 // The position of the step that Len blames, provided that this fault is one that he mentions.
