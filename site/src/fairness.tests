@@ -1,8 +1,8 @@
 // Blame on drawn recipes. These tests take their own readings and tell jobs from the cards, so they
 // share nothing with the code that they judge but the dough and the table of faults.
 import random
-import ./helpers { her_way_but }
-import ./recipe { Ending, Place, her_way }
+import ./helpers { endings_offered, her_way_but }
+import ./recipe { Place, her_way }
 import ./sheet { Kind, Sheet, kind_of }
 import ./stages { loaf_of }
 import ./trial { Criticism, Trial, try_out }
@@ -57,11 +57,6 @@ fn is_its_job(trial: Trial, at: Int, gauge: Gauge) -> Bool {
     :rest(_) => gauge is :coolness
     :bake(_, _) => gauge is :peak_warmth | :color | :coolness
   }
-}
-
-fn endings_offered(card: Card) -> List<Ending> {
-  kind = kind_of(card.work)
-  kind.signs().map(sign => Ending.sign(sign)) + kind.times().map(time => Ending.clock(time))
 }
 
 // Does as a player would, and tries every ending on a card whose job it was.

@@ -1,7 +1,7 @@
 import json
 import test_tabs { BrowserTab, css, open_tab }
 import ./recipe { Card, Ending, Work, her_way, numbered }
-import ./sheet { Sheet }
+import ./sheet { Sheet, kind_of }
 import ./weights { Portion }
 
 pub fn open_with(cards: [Card]) -> BrowserTab {
@@ -36,6 +36,11 @@ pub fn flour_in_two_lots(first_lot: Int) -> List<Card> {
     (:mix(Portion { flour: 500 - first_lot, water: 110 }, :warm), :clock(10)),
     (:bake(230, true), :clock(25)),
   ])
+}
+
+pub fn endings_offered(card: Card) -> List<Ending> {
+  kind = kind_of(card.work)
+  kind.signs().map(sign => Ending.sign(sign)) + kind.times().map(time => Ending.clock(time))
 }
 
 // A number in a drawing, to one decimal place.

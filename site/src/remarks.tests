@@ -1,5 +1,8 @@
-import ./helpers { flour_in_two_lots, her_way_but, short_mix_with }
+import random
+import ./helpers { endings_offered, flour_in_two_lots, her_way_but, short_mix_with }
+import ./kitchens { Kitchen }
 import ./recipe { Card, first_guess, her_way }
+import ./stages { follow }
 import ./trial { try_out }
 import ./weights { Portion }
 
@@ -75,4 +78,50 @@ test "a second Bake isn't credited with the heat that the middle only had in the
   expect trial.criticism_of(:crumb) == Criticism { fault: :gummy, at: 8 }
   expect trial.loaf().warmth / degree == 45
   expect evidence(:gummy, trial.stages[8]) == "got the middle no hotter than 45 °C."
+}
+
+// Her cards, with little yeast, a second lot of flour and water somewhere, and a Rest between the
+// Bakes. Any but the first may be left out, or have another ending.
+fn roundabout(edit rng: random.Rng) -> List<Card> {
+  (flour, water) = (50 * rng.below(6), 50 * rng.below(4))
+  first_lot = Portion { flour: 500 - flour, water: 360 - water, salt: 10, yeast: 1 + rng.below(2) }
+  var cards = [mix_card(first_lot)] + her_way[1..7] + [her_way[8]] + her_way[7..]
+  cards.insert(1 + rng.below(6), mix_card(Portion { flour, water }))
+  for _ in 0..rng.below(5) { cards.remove(1 + rng.below(cards.size - 1)) }
+  for edit card in cards {
+    endings = endings_offered(card)
+    if rng.below(2) == 0 { card.ending = endings[rng.below(endings.size)] }
+  }
+
+  cards
+}
+
+test "whatever Len says of a card, trying its other endings bears it out" (
+  seed: u32,
+  kitchen: Kitchen,
+) {
+  var rng = random.new(seed)
+  for _ in 0..10 {
+    cards = roundabout(edit rng)
+    trial = try_out(cards, kitchen) else continue
+    for aspect in Aspect.all {
+      Criticism { fault, at } = trial.criticism_of(aspect) else continue
+      named = trial.stages[at]
+      said = "{finding(trial, aspect).1} {evidence(fault, named)}"
+      better = endings_offered(named.card)
+        .map(ending => follow(cards[..at] + [Card { ..named.card, ending }], kitchen)[at])
+        .filter(other => fault.gauge.read(other.after) > fault.gauge.read(named.after))
+      if said.contains("mixing stopped") { expect better.any(it => it.minutes > named.minutes) }
+      if said.contains("goes in late") { expect at > 0 and named.card.work.portion().flour > 0 }
+      if said.contains("never folded") { expect not cards.any(card => card.work is :fold) }
+      if said.contains("loses strength") { expect named.after.strength < named.before.strength }
+      if said.contains("knocked air") { expect named.after.air < named.before.air }
+      if said.contains("past its peak") { expect better.all(it => it.minutes < named.minutes) }
+      if said.contains("hadn’t filled") or said.contains("hardly risen") {
+        expect better.all(it => it.minutes > named.minutes)
+      }
+
+      if said.contains("the middle") { expect said.ends_with(" {named.after.warmth / degree} °C.") }
+    }
+  }
 }
