@@ -1,8 +1,11 @@
 // What Len remembers, what he says of each loaf, and why it came out that way.
 import ./dough { Dough, degree, percent }
+import ./effort { left_undone }
 import ./faults { Aspect, Fault }
 import ./gauges { Gauge }
+import ./kitchens { Kitchen }
 import ./stages { Stage }
+import ./timeline { frames_of }
 import ./trial { Criticism, Trial }
 import ./wording { bakers_percent, times_its_size }
 
@@ -24,28 +27,47 @@ pub table recollection(aspect: Aspect) -> Str {
 
 // Returns a headline, and then the explanation.
 pub fn finding(trial: Trial, aspect: Aspect) -> (Text, Text) {
-  (headline, explanation) = if trial.criticism_of(aspect) is some(it) {
-    (complaint(it.fault).0, explain(it, trial.stages))
-  } else {
-    praise(aspect)
-  }
-
+  if trial.criticism_of(aspect) is some(it) { return (complaint(it.fault).0, explain(it, trial)) }
+  (headline, explanation) = praise(aspect)
   (headline, explanation)
 }
 
 // Some faults come about in several ways, and the explanation has to suit the card that's named.
-fn explain(criticism: Criticism, stages: [Stage]) -> Str {
-  stage = stages[criticism.at]
+fn explain(criticism: Criticism, trial: Trial) -> Text {
+  stage = trial.stages[criticism.at]
   match (criticism.fault, stage.card.work) {
-    (:weak, :mix(_, _)) if stage.after.strength < stage.before.strength => "The walls between the bubbles were weak. Flour that goes in late thins out the dough’s strength."
-    (:weak, :mix(_, _)) if Gauge.strength.lacks_its_step(stages) => "The walls between the bubbles were weak. Wet dough needs full mixing and then folding, and this was never folded."
-    (:weak, :mix(_, _)) => "The walls between the bubbles were weak. The mixing stopped before it had built the strength that it could."
+    (:weak, :mix(_, _)) =>
+      "The walls between the bubbles were weak. {explain_mixing(criticism, trial)}"
     (:weak, :rest(_)) =>
       "The walls between the bubbles were weak. Dough loses strength all the while that it rests."
     (:squat | :dense, :mix(_, _) | :fold | :shape) =>
       "Handling knocked air out of it, and it didn’t rise enough again before the oven."
+    (:squat | :dense, :rest(_)) if passed_its_peak(stage, trial.kitchen) =>
+      "It was left past its peak, when gas leaks out faster than the yeast can make it."
     else => complaint(criticism.fault).1
   }
+}
+
+fn explain_mixing(criticism: Criticism, trial: Trial) -> Str {
+  :at_least(least) = criticism.fault.limit else panic("a weak loaf has too little strength")
+  stage = trial.stages[criticism.at]
+  if stage.after.strength >= stage.before.strength {
+    if Gauge.strength.lacks_its_step(trial.stages) {
+      return "Wet dough needs full mixing and then folding, and this was never folded."
+    }
+
+    if left_undone(trial.stages, criticism.at, :strength, least, trial.kitchen) > 0 {
+      return "The mixing stopped before it had built the strength that it could."
+    }
+  }
+
+  "Flour that goes in late thins out the dough’s strength."
+}
+
+// The chart shows that the dough sank during this step, and it isn't about to rise again.
+fn passed_its_peak(stage: Stage, kitchen: Kitchen) -> Bool {
+  frames_of([stage], kitchen).any(frame => frame.dough.air > stage.after.air)
+    and stage.after.minute_later(stage.card.work, kitchen).air <= stage.after.air
 }
 
 table praise(aspect: Aspect) -> (Str, Str) {
@@ -94,6 +116,9 @@ pub fn evidence(fault: Fault, stage: Stage) -> Text {
   match fault.limit {
     _ if stage.before.bowl.flour == 0 => "left {noun} at {after}."
     :at_most(_) => "took {noun} from {before} to {after}."
+    // The middle cooled after an earlier Bake, and this one didn't get it as hot again.
+    :at_least(_) if gauge == :peak_warmth and stage.after.warmth < stage.after.peak_warmth =>
+      "got {noun} no hotter than {stage.after.warmth / degree} °C."
     :at_least(_) if gauge.is_job_of(stage) => "left {noun} at {after}."
     :at_least(_) if gauge.read(stage.after) < gauge.read(stage.before) => if before == after {
       "took a little off {noun}, leaving it at {after}."
