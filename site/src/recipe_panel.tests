@@ -1,4 +1,7 @@
+import json
 import test_tabs { BrowserTab, css, open_tab, role }
+import ./recipe { her_way }
+import ./sheet { Sheet }
 
 with test_tabs
 
@@ -76,4 +79,21 @@ test "Undo can't erase what was done in another tab" {
   first.click("Remove step 2")
   second.click("Add a Rest card")
   expect kinds(first) == "Mix Shape Rest Bake Rest" and first.is_disabled("Undo")
+}
+
+test "a tab that slept through another's changes doesn't write its old cards over them" {
+  tab = open_tab("/")
+  for _ in 0..2 { tab.click("Remove step 2") }
+  tab.click("Undo")
+  tab.store(:local, "recipe", json.encode(Sheet { cards: her_way, next_id: 10 }), is_heard: false)
+  (button, left) = each(
+    ("Add a Rest card", "Mix Rest Fold Rest Shape Rest Bake Bake Rest Rest"),
+    ("Remove step 1", "Rest Fold Rest Shape Rest Bake Bake Rest"),
+    ("End step 1 by a sign", "Mix Rest Fold Rest Shape Rest Bake Bake Rest"),
+    ("Undo", "Mix Rest Fold Rest Shape Rest Bake Bake Rest"),
+    ("Redo", "Mix Rest Fold Rest Shape Rest Bake Bake Rest"),
+  )
+  tab.click(button)
+  tab.reload()
+  expect kinds(tab) == left
 }
