@@ -15,8 +15,14 @@ pub live cards = @laid_out.cards
 pub live can_undo = @history.can_undo()
 pub live can_redo = @history.can_redo()
 
+// A tab that was frozen may have missed another's changes, and mustn't save over them.
+fn newest() -> Sheet {
+  @saved.read_again()
+  @laid_out
+}
+
 fn change(make_change: fn(edit Sheet)) {
-  var changed = copy @laid_out
+  var changed = newest()
   make_change(edit changed)
   if changed == @laid_out { return }
   @history.record(@cards)
@@ -38,11 +44,11 @@ pub fn move(drop: sortable.Move<Int>) { change(it => drop.apply(edit it.cards, c
 pub fn lay_out(earlier: [Card]) { change(it => it.lay_out(earlier)) }
 
 pub fn step_back() {
-  var restored = copy @laid_out
+  var restored = newest()
   if @history.undo(edit restored.cards) { @saved.set(restored) }
 }
 
 pub fn step_forward() {
-  var restored = copy @laid_out
+  var restored = newest()
   if @history.redo(edit restored.cards) { @saved.set(restored) }
 }

@@ -97,3 +97,14 @@ test "a tab that slept through another's changes doesn't write its old cards ove
   tab.reload()
   expect kinds(tab) == left
 }
+
+test "while storage is full, changes still add up, and they're all saved once there's room" {
+  tab = open_tab("/")
+  tab.set_storage_full(true)
+  for _ in 0..2 { tab.click("Remove step 2") }
+  expect tab.has_text(role(:alert), "couldn't be saved")
+  tab.set_storage_full(false)
+  tab.click("Add a Rest card")
+  tab.reload()
+  expect kinds(tab) == "Mix Rest Bake Rest"
+}
