@@ -108,3 +108,16 @@ test "while storage is full, changes still add up, and they're all saved once th
   tab.reload()
   expect kinds(tab) == "Mix Rest Bake Rest"
 }
+
+test "a weight that's still being typed is kept, however the page is left" {
+  (typed, kept) = each(("365", "365"), ("36.5", "340"))
+  tab = open_tab("/")
+  tab.type("Water in step 1", typed)
+  match each("reload", "close", "hide") {
+    "reload" => tab.reload()
+    "close" => tab.close()
+    else => tab.hide()
+  }
+
+  expect open_tab("/").value("Water in step 1") == kept
+}
