@@ -165,6 +165,14 @@ view WeightField(ingredient: Ingredient, grams: Grams, number: Int, on.weigh: Gr
     )
   }
 
+  // A field gets no blur when the page is reloaded or closed.
+  task settle_on_leaving {
+    run while @typed is not none
+
+    await Window.wait_for(["pagehide", "visibilitychange"])
+    settle()
+  }
+
   <label>
     {ingredient.label}
     <span class="input">
