@@ -43,6 +43,21 @@ test "a criticism of a card that has gone doesn't pass to the one that replaces 
     == ["Step 5, Bake (since removed), left the browning at 49%."]
 }
 
+test "nor does it pass to a new card when the bake was saved and the recipe was lost" {
+  tab = open_tab("/")
+  is_damaged = each(false, true)
+  tab.set_storage_full(not is_damaged)
+  tab.click("Add a Bake card")
+  tab.type("Time for step 6", "for 1 h")
+  tab.set_storage_full(false)
+  bake_through(tab)
+  if is_damaged { tab.store(:local, "recipe", "tea") }
+  tab.reload()
+  tab.click("Add a Rest card")
+  expect tab.texts(css("[aria-label='Step 6: Rest'] .blame li")) == []
+  expect tab.has_text(css(".aspect-crust .in-january .cause"), "Step 6, Bake (since removed),")
+}
+
 test "an excess, a loss and a missing step each have their own evidence" {
   // Under the lid, 25 minutes brown it by 0.6% each, and then 30 more by 2.4%.
   burnt = "Step 8, Bake, took the browning from 15% to 87%."
