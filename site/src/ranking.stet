@@ -55,7 +55,13 @@ pub spec fn cost_the_most(
     }
 }
 
-pub spec fn is_a_lapse(stages: [Stage], at: Int, gauge: Gauge, least: Int, kitchen: Kitchen) -> Bool {
+pub spec fn is_a_lapse(
+  stages: [Stage],
+  at: Int,
+  gauge: Gauge,
+  least: Int,
+  kitchen: Kitchen,
+) -> Bool {
   did_harm(stages, at, gauge, least, kitchen) or lost_for_good(levels(stages, gauge), at, least)
 }
 
