@@ -2,6 +2,7 @@
 import storage
 import extra/sortable
 import extra/undo
+import ./baking
 import ./recipe { Card, first_guess }
 import ./sheet { Kind, Sheet }
 
@@ -31,7 +32,7 @@ fn change(make_change: fn(edit Sheet)) {
 
 pub fn add(kind: Kind, after_id: Int?) {
   var added: Int? = none
-  change(it => added = it.add(kind, after_id))
+  change(it => added = it.add(kind, after_id, baking.baked_cards))
   if added is some(id) { Window.focus("card-{id}") }
 }
 

@@ -78,7 +78,7 @@ fn did_its_best(trial: Trial, at: Int, gauge: Gauge) -> Bool {
 fn tinkered(edit rng: random.Rng) -> List<Card> {
   var laid_out = Sheet { cards: her_way, next_id: 10 }
   for _ in 0..rng.below(4) {
-    _ = laid_out.add(Kind.all[rng.below(Kind.all.size)], 1 + rng.below(9))
+    _ = laid_out.add(Kind.all[rng.below(Kind.all.size)], 1 + rng.below(9), [])
   }
 
   for _ in 0..=rng.below(4) {

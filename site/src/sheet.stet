@@ -55,8 +55,11 @@ pub fn Sheet.position_of(self, id: Int) -> Size? { @cards.find_where(card => car
 pub fn Sheet.is_full(self) -> Bool { @cards.size >= max_cards }
 
 // The new card goes after the one with this id, or else last. Returns its id, if there was room.
-pub fn Sheet.add(edit self, kind: Kind, after_id: Int?) -> Int? {
+// `judged` are the cards that Len's criticisms point to. They're saved apart from the sheet, so it
+// may not know of them.
+pub fn Sheet.add(edit self, kind: Kind, after_id: Int?, judged: [Card]) -> Int? {
   claim (result is none) == (old @cards.size >= 16)
+  claim every card in judged { result != card.id }
   claim if result is some(id) {
     id == old @next_id and @next_id > id and any at, card in @cards {
       card.id == id
