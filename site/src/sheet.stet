@@ -61,7 +61,7 @@ pub fn Sheet.add(edit self, kind: Kind, after_id: Int?, judged: [Card]) -> Int? 
   claim (result is none) == (old @cards.size >= 16)
   claim every card in judged { result != card.id }
   claim if result is some(id) {
-    id == old @next_id and @next_id > id and any at, card in @cards {
+    id >= old @next_id and @next_id > id and any at, card in @cards {
       card.id == id
         and kind_of(card.work) == kind
         and @cards[..at] + @cards[(at + 1)..] == old @cards
@@ -71,6 +71,7 @@ pub fn Sheet.add(edit self, kind: Kind, after_id: Int?, judged: [Card]) -> Int? 
   }
 
   if @is_full() { return none }
+  @retire_ids(judged)
   at = @cards.find_where(card => card.id == after_id).map(it => it + 1) else @cards.size
   card = Card { id: @next_id, work: @fresh_work(kind), ending: :clock(kind.usual_minutes) }
   @cards.insert(at, card)
@@ -94,6 +95,13 @@ pub fn Sheet.lay_out(edit self, cards: [Card]) {
   claim @next_id >= old @next_id and every card in cards { card.id < @next_id }
 
   @cards = cards
+  @retire_ids(cards)
+}
+
+fn Sheet.retire_ids(edit self, cards: [Card]) {
+  claim @cards == old @cards
+  claim @next_id >= old @next_id and every card in cards { card.id < @next_id }
+
   for card in cards { @next_id = max(@next_id, card.id + 1) }
 }
 
