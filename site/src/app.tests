@@ -91,6 +91,22 @@ test "starting again asks first, and then forgets the recipe and the bakes" {
   expect tab.count(css(".step")) == 5 and tab.count(css(".slice, .found, .journal")) == 0
 }
 
+test "the clean card is printed by itself, on one sheet" {
+  set_time_limit(120s)
+  tab = open_with(her_way)
+  tab.resize(720, 960)
+  bake_through(tab)
+  tab.click("Write it out on a clean card")
+  tab.set_printing(true)
+  expect tab.bounding_box(css("html")).height <= 960.0
+  expect tab.is_visible("Rest it on the table until the loaf is cool.")
+  expect not tab.is_visible("Her Bread Recipe") and not tab.is_visible("What Len remembers")
+
+  // With the card put away, the browser's own Print still has the whole page.
+  tab.press("escape")
+  expect tab.is_visible("Her Bread Recipe") and tab.is_visible("What Len remembers")
+}
+
 test "the page fits a phone" {
   set_time_limit(120s)
   tab = open_with(her_way)
