@@ -44,3 +44,9 @@ h1, h2, h3, h4, p, figure, blockquote { margin: 0 }
 @media (max-width: 66rem) {
   .opening, .workbench { grid-template-columns: minmax(0, 1fr) }
 }
+
+/* While the clean card is open, it's all that is printed. */
+@media print {
+  main:has(.fair-copy) :not(.fair-copy, .fair-copy *, :has(.fair-copy)) { display: none }
+  main:has(.fair-copy) :has(.fair-copy) { display: contents }
+}
