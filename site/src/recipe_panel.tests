@@ -1,6 +1,7 @@
 import json
 import test_tabs { BrowserTab, css, open_tab, role }
-import ./recipe { her_way }
+import ./helpers { open_with }
+import ./recipe { Card, her_way }
 import ./sheet { Sheet }
 
 with test_tabs
@@ -120,4 +121,17 @@ test "a weight that's still being typed is kept, however the page is left" {
   }
 
   expect open_tab("/").value("Water in step 1") == kept
+}
+
+test "the Bake button and its warning never cover the control that has the focus" {
+  set_time_limit(120s)
+  (width, cards) =
+    each<(Int, List<Card>)>((1280, her_way), (360, her_way + [Card { ..her_way[2], id: 10 }]))
+  tab = open_with(cards)
+  tab.resize(width, 720)
+  tab.focus("Ask Len about the last line")
+  while not tab.is_focused("Add a Bake card") {
+    tab.press("tab")
+    expect not tab.bounding_box(css(":focus")).overlaps(tab.bounding_box(css(".go")))
+  }
 }
