@@ -30,6 +30,10 @@
   font: 700 0.75rem var(--font-sans);
 }
 
+/* The Bake button and its warning stick to the foot of the window, so the focus stays above them. */
+html { scroll-padding-bottom: 5.5rem }
+html:has(.go .alert) { scroll-padding-bottom: 12rem }
+
 main { max-width: 88rem; margin-inline: auto; padding: 1.5rem clamp(0.75rem, 3vw, 2.5rem) 4rem }
 h1 { font-size: clamp(2.2rem, 4vw, 3.1rem); font-weight: 500; font-style: italic; line-height: 1.1 }
 h2 { font-size: 1.5rem }
