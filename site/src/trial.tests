@@ -183,6 +183,20 @@ test "a rest that's still rising isn't named if none of its endings would do bet
   expect tried(cards, :january).criticisms.has(Criticism { fault: :dense, at: 3 })
 }
 
+test "a Bake stopped short even if only a sign after its longest time would do better" {
+  // So large a loaf takes over 75 min in a low oven just to get as hot as it was before.
+  cards = numbered([
+    (:mix(Portion { ..hers, flour: 1000, water: 1000 }, :warm), :clock(10)),
+    (:bake(230, true), :clock(50)),
+    (:rest(:fridge), :clock(480)),
+    (:bake(150, true), :clock(75)),
+  ])
+  expect blamed(:gummy, cards, :cottage) == 3
+  var baked_through = copy cards
+  baked_through[3].ending = :sign(:hollow)
+  expect not Fault.gummy.is_in(tried(baked_through, :cottage).loaf())
+}
+
 test "folding again and again makes a tough loaf, and the first needless fold is blamed" {
   cards = her_way[..3] + her_way[1..3] + her_way[1..3] + her_way[1..]
   expect blamed(:tough, cards) == 4
