@@ -75,10 +75,10 @@ spec fn Rerun.gain_over(self, stages: [Stage], gauge: Gauge) -> Int {
   measure(@doughs.last() else Dough {}, gauge) - measure(loaf_of(stages), gauge)
 }
 
-// The step could have left this dough, and no ending in reach leaves the gauge any higher.
+// The step could have left this dough, and none of its card's endings leaves the gauge any higher.
 pub spec fn is_its_best(dough: Dough, stage: Stage, gauge: Gauge, kitchen: Kitchen) -> Bool {
   could_have_left(dough, stage, gauge, kitchen) and every minute: Int {
-    if is_an_ending(minute, stage, kitchen) and is_in_reach(minute, stage, gauge, kitchen) {
+    if is_an_ending(minute, stage, kitchen) {
       level_at(minute, stage, gauge, kitchen) <= measure(dough, gauge)
     }
   }
@@ -106,15 +106,6 @@ pub spec fn is_an_ending(minute: Int, stage: Stage, kitchen: Kitchen) -> Bool {
 pub spec fn is_yet_to_show(sign: Sign, stage: Stage, kitchen: Kitchen, minute: Int) -> Bool {
   every earlier in 0..minute {
     not shows(during(stage.card, stage.before, kitchen, earlier), sign)
-  }
-}
-
-// A sign that comes after the card's longest time only counts if the gauge rose all the way from
-// that time to the sign.
-spec fn is_in_reach(minute: Int, stage: Stage, gauge: Gauge, kitchen: Kitchen) -> Bool {
-  every earlier in 0..minute {
-    (any time in kind_of(stage.card.work).times() { time > earlier })
-      or level_at(earlier + 1, stage, gauge, kitchen) > level_at(earlier, stage, gauge, kitchen)
   }
 }
 
