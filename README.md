@@ -33,7 +33,7 @@ A card *stopped short* if raising the measure was its job, and the loaf would ha
 
 A card *did harm* if it stopped short, or if it took some away for good and the loaf would have had more without it, again with the others keeping their times. Flour that goes in after a Fold counts as taking strength away and as doing harm, if the dough is weak from then on, even where kneading it in hides the loss.
 
-It's proved that what a card left undone is worked out in just that way (effort.stet, hindsight.stet). The proof counts a sign that comes after the card's longest time only if the measure goes on rising until then. That no other late sign does better, and that the earliest of equally good endings is taken, are only tested.
+It's proved that what a card left undone is worked out in just that way (effort.stet, hindsight.stet). That the earliest of equally good endings is taken is only tested.
 
 **Which card is named** is proved too (ranking.stet). For too much, it's the one that added most for good. For too little, cards that did harm come first. Of those, it's the one that cost most, by what it left undone or took away, except that for strength a Rest of 20 min or less comes last. A tie goes to the later card. Len looks back only as far as the last card that stopped short or, not being a Rest, did harm to a dough that had enough. If every card did its best, or a kind of step is missing (no Fold for strength, no Shape for the skin, no Rest to rise or to cool in), he names the last card that had the job or brought the measure down from enough, or else the first Bake.
 

@@ -4,7 +4,7 @@ import ./fairness { measure }
 import ./gauges { Gauge }
 import ./hindsight {
   Rerun, could_have_left, is_an_ending, is_its_best, is_the_gain, is_the_gain_from, is_the_lack,
-  is_yet_to_show, level_at,
+  is_yet_to_show, level_at, no_ending_after,
 }
 import ./kitchens { Kitchen }
 import ./recipe { Minutes, Sign }
@@ -62,14 +62,14 @@ pub fn gain_from(other: Dough, stages: [Stage], at: Int, gauge: Gauge, kitchen: 
 }
 
 // The dough at whichever of its card's endings leaves the gauge highest. One pass tries them all,
-// and it only goes beyond the longest time while the gauge is still rising.
+// and goes beyond the longest time for as long as the dough changes, since a sign may yet come.
 fn at_its_best(stage: Stage, gauge: Gauge, kitchen: Kitchen) -> Dough {
   claim is_its_best(result, stage, gauge, kitchen)
   claim terminates
 
   work = stage.card.work
   var times = kind_of(work).times(), signs = kind_of(work).signs()
-  var dough = stage.before.begin(work, kitchen), best = stage.after, minute = 0
+  var dough = stage.before.begin(work, kitchen), best = stage.after, minute: Size = 0
   loop {
     invariant minute >= 0 and dough == during(stage.card, stage.before, kitchen, minute)
     invariant every time: Minutes {
@@ -103,9 +103,11 @@ fn at_its_best(stage: Stage, gauge: Gauge, kitchen: Kitchen) -> Dough {
     prove times.is_empty() == every time in kind_of(work).times() { time <= minute }
 
     next = dough.minute_later(work, kitchen)
-    prove level_at(minute + 1, stage, gauge, kitchen) == measure(next, gauge)
-      and level_at(minute, stage, gauge, kitchen) == measure(dough, gauge)
-    if times.is_empty() and gauge.read(next) <= gauge.read(dough) { return best }
+    if times.is_empty() and next == dough {
+      proof no_ending_after(minute, stage, kitchen)
+      return best
+    }
+
     dough = next
     minute += 1
   }

@@ -7,6 +7,7 @@ import ./recipe { Sign }
 import ./sheet { kind_of }
 import ./signs { shows }
 import ./stages { Stage, during, loaf_of }
+import ./waiting { stays_settled }
 
 // What a Mix card left undone of an ingredient is the least that the dough lacked from then on,
 // unless the card raised it by all that the scale takes.
@@ -111,4 +112,23 @@ pub spec fn is_yet_to_show(sign: Sign, stage: Stage, kitchen: Kitchen, minute: I
 
 pub spec fn level_at(minute: Int, stage: Stage, gauge: Gauge, kitchen: Kitchen) -> Int {
   measure(during(stage.card, stage.before, kitchen, minute), gauge)
+}
+
+// Once the card's times have run out and the dough has settled, no ending is still to come.
+pub proof fn no_ending_after(settled_at: Size, stage: Stage, kitchen: Kitchen) {
+  spec work = stage.card.work
+  spec settled = during(stage.card, stage.before, kitchen, settled_at)
+
+  require settled.minute_later(work, kitchen) == settled
+  require every time in kind_of(work).times() { time <= settled_at }
+
+  claim every minute: Int {
+    minute <= settled_at or not is_an_ending(minute, stage, kitchen)
+  }
+
+  prove every minute: Int {
+    minute <= settled_at or during(stage.card, stage.before, kitchen, minute) == settled
+  } by {
+    stays_settled(stage.before.begin(work, kitchen), work, kitchen, settled_at, minute)
+  }
 }

@@ -60,7 +60,13 @@ pub fn minutes_until(sign: Sign, start: Dough, work: Work, kitchen: Kitchen) -> 
 }
 
 // A dough that one minute leaves unchanged is never changed again.
-proof fn stays_settled(start: Dough, work: Work, kitchen: Kitchen, settled_at: Size, minutes: Int) {
+pub proof fn stays_settled(
+  start: Dough,
+  work: Work,
+  kitchen: Kitchen,
+  settled_at: Size,
+  minutes: Int,
+) {
   spec settled = later(start, work, kitchen, settled_at)
 
   require settled.minute_later(work, kitchen) == settled
