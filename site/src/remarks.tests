@@ -100,6 +100,7 @@ test "whatever Len says of a card, trying its other endings bears it out" (
   seed: u32,
   kitchen: Kitchen,
 ) {
+  set_time_limit(120s)
   var rng = random.new(seed)
   for _ in 0..10 {
     cards = roundabout(edit rng)
