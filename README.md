@@ -33,9 +33,9 @@ A card *stopped short* if raising the measure was its job, and the loaf would ha
 
 A card *did harm* if it stopped short, or if it took some away for good and the loaf would have had more without it, again with the others keeping their times. Flour that goes in after a Fold counts as taking strength away and as doing harm, if the dough is weak from then on, even where kneading it in hides the loss.
 
-It's proved that what a card left undone is worked out in just that way (effort.stet, hindsight.stet). That the earliest of equally good endings is taken is only tested.
+It's proved that what a card left undone, and what the loaf would have had without it, are worked out in just that way (effort.stet, hindsight.stet). That the earliest of equally good endings is taken is only tested.
 
-**Which card is named** is proved too (ranking.stet). For too much, it's the one that added most for good. For too little, cards that did harm come first. Of those, it's the one that cost most, by what it left undone or took away, except that for strength a Rest of 20 min or less comes last. A tie goes to the later card. Len looks back only as far as the last card that stopped short or, not being a Rest, did harm to a dough that had enough. If every card did its best, or a kind of step is missing (no Fold for strength, no Shape for the skin, no Rest to rise or to cool in), he names the last card that had the job or brought the measure down from enough, or else the first Bake.
+**Which card is named** is proved too (ranking.stet). For too much, it's the one that added most for good. For too little, cards that did harm come first. After that it's the one that cost most, by what it left undone or took away, except that for strength a Rest of 20 min or less comes last. A tie goes to the later card. Len looks back only as far as the last card that stopped short or, not being a Rest, did harm to a dough that had enough. If every card did its best, or a kind of step is missing (no Fold for strength, no Shape for the skin, no Rest to rise or to cool in), he names the last card that had the job or brought the measure down from enough, or else the first Bake.
 
 The claims have their own definitions of each measure, of which cards have which job, and of when a step is missing, and the code is proved to agree with them. A plain model in fairness.tests has its own as well, and drawn recipes are tested against it. All three share the dough model, the endings that a card offers, and the table of faults. That table's measures, limits and order are only tested.
 
@@ -45,6 +45,13 @@ The claims have their own definitions of each measure, of which cards have which
 
 **Also only tested:** that the puzzle can be solved from the clues, that January's times fail in August and the reverse, how the model behaves, and all that the page words, shows, draws and saves. The model is made up for the game, and hasn't been measured against real bread.
 
+## Open questions
+
+- **When a kind of step is missing, should Len name a card that did harm?** The owner asked that this choice stay as it was, so the card may be one that changed nothing, such as a Bake of 0 min for a loaf that's cut hot. With no Fold, it may be a 20 min Rest though a Mix stopped short, which the owner has since asked to rule out for every recipe. For example, with 335 g of water in August: Mix 10 min, Rest 30, Mix 1, Rest 20, and then her steps from the first rise on. He could instead rank the cards as usual, and say which step is missing.
+- **Should later steps wait for their signs again when Len weighs a card?** They keep their times. So very rarely he names a card on which no ending helps, because a stronger dough would then rest for longer.
+- **Should a winning recipe be kept for good?** It leaves the journal after 30 more bakes, like any other.
+- **Should saves outlast a crash?** A browser that's killed can lose the last minute of them. Stet's `:unsent` storage wouldn't, but what players have saved would have to be moved there.
+
 ## Decided here, where the brief is silent
 
 - A recipe has at most 16 cards. It begins by mixing flour and water, has a Bake card, and after that only rests or bakes. Shape is a fifth kind of card.
@@ -53,7 +60,7 @@ The claims have their own definitions of each measure, of which cards have which
 - Dough only ferments while it rests. Water from the kettle kills the yeast on the same card.
 - Len mentions one fault for each of shape, holes, crumb, crust and taste, so mending one may uncover another.
 - Any recipe with no faults in January and August wins. The other two kitchens don't count toward that.
-- The recipe and the last 30 bakes are kept in the browser.
+- The recipe and the last 30 bakes are kept in the browser. A typed weight is saved at Enter, or on leaving its field or the page.
 
 ## The code
 
