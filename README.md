@@ -45,22 +45,30 @@ The claims have their own definitions of each measure, of which cards have which
 
 **Also only tested:** that the puzzle can be solved from the clues, that January's times fail in August and the reverse, how the model behaves, and all that the page words, shows, draws and saves. The model is made up for the game, and hasn't been measured against real bread.
 
-## Open questions
+## Decided by the owner
 
-- **When a kind of step is missing, should Len name a card that did harm?** The owner asked that this choice stay as it was, so the card may be one that changed nothing, such as a Bake of 0 min for a loaf that's cut hot. With no Fold, it may be a 20 min Rest though a Mix stopped short, which the owner has since asked to rule out for every recipe. For example, with 335 g of water in August: Mix 10 min, Rest 30, Mix 1, Rest 20, and then her steps from the first rise on. He could instead rank the cards as usual, and say which step is missing.
-- **Should later steps wait for their signs again when Len weighs a card?** They keep their times. So very rarely he names a card on which no ending helps, because a stronger dough would then rest for longer.
-- **Should a winning recipe be kept for good?** It leaves the journal after 30 more bakes, like any other.
-- **Should saves outlast a crash?** A browser that's killed can lose the last minute of them. Stet's `:unsent` storage wouldn't, but what players have saved would have to be moved there.
+- **A recipe that's missing a kind of step has its cards ranked like any other.** No card can stand for the missing one, so Len says it in the explanation, whichever card is named, and only when it's true. He calls it by the name on the button that adds it.
+
+  | Criticism | He says that the recipe has |
+  |-|-|
+  | Crumbly, like cake | no Fold |
+  | Sprawling | no Shape |
+  | Squat, Close and heavy, or Bland | no Rest before the first Bake |
+  | Smeared by the knife | no Rest after the first Bake |
+
+- **The journal keeps the last 30 bakes and also, if none of those won, the newest bake that did.** A win is her loaf in both January and August. That row keeps its number, its marks and "Lay out again". Once there's a newer win, the older is a bake like any other. "Start again" forgets everything.
+- **A limit: when Len weighs a card, later steps keep their times,** and don't wait for their signs again. So very rarely he names a card on which no ending helps, because a stronger dough would then rest for longer.
+- **A limit: saves stay in the browser's local storage.** A browser that's killed can lose the last minute of them.
 
 ## Decided here, where the brief is silent
 
 - A recipe has at most 16 cards. It begins by mixing flour and water, has a Bake card, and after that only rests or bakes. Shape is a fifth kind of card.
-- If a sign will never come, Len gives up after a set time and goes on, so there's still a loaf to cut. That loaf can't count as hers.
+- If a sign will never come, Len gives up and goes on, so there's still a loaf to cut. He gives a Mix 20 min, a Fold or a Shape 10 min, a Rest 8 h and a Bake 1 h. That loaf can't count as hers.
 - A sign that already shows takes no time. Sizes are measured from the freshly mixed dough.
 - Dough only ferments while it rests. Water from the kettle kills the yeast on the same card.
 - Len mentions one fault for each of shape, holes, crumb, crust and taste, so mending one may uncover another.
 - Any recipe with no faults in January and August wins. The other two kitchens don't count toward that.
-- The recipe and the last 30 bakes are kept in the browser. A typed weight is saved at Enter, or on leaving its field or the page.
+- The recipe and the journal are kept in the browser. A typed weight is saved at Enter, or on leaving its field or the page.
 
 ## The code
 
