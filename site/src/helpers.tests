@@ -38,6 +38,29 @@ pub fn flour_in_two_lots(first_lot: Int) -> List<Card> {
   ])
 }
 
+// Her way, with a Bake that takes no time in place of the last Rest.
+pub const baked_on: List<Card> =
+  her_way[..8] + [Card { id: 9, work: :bake(230, false), ending: :sign(:hollow) }]
+
+// Her way with no Fold, but a full Mix and then an empty one that takes no time.
+pub const kneaded_on: List<Card> = [
+  Card { ..her_way[0], ending: :clock(20) },
+  Card { id: 10, work: :mix(Portion {}, :tap), ending: :sign(:blended) },
+  her_way[1],
+] + her_way[3..]
+
+// A drier dough with no Fold, which two short Mixes make just strong enough before a 20 min Rest.
+pub const kneaded_twice: List<Card> = [
+  Card {
+    id: 1,
+    work: :mix(Portion { flour: 500, water: 335, salt: 10, yeast: 4 }, :warm),
+    ending: :clock(10),
+  },
+  Card { id: 10, work: :rest(:counter), ending: :clock(30) },
+  Card { id: 11, work: :mix(Portion {}, :tap), ending: :clock(1) },
+  her_way[1],
+] + her_way[3..]
+
 pub fn endings_offered(card: Card) -> List<Ending> {
   kind = kind_of(card.work)
   kind.signs().map(sign => Ending.sign(sign)) + kind.times().map(time => Ending.clock(time))

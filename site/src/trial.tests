@@ -1,4 +1,4 @@
-import ./helpers { flour_in_two_lots, short_mix_with }
+import ./helpers { baked_on, flour_in_two_lots, kneaded_on, kneaded_twice, short_mix_with }
 import ./recipe { Ending, Water, Work, first_guess, her_way, numbered }
 import ./weights { Portion }
 
@@ -96,6 +96,24 @@ test "a missing kind of step isn't put down to some other step that took a littl
   unfolded = with_ending(0, :clock(20)).filter(card => card.work is not :fold)
   expect blamed(:weak, unfolded) == 0
   expect blamed(:smeared, with_extra(without(8), 8, :bake(230, false), :sign(:golden))) == 8
+}
+
+test "with no Rest to cool in, the Bake that made the loaf hot is named, and not one of 0 min" {
+  kitchen = each(Kitchen.january, Kitchen.august)
+  expect tried(baked_on, kitchen).stages[8].minutes == 0
+  expect blamed(:smeared, baked_on, kitchen) == 7
+}
+
+test "with no Fold, the rise that took most strength is named, and not a Mix of 0 min" {
+  (kitchen, left) = each((Kitchen.january, 43), (Kitchen.august, 44))
+  stages = tried(kneaded_on, kitchen).stages
+  expect stages[1].minutes == 0
+  expect stages[3].before.strength / 1000 == 46 and stages[3].after.strength / 1000 == left
+  expect blamed(:weak, kneaded_on, kitchen) == 3
+}
+
+test "with no Fold, a 20 min Rest isn't named for tipping the dough under" {
+  expect blamed(:weak, kneaded_twice, each(Kitchen.january, Kitchen.august)) == 4
 }
 
 test "a step that stopped short is named, though it was a rest that tipped the loaf under" {
