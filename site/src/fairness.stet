@@ -29,8 +29,7 @@ pub spec fn contributed(stages: [Stage], at: Int, fault: Fault, kitchen: Kitchen
     :at_least(least) => 0 <= at < stages.size
       and (left_undone(stages, at, gauge, least, kitchen) > 0
         or (lost_for_good(levels(stages, gauge), at, least)
-          and (levels(stages, gauge)[at] >= least
-            or not is_a_bystander(stages, at, gauge, least, kitchen)))
+          and not is_a_bystander(stages, at, gauge, least, kitchen))
         or (left_short(levels(stages, gauge), at, least)
           and (has_the_job(stages, at, gauge)
             or (stages[at].card.work is :bake(_, _) and is_nobodys_job(stages, gauge)))))
@@ -57,14 +56,12 @@ pub spec fn only_paused(stages: [Stage], at: Int, gauge: Gauge) -> Bool {
     and stages[at].minutes <= 20
 }
 
-// A step that did all that it could is never blamed in place of one that fell short. The exception
-// is a kind of step that's missing altogether, since that has no card to point to.
+// A step that did all that it could is never blamed in place of one that fell short.
 pub spec fn is_fair(stages: [Stage], at: Int, fault: Fault, kitchen: Kitchen) -> Bool {
   opaque
 
   :at_least(least) = fault.limit else return true
   fell_short(stages, at, fault.gauge, least, kitchen)
-    or misses_a_kind_of_step(stages, fault.gauge)
     or every other in 0..stages.size { not fell_short(stages, other, fault.gauge, least, kitchen) }
 }
 
@@ -82,14 +79,12 @@ pub spec fn fell_short(
       or undid_a_fold(stages, at, gauge, least))
 }
 
-// The player is never sent to a card that did the loaf no harm, while another card did some. The
-// exception is again a kind of step that's missing altogether.
+// The player is never sent to a card that did the loaf no harm, while another card did some.
 pub spec fn is_no_scapegoat(stages: [Stage], at: Int, fault: Fault, kitchen: Kitchen) -> Bool {
   opaque
 
   :at_least(least) = fault.limit else return true
   did_harm(stages, at, fault.gauge, least, kitchen)
-    or misses_a_kind_of_step(stages, fault.gauge)
     or every other in 0..stages.size { not did_harm(stages, other, fault.gauge, least, kitchen) }
 }
 

@@ -3,7 +3,7 @@
 import random
 import ./helpers { endings_offered, her_way_but }
 import ./recipe { Place, her_way }
-import ./sheet { Kind, Sheet, kind_of }
+import ./sheet { Kind, Sheet }
 import ./stages { loaf_of }
 import ./trial { Criticism, Trial, try_out }
 import ./waiting { carry_on }
@@ -142,17 +142,6 @@ fn plain_gain(trial: Trial, at: Int, gauge: Gauge, other: Dough) -> Int {
   max(reading(gauge, dough) - reading(gauge, trial.loaf()), 0)
 }
 
-fn is_missing_a_step(trial: Trial, gauge: Gauge) -> Bool {
-  kinds = trial.stages.map(stage => kind_of(stage.card.work))
-  match gauge {
-    :strength => not kinds.has(:fold)
-    :roundness => not kinds.has(:shape)
-    :air | :ripeness => not kinds[..first_bake(trial)].has(:rest)
-    :coolness => not kinds[first_bake(trial)..].has(:rest)
-    else => false
-  }
-}
-
 fn named_for_too_little(trial: Trial, gauge: Gauge, least: Int) -> Int {
   steps = trial.stages.map(it => (reading(gauge, it.before), reading(gauge, it.after)))
   var lapses = List<(Bool, Bool, Int, Int)>()
@@ -175,7 +164,7 @@ fn named_for_too_little(trial: Trial, gauge: Gauge, least: Int) -> Int {
     if undone > 0 or (is_harmful and before >= least and not is_rest) { break }
   }
 
-  if not is_missing_a_step(trial, gauge) and lapses.max() is some(worst) { return worst.3 }
+  if lapses.max() is some(worst) { return worst.3 }
   for at, (before, _) in reverse steps {
     if is_its_job(trial, at, gauge) or before >= least { return at }
   }

@@ -1,7 +1,7 @@
 // Which card is named, of those that contributed. This is the rule that trial.stet is held to.
 import ./blame { lost_for_good, rose_the_most }
 import ./effort { left_undone }
-import ./fairness { did_harm, fell_short, has_the_job, levels, misses_a_kind_of_step, only_paused }
+import ./fairness { did_harm, fell_short, has_the_job, levels, only_paused }
 import ./faults { Fault }
 import ./gauges { Gauge }
 import ./kitchens { Kitchen }
@@ -12,8 +12,8 @@ pub spec fn is_most_to_blame(stages: [Stage], at: Int, fault: Fault, kitchen: Ki
 
   gauge = fault.gauge
   :at_least(least) = fault.limit else return rose_the_most(levels(stages, gauge), at)
-  is_nobodys_lapse = misses_a_kind_of_step(stages, gauge)
-    or every other in 0..stages.size { not fell_short(stages, other, gauge, least, kitchen) }
+  is_nobodys_lapse =
+    every other in 0..stages.size { not fell_short(stages, other, gauge, least, kitchen) }
   if is_nobodys_lapse {
     had_the_last_chance(stages, at, gauge, least)
   } else {
