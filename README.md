@@ -25,9 +25,9 @@ The proofs are about calls that return. It's proved that judging a recipe always
 
 - for too much, the step raised the measure, and no later step took all of that away;
 - for too little, the step *stopped short*, or it *took some away* and no later step raised the measure to enough. Otherwise the measure was short from that step on, and the step either had the job of raising it, or baked a dough for which no step had that job;
-- a card that neither stopped short nor took any away is named for too little only if that's so of every card, or if the kind of step that the measure needs is missing altogether;
-- unless such a step is missing, a card that *did no harm* is never named for too little while another did some;
-- a Rest of 20 min or less is never named for a weak loaf while any card stopped short, unless there's no Fold and that Rest took the dough from strong enough to weak.
+- a card that neither stopped short nor took any away is named for too little only if that's so of every card;
+- a card that *did no harm* is never named for too little while another did some;
+- a Rest of 20 min or less is never named for a weak loaf while any card stopped short.
 
 A card *stopped short* if raising the measure was its job, and the loaf would have had more with the card's best ending, while the other steps kept their times. That's the ending, of those on the card, that leaves the measure highest, so a Rest that runs past its peak counts too. For an ingredient, a card stopped short if it could have put more in, and no later card made up the lack. Only a card's own jobs count: a Mix isn't named for the air that a weak dough can't hold.
 
@@ -35,9 +35,9 @@ A card *did harm* if it stopped short, or if it took some away for good and the 
 
 It's proved that what a card left undone, and what the loaf would have had without it, are worked out in just that way (effort.stet, hindsight.stet). That the earliest of equally good endings is taken is only tested.
 
-**Which card is named** is proved too (ranking.stet). For too much, it's the one that added most for good. For too little, cards that did harm come first. After that it's the one that cost most, by what it left undone or took away, except that for strength a Rest of 20 min or less comes last. A tie goes to the later card. Len looks back only as far as the last card that stopped short or, not being a Rest, did harm to a dough that had enough. If every card did its best, or a kind of step is missing (no Fold for strength, no Shape for the skin, no Rest to rise or to cool in), he names the last card that had the job or brought the measure down from enough, or else the first Bake.
+**Which card is named** is proved too (ranking.stet). For too much, it's the one that added most for good. For too little, cards that did harm come first. After that it's the one that cost most, by what it left undone or took away, except that for strength a Rest of 20 min or less comes last. A tie goes to the later card. Len looks back only as far as the last card that stopped short or, not being a Rest, did harm to a dough that had enough. If no card stopped short or took any away, he names the last card that had the job, even one that took 0 min, or else the first Bake.
 
-The claims have their own definitions of each measure, of which cards have which job, and of when a step is missing, and the code is proved to agree with them. A plain model in fairness.tests has its own as well, and drawn recipes are tested against it. All three share the dough model, the endings that a card offers, and the table of faults. That table's measures, limits and order are only tested.
+The claims have their own definitions of each measure and of which cards have which job, and the code is proved to agree with them. A plain model in fairness.tests has its own as well, and drawn recipes are tested against it. All three share the dough model, the endings that a card offers, and the table of faults. That table's measures, limits and order are only tested.
 
 **What Len says follows from the loaf's faults** (trial.stet, journal.stet). It's proved that an aspect has a criticism to show just when it has a fault, that this is one of the criticisms above, and that it's for the aspect's first fault. The score counts the aspects with no fault, and a loaf is hers just when it has no fault and every sign came. That it takes both January and August to win is only tested.
 

@@ -167,23 +167,6 @@ spec fn is_nobodys_job(stages: [Stage], gauge: Gauge) -> Bool {
   every at in 0..stages.size { not has_the_job(stages, at, gauge) }
 }
 
-// There's no Fold for strength, no Shape for the skin, or no Rest to rise or to cool in.
-pub spec fn misses_a_kind_of_step(stages: [Stage], gauge: Gauge) -> Bool {
-  opaque
-
-  match gauge {
-    :strength => every stage in stages { stage.card.work is not :fold }
-    :roundness => every stage in stages { stage.card.work is not :shape }
-    :air | :ripeness => every at, stage in stages {
-      if stage.card.work is :rest(_) { follows_a_bake(stages, at) }
-    }
-    :coolness => every at, stage in stages {
-      if stage.card.work is :rest(_) { not follows_a_bake(stages, at) }
-    }
-    else => false
-  }
-}
-
 // The code tells a step's job from the dough that it was given. That agrees with the cards
 // wherever this holds, as it does for any recipe that can be followed.
 pub spec fn is_in_order(stages: [Stage]) -> Bool {
@@ -209,9 +192,4 @@ pub proof fn following_keeps_order(cards: [Card], kitchen: Kitchen, stages: [Sta
 pub proof fn jobs_agree(stages: [Stage], gauge: Gauge) {
   require is_in_order(stages)
   claim every at, stage in stages { gauge.is_job_of(stage) == has_the_job(stages, at, gauge) }
-}
-
-pub proof fn missing_steps_agree(stages: [Stage], fault: Fault) {
-  require is_in_order(stages) and fault.limit is :at_least(_)
-  claim fault.gauge.lacks_its_step(stages) == misses_a_kind_of_step(stages, fault.gauge)
 }

@@ -4,7 +4,7 @@ import ./dough { Dough }
 import ./effort { gain_from, left_undone }
 import ./fairness {
   contributed, did_harm, fell_short, has_fault, is_a_bystander, is_fair, is_in_order,
-  is_no_scapegoat, jobs_agree, missing_steps_agree, only_paused, undid_a_fold,
+  is_no_scapegoat, jobs_agree, only_paused, undid_a_fold,
 }
 import ./faults { Aspect, Fault, faults_in }
 import ./gauges { Gauge }
@@ -119,10 +119,7 @@ fn culprit(stages: [Stage], fault: Fault, kitchen: Kitchen) -> Int {
   levels = readings(stages, fault.gauge)
   :at_least(least) = fault.limit else return largest_lasting_rise(levels)
   proof jobs_agree(stages, fault.gauge)
-  proof missing_steps_agree(stages, fault)
-  if not fault.gauge.lacks_its_step(stages) {
-    if costliest_lapse(stages, fault.gauge, least, kitchen) is some(at) { return at }
-  }
+  if costliest_lapse(stages, fault.gauge, least, kitchen) is some(at) { return at }
 
   had_the_job = stages.map(stage => fault.gauge.is_job_of(stage))
   if last_missed_chance(levels, least, had_the_job) is some(at) { return at }

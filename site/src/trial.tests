@@ -92,10 +92,14 @@ test "a missing step is put down to the step that went ahead without it" {
   expect blamed(:smeared, without(8)) == 7
 }
 
-test "a missing kind of step isn't put down to some other step that took a little away" {
+test "a missing kind of step doesn't let off the card that took most away" {
   unfolded = with_ending(0, :clock(20)).filter(card => card.work is not :fold)
-  expect blamed(:weak, unfolded) == 0
-  expect blamed(:smeared, with_extra(without(8), 8, :bake(230, false), :sign(:golden))) == 8
+  expect blamed(:weak, unfolded) == 2
+  expect blamed(:smeared, with_extra(without(8), 8, :bake(230, false), :sign(:golden))) == 7
+}
+
+test "where no card fell short, the last that had the job is named" {
+  expect blamed(:weak, kneaded_on[..2] + her_way[6..]) == 1
 }
 
 test "with no Rest to cool in, the Bake that made the loaf hot is named, and not one of 0 min" {
