@@ -75,16 +75,6 @@ pub fn Gauge.is_job_of(self, stage: Stage) -> Bool {
   }
 }
 
-// Whether the recipe has none at all of the kind of step that this gauge depends on. Every recipe
-// has a Mix card and a Bake card.
-pub fn Gauge.lacks_its_step(self, stages: [Stage]) -> Bool {
-  match self {
-    :strength => not stages.any(stage => stage.card.work is :fold)
-    :coolness => not stages.any(stage => stage.card.work is :rest(_) and stage.before.is_baked)
-    else => not stages.any(stage => @is_job_of(stage))
-  }
-}
-
 // An ingredient that's missing altogether is put down to the first Mix card.
 fn weighs_out(stage: Stage, ingredient: Ingredient) -> Bool {
   :mix(portion, _) = stage.card.work else return false

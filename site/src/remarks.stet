@@ -4,9 +4,10 @@ import ./effort { left_undone }
 import ./faults { Aspect, Fault }
 import ./gauges { Gauge }
 import ./kitchens { Kitchen }
+import ./omissions { omission_behind }
 import ./stages { Stage }
 import ./timeline { frames_of }
-import ./trial { Criticism, Trial }
+import ./trial { Criticism, Trial, is_late_flour }
 import ./wording { bakers_percent, times_its_size }
 
 pub table title(aspect: Aspect) -> Str {
@@ -32,8 +33,14 @@ pub fn finding(trial: Trial, aspect: Aspect) -> (Text, Text) {
   (headline, explanation)
 }
 
-// Some faults come about in several ways, and the explanation has to suit the card that's named.
 fn explain(criticism: Criticism, trial: Trial) -> Text {
+  reason = explain_card(criticism, trial)
+  missing = omission_behind(criticism.fault, trial.stages.map(it => it.card)) else return reason
+  "{reason} The recipe has no {missing.kind.label}{missing.whereabouts}."
+}
+
+// Some faults come about in several ways, and the explanation has to suit the card that's named.
+fn explain_card(criticism: Criticism, trial: Trial) -> Text {
   stage = trial.stages[criticism.at]
   match (criticism.fault, stage.card.work) {
     (:weak, :mix(_, _)) =>
@@ -44,6 +51,7 @@ fn explain(criticism: Criticism, trial: Trial) -> Text {
       "Handling knocked air out of it, and it didn’t rise enough again before the oven."
     (:squat | :dense, :rest(_)) if passed_its_peak(stage, trial.kitchen) =>
       "It was left past its peak, when gas leaks out faster than the yeast can make it."
+    (:bland, :bake(_, _)) => "Flavour takes time, and it went into the oven without any."
     else => complaint(criticism.fault).1
   }
 }
@@ -52,12 +60,12 @@ fn explain_mixing(criticism: Criticism, trial: Trial) -> Str {
   :at_least(least) = criticism.fault.limit else panic("a weak loaf has too little strength")
   stage = trial.stages[criticism.at]
   if stage.after.strength >= stage.before.strength {
-    if Gauge.strength.lacks_its_step(trial.stages) {
-      return "Wet dough needs full mixing and then folding, and this was never folded."
-    }
-
     if left_undone(trial.stages, criticism.at, :strength, least, trial.kitchen) > 0 {
       return "The mixing stopped before it had built the strength that it could."
+    }
+
+    if not is_late_flour(trial.stages, criticism.at, :strength, least) {
+      return "Mixing had done all that it could for them."
     }
   }
 
@@ -96,7 +104,7 @@ pub table complaint(fault: Fault) -> (Str, Str) {
   :gummy     => ("Raw in the middle", "The heat hadn’t got through. Under a lid, it can bake for longer without burning.")
   :dry       => ("Dry", "Too much of its water left as steam during a long bake.")
   :tough     => ("Rubbery", "It was worked until it had more strength than it needed.")
-  :smeared   => ("Smeared by the knife", "It was cut hot, before the crumb had set. A loaf needs a rest too.")
+  :smeared   => ("Smeared by the knife", "It was cut hot, before the crumb had set. A loaf needs time to cool.")
   :burnt     => ("Burnt", "The crust went past brown, and turned bitter.")
   :pale      => ("Too pale", "It needed more heat or more time, out in the open oven.")
   :leathery  => ("Thick and dull", "With no steam around it at the start, the crust dried hard.")

@@ -1,7 +1,8 @@
 import random
-import ./helpers { endings_offered, flour_in_two_lots, her_way_but, short_mix_with }
+import ./helpers { endings_offered, flour_in_two_lots, her_way_but, kneaded_on, short_mix_with }
 import ./kitchens { Kitchen }
 import ./recipe { Card, first_guess, her_way }
+import ./sheet { kind_of }
 import ./stages { follow }
 import ./trial { try_out }
 import ./weights { Portion }
@@ -33,7 +34,15 @@ test "a weak loaf is explained by what the named card did" {
     ),
     (
       first_guess,
-      "Wet dough needs full mixing and then folding, and this was never folded. Step 1 left its strength at 50.",
+      "The mixing stopped before it had built the strength that it could. The recipe has no Fold. Step 1 left its strength at 50.",
+    ),
+    (
+      kneaded_on[..1] + her_way[6..],
+      "Mixing had done all that it could for them. The recipe has no Fold. Step 1 left its strength at 47.",
+    ),
+    (
+      kneaded_on[..2] + her_way[6..],
+      "Mixing had done all that it could for them. The recipe has no Fold. Step 2 left its strength at 47.",
     ),
     (
       chilled,
@@ -62,6 +71,11 @@ test "a heavy loaf is explained by a short rise, or by the handling that knocked
 test "a Mix that kneaded its late flour fully isn't said to have stopped short" {
   expect said_of_holes(flour_in_two_lots(335))
     == "The walls between the bubbles were weak. Flour that goes in late thins out the dough’s strength. Step 4 left its strength at 47."
+}
+
+test "late flour isn't given as the reason if there was no Fold to undo, and it was kneaded in" {
+  expect said_of_holes(flour_in_two_lots(335).filter(card => card.work is not :fold | :rest(_)))
+    == "The walls between the bubbles were weak. Mixing had done all that it could for them. The recipe has no Fold. Step 2 left its strength at 47."
 }
 
 test "a Rest that went on past its peak isn't explained as one that was too short" {
@@ -96,33 +110,87 @@ fn roundabout(edit rng: random.Rng) -> List<Card> {
   cards
 }
 
+fn expect_true_reasons(cards: [Card], kitchen: Kitchen) {
+  trial = try_out(cards, kitchen) else return
+  for aspect in Aspect.all {
+    Criticism { fault, at } = trial.criticism_of(aspect) else continue
+    named = trial.stages[at]
+    said = "{finding(trial, aspect).1} {evidence(fault, named)}"
+    better = endings_offered(named.card)
+      .map(ending => follow(cards[..at] + [Card { ..named.card, ending }], kitchen)[at])
+      .filter(other => fault.gauge.read(other.after) > fault.gauge.read(named.after))
+    if said.contains("mixing stopped") { expect better.any(it => it.minutes > named.minutes) }
+    if said.contains("goes in late") { expect at > 0 and named.card.work.portion().flour > 0 }
+    if said.contains("done all that it could") { expect better.is_empty() }
+    if said.contains("oven without any") { expect named.before.ripeness == 0 }
+    if said.contains("A longer rest") { expect named.card.work is :rest(_) }
+    if said.contains("loses strength") { expect named.after.strength < named.before.strength }
+    if said.contains("knocked air") { expect named.after.air < named.before.air }
+    if said.contains("past its peak") { expect better.all(it => it.minutes < named.minutes) }
+    if said.contains("hadn’t filled") or said.contains("hardly risen") {
+      expect better.all(it => it.minutes > named.minutes)
+    }
+
+    if said.contains("the middle") { expect said.ends_with(" {named.after.warmth / degree} °C.") }
+  }
+}
+
 test "whatever Len says of a card, trying its other endings bears it out" (
   seed: u32,
   kitchen: Kitchen,
 ) {
   set_time_limit(120s)
   var rng = random.new(seed)
-  for _ in 0..10 {
-    cards = roundabout(edit rng)
-    trial = try_out(cards, kitchen) else continue
-    for aspect in Aspect.all {
-      Criticism { fault, at } = trial.criticism_of(aspect) else continue
-      named = trial.stages[at]
-      said = "{finding(trial, aspect).1} {evidence(fault, named)}"
-      better = endings_offered(named.card)
-        .map(ending => follow(cards[..at] + [Card { ..named.card, ending }], kitchen)[at])
-        .filter(other => fault.gauge.read(other.after) > fault.gauge.read(named.after))
-      if said.contains("mixing stopped") { expect better.any(it => it.minutes > named.minutes) }
-      if said.contains("goes in late") { expect at > 0 and named.card.work.portion().flour > 0 }
-      if said.contains("never folded") { expect not cards.any(card => card.work is :fold) }
-      if said.contains("loses strength") { expect named.after.strength < named.before.strength }
-      if said.contains("knocked air") { expect named.after.air < named.before.air }
-      if said.contains("past its peak") { expect better.all(it => it.minutes < named.minutes) }
-      if said.contains("hadn’t filled") or said.contains("hardly risen") {
-        expect better.all(it => it.minutes > named.minutes)
-      }
+  for _ in 0..10 { expect_true_reasons(roundabout(edit rng), kitchen) }
+}
 
-      if said.contains("the middle") { expect said.ends_with(" {named.after.warmth / degree} °C.") }
-    }
+test "so it does when a dough goes straight from two Mixes to the oven" {
+  second = mix_card(each(Portion {}, Portion { flour: 10 }))
+  first = Card { ..her_way[0], ending: :clock(each(1, 20)) }
+  for ending in endings_offered(second) {
+    expect_true_reasons([first, Card { ..second, ending }] + her_way[6..], :january)
   }
+}
+
+// What the owner has asked Len to say of a missing step, under this headline.
+fn plainly_missing(headline: Str, cards: [Card]) -> Text? {
+  names = cards.map(card => kind_of(card.work).name).join(" ")
+  (unbaked, some(baked)) = names.cut_text("bake") else panic("it was baked")
+  match headline {
+    "Crumbly, like cake" if not names.contains("fold") => "Fold."
+    "Sprawling" if not names.contains("shape") => "Shape."
+    "Squat" | "Close and heavy" | "Bland" if not unbaked.contains("rest") =>
+      "Rest before the first Bake."
+    "Smeared by the knife" if not baked.contains("rest") => "Rest after the first Bake."
+    else => none
+  }
+}
+
+fn expect_true_omissions(cards: [Card], kitchen: Kitchen) {
+  trial = try_out(cards, kitchen) else return
+  for aspect in Aspect.all {
+    (headline, explanation) = finding(trial, aspect)
+    expect explanation.cut_text(" The recipe has no ").1 == plainly_missing(headline, cards)
+  }
+}
+
+test "whichever of her cards are left out, Len says that a step is missing just when it is" {
+  // There's a Rest between the Bakes too, which counts though the loaf is cut hot.
+  optional = her_way[1..7] + [her_way[1]] + her_way[7..]
+  for chosen in 0..(1 << optional.size) {
+    var cards: List<Card> = [her_way[0]]
+    for at, card in optional {
+      if (chosen >> at) % 2 == 1 { cards.push(card) }
+    }
+
+    expect_true_omissions(cards, :august)
+  }
+}
+
+test "on drawn recipes too, Len says that a step is missing just when it is" (
+  seed: u32,
+  kitchen: Kitchen,
+) {
+  var rng = random.new(seed)
+  for _ in 0..3 { expect_true_omissions(roundabout(edit rng), kitchen) }
 }

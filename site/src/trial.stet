@@ -184,7 +184,7 @@ fn costliest_lapse(stages: [Stage], gauge: Gauge, least: Int, kitchen: Kitchen) 
 }
 
 // The readings can hide what flour takes from a folded dough, since its card goes on to knead it.
-fn is_late_flour(stages: [Stage], at: Int, gauge: Gauge, least: Int) -> Bool {
+pub fn is_late_flour(stages: [Stage], at: Int, gauge: Gauge, least: Int) -> Bool {
   require 0 <= at < stages.size
   claim result == undid_a_fold(stages, at, gauge, least)
 

@@ -1,5 +1,7 @@
 import test_tabs { css, open_tab }
-import ./helpers { bake_through, her_way_but, open_with, short_mix_with }
+import ./helpers {
+  bake_through, baked_on, her_way_but, kneaded_on, kneaded_twice, open_with, short_mix_with,
+}
 import ./recipe { Card, her_way }
 import ./weights { Portion }
 
@@ -117,6 +119,7 @@ test "a short mix is named, and not the Fold or the kneading that could add no m
   cause = "Step 1, Mix, left its strength at 20."
   expect tab.texts(css(".cause")) == [cause, cause]
   expect tab.has_text(css(".aspect-holes .in-january"), "The mixing stopped before")
+  expect not tab.screen().contains("The recipe has no")
   expect tab.texts(css("#card-1 .blame li"))
     == ["January: crumbly, like cake", "August: crumbly, like cake"]
   expect tab.count(css(".blame li")) == 2
@@ -156,4 +159,57 @@ test "a rest and a second Fold make up for a short mix" {
   tab = open_with(short_mix_with([(:rest(:counter), :clock(20)), (:fold, :sign(:resists))]))
   bake_through(tab)
   expect tab.count(css(".cause")) == 0 and tab.count(css(".found")) == 1
+}
+
+test "with no Rest after the oven, Len says so, and names the Bake that made the loaf hot" {
+  tab = open_with(baked_on)
+  bake_through(tab)
+  for kitchen in ["january", "august"] {
+    expect tab.texts(css(".aspect-crumb .in-{kitchen} p")) == [
+      "It was cut hot, before the crumb had set. A loaf needs time to cool. The recipe has no Rest after the first Bake.",
+      "Step 8, Bake, left the middle at 99 °C.",
+    ]
+  }
+}
+
+test "with no Fold, Len says so, though it's a Rest that he names" {
+  (cards, step, in_january, in_august) = each(
+    (kneaded_on, 4, "46 down to 43", "46 down to 44"),
+    (kneaded_twice, 5, "54 down to 50", "53 down to 51"),
+  )
+  tab = open_with(cards)
+  bake_through(tab)
+  for (kitchen, fall) in [("january", in_january), ("august", in_august)] {
+    expect tab.texts(css(".aspect-holes .in-{kitchen} p")) == [
+      "The walls between the bubbles were weak. Dough loses strength all the while that it rests. The recipe has no Fold.",
+      "Step {step}, Rest, took its strength from {fall}.",
+    ]
+  }
+}
+
+test "with no Shape, Len says so of the sprawling, and not of the taste" {
+  tab = open_with(her_way.filter(card => card.work is not :shape))
+  bake_through(tab)
+  for kitchen in ["january", "august"] {
+    expect tab.texts(css(".aspect-shape .in-{kitchen} p")) == [
+      "Without a freshly tightened skin, dough spreads as it rises. The recipe has no Shape.",
+      "Step 6, Bake, baked it with its skin still at 0% taut.",
+    ]
+  }
+
+  expect tab.texts(css(".aspect-taste .in-august p"))[0]
+    == "Flavour takes time. A longer rest gives it that, and so does less yeast."
+  expect tab.texts(css(".aspect-taste .in-august .link")) == ["Step 5, Rest,"]
+}
+
+test "with no Rest before the oven, Len says so of the shape, the holes and the taste" {
+  tab = open_with([her_way[0], her_way[2], her_way[4]] + her_way[6..])
+  bake_through(tab)
+  missing = "The recipe has no Rest before the first Bake."
+  expect tab.texts(css(".faulty.in-january strong")) == ["Squat", "Close and heavy", "Bland"]
+  expect tab.texts(css(".faulty.in-january p:not(.cause)")) == [
+    "It had hardly risen when it went into the oven. {missing}",
+    "The bubbles hadn’t filled up when the oven set them. {missing}",
+    "Flavour takes time, and it went into the oven without any. {missing}",
+  ]
 }
