@@ -1,6 +1,6 @@
 import json
 import test_tabs { BrowserTab, css, open_tab }
-import ./recipe { Card, Ending, Work, her_way, numbered }
+import ./recipe { Card, Ending, Minutes, Work, her_way, numbered }
 import ./sheet { Sheet, kind_of }
 import ./weights { Portion }
 
@@ -60,6 +60,11 @@ pub const kneaded_twice: List<Card> = [
   Card { id: 11, work: :mix(Portion {}, :tap), ending: :clock(1) },
   her_way[1],
 ] + her_way[3..]
+
+// Each time gives a different recipe, which doesn't win and is quick to judge.
+pub fn unrisen(minutes: Minutes) -> List<Card> {
+  [her_way[0], Card { ..her_way[6], ending: :clock(minutes) }]
+}
 
 pub fn endings_offered(card: Card) -> List<Ending> {
   kind = kind_of(card.work)

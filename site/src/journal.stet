@@ -1,10 +1,10 @@
 // Len's record of what he has tried.
 import json { Json }
-import ./kitchens { Kitchen }
+import ./kitchens { Kitchen, Pair }
 import ./recipe { Card, can_be_followed }
 import ./trial { try_out }
 
-pub const max_entries = 30
+const recent_bakes = 30
 
 pub data Mark { kitchen: Kitchen, aspects_right: Int, has_stalled: Bool, is_her_loaf: Bool }
 pub data Entry { number: Int, cards: List<Card>, marks: List<Mark> }
@@ -18,12 +18,22 @@ pub fn Journal.latest_cards(self) -> List<Card> { @entries.first()?.cards else [
 // Baking the same cards twice running gives the same loaves, so it's only written down once.
 pub fn Journal.record(edit self, cards: [Card]) {
   spec earlier = old @entries
-  claim if cards == old @latest_cards() {
+  spec is_repeat = cards == old @latest_cards()
+  claim if is_repeat {
     @entries == earlier
   } else {
     @entries.size > 0
       and @entries[0].cards == cards
-      and @entries[1..] == earlier[..min(earlier.size, 29)]
+      and is_kept_from(@entries, [@entries[0]] + earlier)
+  }
+
+  // Only a newer win can take the place of the newest, so no number of bakes loses it.
+  claim every at, entry in earlier {
+    if is_newest_win(earlier, at) {
+      any kept in 0..@entries.size {
+        is_newest_win(@entries, kept) and (@entries[kept] == entry or (kept == 0 and not is_repeat))
+      }
+    }
   }
 
   if cards == @latest_cards() { return }
@@ -31,7 +41,38 @@ pub fn Journal.record(edit self, cards: [Card]) {
   marks = Kitchen.all.filter_map(kitchen => mark(cards, kitchen))
   number = (@entries.first()?.number else 0) + 1
   @entries.insert(0, Entry { number, cards, marks })
-  @entries.truncate(max_entries)
+  if @entries.find_where(entry => entry.is_a_win()) is some(at) and at >= recent_bakes {
+    @entries.swap(recent_bakes, at)
+    @entries.truncate(recent_bakes + 1)
+  } else {
+    @entries.truncate(recent_bakes)
+  }
+}
+
+fn Entry.is_a_win(self) -> Bool {
+  claim result == won(self)
+
+  Pair.home.kitchens().all(kitchen => @marks.any(it => it.kitchen == kitchen and it.is_her_loaf))
+}
+
+// These are the last 30 bakes and also, if none of those won, the newest that did.
+spec fn is_kept_from(kept: [Entry], bakes: [Entry]) -> Bool {
+  if any at in 30..bakes.size { is_newest_win(bakes, at) } {
+    any at in 30..bakes.size {
+      is_newest_win(bakes, at) and kept == bakes[..30] + [bakes[at]]
+    }
+  } else {
+    kept == bakes[..min(bakes.size, 30)]
+  }
+}
+
+spec fn is_newest_win(entries: [Entry], at: Int) -> Bool {
+  0 <= at < entries.size and won(entries[at]) and every newer in 0..at { not won(entries[newer]) }
+}
+
+spec fn won(entry: Entry) -> Bool {
+  (any it in entry.marks { it.kitchen is :january and it.is_her_loaf })
+    and any it in entry.marks { it.kitchen is :august and it.is_her_loaf }
 }
 
 fn mark(cards: [Card], kitchen: Kitchen) -> Mark? {

@@ -1,8 +1,55 @@
-import ./helpers { her_way_but }
+import ./helpers { her_way_but, unrisen }
+import ./recipe { her_way }
+
+fn Journal.lose(edit self, times: Int) {
+  for _ in 0..times { @record(unrisen(@entries[0].number)) }
+}
+
+fn Journal.numbers(self) -> List<Int> { @entries.map(entry => entry.number) }
+
+fn thirty_down_from(newest: Int) -> List<Int> { List.filled_by(30, at => newest - at) }
 
 test "the journal keeps the latest thirty bakes, and goes on counting" {
   var journal = Journal {}
   for minutes in 1..=32 { journal.record(her_way_but(1, :clock(minutes))) }
   expect journal.entries.size == 30
   expect journal.entries[0].number == 32 and journal.entries[29].number == 3
+}
+
+test "a win is kept just as it was, however many bakes come after it" {
+  var journal = Journal {}
+  journal.record(her_way)
+  win = copy journal.entries[0]
+  losses = each(29, 30, 31, 100)
+  journal.lose(losses)
+  expect journal.numbers()[..30] == thirty_down_from(losses + 1)
+  expect journal.entries.size == min(losses + 1, 31) and journal.entries.last() == win
+}
+
+test "once there's a newer win, the older is a bake like any other" {
+  var journal = Journal {}
+  journal.record(her_way)
+  journal.lose(3)
+  journal.record(her_way_but(1, :clock(30)))
+  journal.lose(25)
+  expect journal.numbers() == thirty_down_from(30)
+  journal.lose(1)
+  expect journal.numbers() == thirty_down_from(31)
+  journal.lose(9)
+  expect journal.numbers() == thirty_down_from(40) + [5]
+}
+
+test "a win takes January and August, and neither of the other kitchens" {
+  var by_the_boiler = her_way
+  by_the_boiler[8].work = :rest(:cupboard)
+  (cards, hers_in, size) = each<(List<Card>, List<Kitchen>, Int)>(
+    (her_way_but(7, :clock(20)), [:january, :august], 31),
+    (by_the_boiler, [:january, :flat, :cottage], 30),
+    (her_way_but(5, :clock(60)), [:august], 30),
+  )
+  var journal = Journal {}
+  journal.record(cards)
+  expect journal.entries[0].marks.filter(it => it.is_her_loaf).map(it => it.kitchen) == hers_in
+  journal.lose(30)
+  expect journal.entries.size == size
 }

@@ -1,5 +1,7 @@
-import test_tabs { css, open_tab }
-import ./helpers { bake_through, her_way_but, open_with }
+import json
+import test_tabs { BrowserTab, css, open_tab }
+import ./helpers { bake_through, her_way_but, open_with, unrisen }
+import ./journal { Journal }
 import ./recipe { her_way }
 
 with test_tabs
@@ -44,4 +46,58 @@ test "ten minutes with the lid off only suits Jo's hot oven" {
 
   // The others are pale. The two cold kitchens' loaves also only get from 70 °C to about 88 °C.
   expect tab.texts(css(".journal tbody td"))[1..5] == ["3 of 5", "4 of 5", "Her loaf", "3 of 5"]
+}
+
+// Her loaf was the first of these bakes, and no other won. The cards on the table won't either.
+fn open_after_bakes(count: Int) -> BrowserTab {
+  var saved = Journal {}
+  saved.record(her_way)
+  for minutes in 2..=count { saved.record(unrisen(minutes)) }
+  tab = open_with(unrisen(60))
+  tab.store(:local, "journal", json.encode(saved))
+  tab
+}
+
+// Reads both pages of the table, and stays on the second.
+fn numbers_listed(tab: BrowserTab) -> List<Text> {
+  cells = css(".journal tbody td:first-child")
+  first_page = tab.texts(cells)
+  tab.click("Next page")
+  first_page + tab.texts(cells)
+}
+
+fn thirty_down_from(newest: Int) -> List<Text> { List.filled_by(30, at => "{newest - at}") }
+
+test "the winning bake outlasts 35 others and a reload, until it's baked again" {
+  set_time_limit(120s)
+  tab = open_after_bakes(35)
+  bake_through(tab)
+  expect numbers_listed(tab) == thirty_down_from(36) + ["1"]
+  tab.reload()
+  expect numbers_listed(tab) == thirty_down_from(36) + ["1"]
+  expect tab.texts(css(".journal tbody tr:last-child td"))
+    == ["1", "Her loaf", "Her loaf", "Her loaf", "Her loaf", "Lay out again"]
+
+  tab.click("Lay out bake 1 again")
+  bake_through(tab)
+  expect tab.count(css(".step")) == 9 and tab.count(css(".found")) == 1
+  tab.click("Previous page")
+  expect numbers_listed(tab) == thirty_down_from(37)
+}
+
+test "two tabs that bake at once keep the win, and starting again forgets it" {
+  set_time_limit(120s)
+  first = open_after_bakes(30)
+  second = open_tab("/")
+  first.click("Bake in both kitchens")
+  second.click("Add a Rest card")
+  bake_through(second)
+  first.click("Skip to the loaves")
+  expect numbers_listed(first) == thirty_down_from(32) + ["1"]
+
+  first.click("Start again")
+  first.click("Clear the table")
+  bake_through(first)
+  expect first.texts(css(".journal tbody td"))[..3] == ["1", "1 of 5", "0 of 5"]
+  expect first.count(css(".journal tbody tr")) == 1
 }
