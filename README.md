@@ -45,7 +45,7 @@ The claims have their own definitions of each measure and of which cards have wh
 
 **A recipe is refused only for a true reason** (recipe.stet). It's proved that a recipe is followed just when it begins by mixing flour and water, has a Bake card, and after that only rests or bakes. It's also proved that a card can be added just when there are fewer than 16 (sheet.stet).
 
-**No number of bakes removes the newest win from the journal** (journal.stet). It's proved that recording a bake keeps just the last 30 and, if none of those won, the newest that did, each unchanged. A win there is a row that's marked as her loaf in both January and August. Numbering the rows is only tested.
+**No number of bakes removes the newest win from the journal** (journal.stet). It's proved that recording a bake keeps just the last 30 and, if none of those won, the newest that did, each unchanged. A win there is a row that's marked as her loaf in both January and August. It's also proved that a new row has a mark for every kitchen, and that each gives that kitchen's own result. Numbering the rows is only tested.
 
 **Also only tested:** that the puzzle can be solved from the clues, that January's times fail in August and the reverse, how the model behaves, and all that the page words, shows, draws and saves. The model is made up for the game, and hasn't been measured against real bread.
 

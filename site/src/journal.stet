@@ -1,8 +1,10 @@
 // Len's record of what he has tried.
 import json { Json }
+import ./faults { Aspect }
 import ./kitchens { Kitchen, Pair }
 import ./recipe { Card, can_be_followed }
-import ./trial { try_out }
+import ./stages { follow, loaf_of }
+import ./trial { is_as_remembered, try_out }
 
 const recent_bakes = 30
 
@@ -34,6 +36,12 @@ pub fn Journal.record(edit self, cards: [Card]) {
         is_newest_win(@entries, kept) and (@entries[kept] == entry or (kept == 0 and not is_repeat))
       }
     }
+  }
+
+  // The new row has each kitchen's own result.
+  claim if not is_repeat and can_be_followed(cards) {
+    (every kitchen: Kitchen { @entries[0].marks.any(it => it.kitchen == kitchen) })
+      and every given in @entries[0].marks { is_earned(given, cards) }
   }
 
   if cards == @latest_cards() { return }
@@ -78,8 +86,7 @@ spec fn won(entry: Entry) -> Bool {
 fn mark(cards: [Card], kitchen: Kitchen) -> Mark? {
   claim (result is not none) == can_be_followed(cards)
   claim if result is some(given) {
-    given.kitchen == kitchen
-      and given.is_her_loaf == (given.aspects_right == 5 and not given.has_stalled)
+    given.kitchen == kitchen and is_earned(given, cards)
   }
 
   trial = try try_out(cards, kitchen)
@@ -89,4 +96,12 @@ fn mark(cards: [Card], kitchen: Kitchen) -> Mark? {
     has_stalled: trial.has_stalled(),
     is_her_loaf: trial.is_her_loaf(),
   }
+}
+
+// The mark says how these cards come out in the kitchen that it's for.
+spec fn is_earned(given: Mark, cards: [Card]) -> Bool {
+  stages = follow(cards, given.kitchen)
+  given.aspects_right == Aspect.all.count(aspect => is_as_remembered(loaf_of(stages), aspect))
+    and given.has_stalled == (any stage in stages { stage.is_stalled })
+    and given.is_her_loaf == (given.aspects_right == 5 and not given.has_stalled)
 }

@@ -48,6 +48,15 @@ test "ten minutes with the lid off only suits Jo's hot oven" {
   expect tab.texts(css(".journal tbody td"))[1..5] == ["3 of 5", "4 of 5", "Her loaf", "3 of 5"]
 }
 
+test "twenty minutes with the lid off wins, but is burnt at Jo's and pale at the cottage" {
+  tab = open_with(her_way_but(7, :clock(20)))
+  bake_through(tab)
+  expect tab.texts(css(".journal tbody td"))[1..5] == ["Her loaf", "Her loaf", "4 of 5", "4 of 5"]
+  tab.click("Away from home")
+  expect tab.texts(css(".faulty.in-flat strong")) == ["Burnt"]
+  expect tab.texts(css(".faulty.in-cottage strong")) == ["Too pale"]
+}
+
 // Her loaf was the first of these bakes, and no other won. The cards on the table won't either.
 fn open_after_bakes(count: Int) -> BrowserTab {
   var saved = Journal {}

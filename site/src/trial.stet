@@ -102,7 +102,7 @@ pub fn Trial.is_her_loaf(self) -> Bool {
   @criticisms.is_empty() and not @has_stalled()
 }
 
-spec fn is_as_remembered(loaf: Dough, aspect: Aspect) -> Bool {
+pub spec fn is_as_remembered(loaf: Dough, aspect: Aspect) -> Bool {
   every fault: Fault {
     if fault.aspect == aspect { not has_fault(loaf, fault) }
   }
