@@ -17,7 +17,7 @@ It's written in Stet, whose pages are experimental. It has only been tried in Ch
 
 The proofs are about calls that return. It's proved that judging a recipe always ends, but that it doesn't panic is only tested, on generated recipes. The ranges of weights, times and oven dials are checked at run time, as they're typed or read from storage.
 
-**A step that waits for a sign ends when the dough first shows it, or reports that it never will** (waiting.stet, stages.stet). It's proved that the step ends in the first minute that shows the sign, that "never" is reported only if no minute at all would show it, and that the search always ends. There's no time limit: a dough that's left long enough stops changing exactly, and the search runs until then. What each sign means, such as how large "doubled" is, is only tested.
+**A step that waits for a sign ends when the dough first shows it, or reports that it never will** (waiting.stet, stages.stet). It's proved that the step ends in the first minute that shows the sign, that "never" is reported only if no minute at all would show it, that Len then gives up after just the time that's given below, and that the search always ends. The search has no time limit: a dough that's left long enough stops changing exactly, and the search runs until then. What each sign means, such as how large "doubled" is, is only tested.
 
 **Ingredient totals are exact in whole grams** (recipe.stet, stages.stet, dough.stet). It's proved that the recipe's totals, and the dough in every kitchen, are the sums of the Mix cards. It's also proved that a loaf and its steam add up to the dough, and that a loaf never gains weight or loses more than its water.
 

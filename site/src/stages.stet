@@ -24,11 +24,21 @@ pub spec fn during(card: Card, before: Dough, kitchen: Kitchen, minute: Int) -> 
 pub spec fn Stage.obeys_its_card(self, kitchen: Kitchen) -> Bool {
   @after == during(@card, @before, kitchen, @minutes) and match @card.ending {
     :clock(minutes) => @minutes == minutes and not @is_stalled
-    :sign(sign) if @is_stalled => every minute: Int {
+    :sign(sign) if @is_stalled => @gave_up_on_time() and every minute: Int {
       not shows(during(@card, @before, kitchen, minute), sign)
     }
     :sign(sign) => shows(@after, sign)
       and every minute in 0..@minutes { not shows(during(@card, @before, kitchen, minute), sign) }
+  }
+}
+
+// These are the times that README.md gives. They're apart from `patience`, which is held to them.
+spec fn Stage.gave_up_on_time(self) -> Bool {
+  match @card.work {
+    :mix(_, _) => @minutes == 20
+    :fold | :shape => @minutes == 10
+    :rest(_) => @minutes == 480
+    :bake(_, _) => @minutes == 60
   }
 }
 

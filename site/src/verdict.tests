@@ -87,6 +87,19 @@ test "a sign that will never come is reported for that kitchen alone" {
   expect tab.is_visible("January has her loaf, but the other kitchen doesn’t.")
 }
 
+test "Len gives up on a Mix after 20 min, and on a Fold after 10" {
+  var folded_thin = short_mix_with([])
+  folded_thin[2].ending = :sign(:windowpane)
+  (cards, step, time) = each(
+    (her_way_but(0, :sign(:windowpane)), "Step 1, Mix", "20 min"),
+    (folded_thin, "Step 3, Fold", "10 min"),
+  )
+  tab = open_with(cards)
+  bake_through(tab)
+  stall = "{step}, waits until it stretches paper thin, and here that will never happen. Len gave up after {time}."
+  expect tab.texts(css(".stall")) == [stall, stall]
+}
+
 test "a weight that's still being typed goes into the bake" {
   tab = open_tab("/")
   tab.type("Salt in step 1", "10")
