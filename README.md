@@ -41,11 +41,11 @@ The claims have their own definitions of each measure and of which cards have wh
 
 **What Len says follows from the loaf's faults** (trial.stet, journal.stet). It's proved that an aspect has a criticism to show just when it has a fault, that this is one of the criticisms above, and that it's for the aspect's first fault. The score counts the aspects with no fault, and a loaf is hers just when it has no fault and every sign came. That the page's ending takes both January and August is only tested.
 
-**Len says that a kind of step is missing only when it is** (omissions.stet). It's proved that a step is found missing for a fault just when the owner's table below says so. That his explanation then says it, and that the rest of it suits the named card, are only tested, on drawn recipes and on every way of leaving out her cards.
+**Len says that a kind of step is missing only when it is** (omissions.stet). It's proved that a step is found missing for a fault just when the owner's table below says so. That his explanation then says it, and that the rest of it suits the named card, are only tested.
 
 **A recipe is refused only for a true reason** (recipe.stet). It's proved that a recipe is followed just when it begins by mixing flour and water, has a Bake card, and after that only rests or bakes. It's also proved that a card can be added just when there are fewer than 16 (sheet.stet).
 
-**No number of bakes removes the newest win from the journal** (journal.stet). It's proved that recording a bake keeps just the last 30 and, if none of those won, the newest that did, each unchanged. A win there is a row that's marked as her loaf in both January and August. It's also proved that a new row has a mark for every kitchen, and that each gives that kitchen's own result. Numbering the rows is only tested.
+**No number of bakes removes the newest win from the journal** (journal.stet). It's proved that recording a bake keeps just the last 30 and, if none of those won, the newest that did, each unchanged. A win there is a row that's marked as her loaf in both January and August. It's also proved that a new row has a mark for every kitchen, and that each gives that kitchen's own result. Numbering the rows, wording their marks and saving them are only tested.
 
 **Also only tested:** that the puzzle can be solved from the clues, that January's times fail in August and the reverse, how the model behaves, and all that the page words, shows, draws and saves. The model is made up for the game, and hasn't been measured against real bread.
 
