@@ -85,9 +85,7 @@ spec fn won(entry: Entry) -> Bool {
 
 fn mark(cards: [Card], kitchen: Kitchen) -> Mark? {
   claim (result is not none) == can_be_followed(cards)
-  claim if result is some(given) {
-    given.kitchen == kitchen and is_earned(given, cards)
-  }
+  claim if result is some(given) { given.kitchen == kitchen and is_earned(given, cards) }
 
   trial = try try_out(cards, kitchen)
   Mark {

@@ -15,13 +15,15 @@ pub fn omission_behind(fault: Fault, cards: [Card]) -> Omission? {
   claim (result == :fold) == (fault is :weak and every card in cards { card.work is not :fold })
   claim (result == :shape)
     == (fault is :sprawling and every card in cards { card.work is not :shape })
-  claim (result == :rise) == (fault is :squat | :dense | :bland and every at, card in cards {
-    if card.work is :rest(_) { comes_after_a_bake(cards, at) }
-  })
+  claim (result == :rise)
+    == (fault is :squat | :dense | :bland and every at, card in cards {
+      if card.work is :rest(_) { comes_after_a_bake(cards, at) }
+    })
 
-  claim (result == :cooling) == (fault is :smeared and every at, card in cards {
-    if card.work is :rest(_) { not comes_after_a_bake(cards, at) }
-  })
+  claim (result == :cooling)
+    == (fault is :smeared and every at, card in cards {
+      if card.work is :rest(_) { not comes_after_a_bake(cards, at) }
+    })
 
   oven = cards.find_where(card => card.work is :bake(_, _)) else cards.size
   match fault {

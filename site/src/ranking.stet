@@ -12,8 +12,10 @@ pub spec fn is_most_to_blame(stages: [Stage], at: Int, fault: Fault, kitchen: Ki
 
   gauge = fault.gauge
   :at_least(least) = fault.limit else return rose_the_most(levels(stages, gauge), at)
-  is_nobodys_lapse =
-    every other in 0..stages.size { not fell_short(stages, other, gauge, least, kitchen) }
+  is_nobodys_lapse = every other in 0..stages.size {
+    not fell_short(stages, other, gauge, least, kitchen)
+  }
+
   if is_nobodys_lapse {
     had_the_last_chance(stages, at, gauge, least)
   } else {

@@ -24,9 +24,8 @@ pub spec fn during(card: Card, before: Dough, kitchen: Kitchen, minute: Int) -> 
 pub spec fn Stage.obeys_its_card(self, kitchen: Kitchen) -> Bool {
   @after == during(@card, @before, kitchen, @minutes) and match @card.ending {
     :clock(minutes) => @minutes == minutes and not @is_stalled
-    :sign(sign) if @is_stalled => @gave_up_on_time() and every minute: Int {
-      not shows(during(@card, @before, kitchen, minute), sign)
-    }
+    :sign(sign) if @is_stalled => @gave_up_on_time()
+      and every minute: Int { not shows(during(@card, @before, kitchen, minute), sign) }
     :sign(sign) => shows(@after, sign)
       and every minute in 0..@minutes { not shows(during(@card, @before, kitchen, minute), sign) }
   }
