@@ -6,6 +6,7 @@ Ida baked the same loaf every Saturday. Len has her stained card, and what he re
 - Arrange Mix, Fold, Rest, Shape and Bake cards, and end each by the clock or by a sign.
 - Bake. Both kitchens follow the cards, and each loaf is sliced and set against Len's memory. Every criticism links to a card.
 - "Wind back" replays any moment, and "Away from home" tries two more kitchens.
+- Once her loaf is found, Len's diary has three days to fit it around.
 
 It's written in Stet, whose pages are experimental. It has only been tried in Chromium.
 
@@ -60,7 +61,20 @@ The claims have their own definitions of each measure and of which cards have wh
   | Squat, Close and heavy, or Bland | no Rest before the first Bake |
   | Smeared by the knife | no Rest after the first Bake |
 
-- **The journal keeps the last 30 bakes and also, if none of those won, the newest bake that did.** A win is her loaf in both January and August. That row keeps its number, its marks and "Lay out again". Once there's a newer win, the older is a bake like any other. "Start again" forgets everything.
+- **The journal keeps the last 30 bakes, the newest win, and the newest bake that met each day,** and lists none twice. A win is her loaf in both January and August. A kept row has its number, its marks and "Lay out again". Once a newer bake has done the same, the older is a bake like any other. "Start again" forgets everything, and so shuts the diary.
+- **The diary opens once the journal holds a win.** Choosing a day shows the latest bake in that day's kitchens, with a timetable for each.
+
+  | Day | Kitchens | He starts | He's away | Loaf wanted by |
+  |-|-|-|-|-|
+  | Jo comes to lunch | January, August | 07:00 | never | 13:00 |
+  | Market day | January, August | 08:00 | at the market, 09:00 to 13:00 | 19:00 |
+  | The picnic | Jo's flat, the cottage | 18:00 | in bed, 22:00 to 06:30 next day | 12:00 next day |
+
+  - Steps follow without a gap and never wait for Len. He's away just once, however long the recipe runs.
+  - He's needed all through a Mix, Fold, Shape or Bake, and at the moment that a Rest ends. A step *clashes* if it needs him while he's away. He's there at the minute that he leaves, and at the minute that he's back. Every clash is marked, and he speaks of the first.
+  - A loaf is *late* if its last step ends after the deadline. He names the step that took most minutes, not counting those while he was away, and a tie goes to the later step. Neither a clash nor lateness is a fault of the loaf.
+  - A day is *met* by her loaf in both of its kitchens, with no clash and in time. Every bake counts for all three days, even one from before the diary opened. The diary ticks the day, and the bake's clean card has both timetables.
+- **"Crumbly, like cake", "Rubbery", "Bland" and "Sour" give the finished loaf's number and hers,** which is a strength of 54 to 84 or a ripeness of 27 to 90. The loaf's is rounded away from hers.
 - **A limit: when Len weighs a card, later steps keep their times,** and don't wait for their signs again. So very rarely he names a card on which no ending helps, because a stronger dough would then rest for longer.
 - **A limit: saves stay in the browser's local storage.** A browser that's killed can lose the last minute of them.
 
@@ -72,6 +86,9 @@ The claims have their own definitions of each measure and of which cards have wh
 - Dough only ferments while it rests. Water from the kettle kills the yeast on the same card.
 - Len mentions one fault for each of shape, holes, crumb, crust and taste, so mending one may uncover another.
 - Any recipe with no faults in January and August wins. The other two kitchens don't count toward that.
+- A step that takes no time still needs Len at that moment, so it can clash.
+- The chosen day isn't saved. Pressing it again, or choosing "At home" or "Away from home", puts it aside. While a day is chosen, the ending and its clean card are for meeting that day.
+- While a bake plays, the diary stays as it was, so that it doesn't give away the ending.
 - The recipe and the journal are kept in the browser. A typed weight is saved at Enter, or on leaving its field or the page.
 
 ## The code
