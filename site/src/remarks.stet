@@ -3,6 +3,7 @@ import ./dough { Dough, degree, percent }
 import ./effort { left_undone }
 import ./faults { Aspect, Fault }
 import ./gauges { Gauge }
+import ./her_range { number_behind }
 import ./kitchens { Kitchen }
 import ./omissions { omission_behind }
 import ./stages { Stage }
@@ -135,6 +136,11 @@ pub fn evidence(fault: Fault, stage: Stage) -> Text {
     }
     :at_least(_) => "baked it with {noun} still at {after}."
   }
+}
+
+pub fn beside_hers(fault: Fault, loaf: Dough) -> Text? {
+  (quality, number) = try number_behind(fault, loaf)
+  "The finished loaf’s {quality.name} is {number}, and hers was {quality.least} to {quality.most}."
 }
 
 fn describe(gauge: Gauge, dough: Dough) -> (Text, Text) {

@@ -38,6 +38,9 @@ view Finding(trial: Trial, aspect: Aspect) {
       <p class="cause">
         <StepLink at={criticism.at} card={stage.card}/>" {remarks.evidence(criticism.fault, stage)}"
       </p>
+      if remarks.beside_hers(criticism.fault, trial.loaf()) is some(numbers) {
+        <p class="beside-hers">{numbers}</p>
+      }
     }
   </div>
 }

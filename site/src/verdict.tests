@@ -187,15 +187,16 @@ test "with no Rest after the oven, Len says so, and names the Bake that made the
 
 test "with no Fold, Len says so, though it's a Rest that he names" {
   (cards, step, in_january, in_august) = each(
-    (kneaded_on, 4, "46 down to 43", "46 down to 44"),
-    (kneaded_twice, 5, "54 down to 50", "53 down to 51"),
+    (kneaded_on, 4, ("46 down to 43", 41), ("46 down to 44", 43)),
+    (kneaded_twice, 5, ("54 down to 50", 48), ("53 down to 51", 50)),
   )
   tab = open_with(cards)
   bake_through(tab)
-  for (kitchen, fall) in [("january", in_january), ("august", in_august)] {
+  for (kitchen, (fall, strength)) in [("january", in_january), ("august", in_august)] {
     expect tab.texts(css(".aspect-holes .in-{kitchen} p")) == [
       "The walls between the bubbles were weak. Dough loses strength all the while that it rests. The recipe has no Fold.",
       "Step {step}, Rest, took its strength from {fall}.",
+      "The finished loaf’s strength is {strength}, and hers was 54 to 84.",
     ]
   }
 }
@@ -224,5 +225,36 @@ test "with no Rest before the oven, Len says so of the shape, the holes and the 
     "It had hardly risen when it went into the oven. {missing}",
     "The bubbles hadn’t filled up when the oven set them. {missing}",
     "Flavour takes time, and it went into the oven without any. {missing}",
+    "The finished loaf’s ripeness is 0, and hers was 27 to 90.",
   ]
+}
+
+test "a weak loaf's strength is set beside hers, as well as what the step left" {
+  tab = open_with(her_way_but(0, :sign(:blended)))
+  bake_through(tab)
+  for (kitchen, strength) in [("january", 48), ("august", 50)] {
+    expect tab.texts(css(".aspect-holes .in-{kitchen} p"))[1..] == [
+      "Step 1, Mix, left its strength at 20.",
+      "The finished loaf’s strength is {strength}, and hers was 54 to 84.",
+    ]
+  }
+}
+
+test "a bland loaf's ripeness is set beside hers, and a sprawling one has no such numbers" {
+  tab = open_with(her_way.filter(card => card.work is not :shape))
+  bake_through(tab)
+  expect tab.texts(css(".faulty.in-august strong")).has("Sprawling")
+  expect tab.texts(css(".in-august .beside-hers"))
+    == ["The finished loaf’s ripeness is 24, and hers was 27 to 90."]
+}
+
+test "a rubbery loaf's strength is given, and not just the part that it didn't need" {
+  again = her_way[1..3].map(card => (card.work, card.ending))
+  tab = open_with(short_mix_with(again + again + again))
+  bake_through(tab)
+  expect tab.texts(css(".aspect-crumb .in-august strong")) == ["Rubbery"]
+
+  // It's 84.295, which would pass for hers if it were rounded any other way.
+  expect tab.texts(css(".aspect-crumb .in-august .beside-hers"))
+    == ["The finished loaf’s strength is 85, and hers was 54 to 84."]
 }
