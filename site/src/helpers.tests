@@ -1,6 +1,6 @@
 import json
 import test_tabs { BrowserTab, css, open_tab }
-import ./recipe { Card, Ending, Minutes, Work, her_way, numbered }
+import ./recipe { Card, Ending, Minutes, Place, Work, her_way, numbered }
 import ./sheet { Sheet, kind_of }
 import ./weights { Portion }
 
@@ -60,6 +60,40 @@ pub const kneaded_twice: List<Card> = [
   Card { id: 11, work: :mix(Portion {}, :tap), ending: :clock(1) },
   her_way[1],
 ] + her_way[3..]
+
+// These three each meet one of Len's days, and no other.
+pub fn for_lunch() -> List<Card> {
+  var cards = her_way
+  (cards[3].work, cards[5].work) = (:rest(:cupboard), :rest(:cupboard))
+  cards
+}
+
+pub fn for_market() -> List<Card> { timed(chilled(240), [(1, 10), (2, 45), (3, 5)]) }
+
+pub fn for_picnic() -> List<Card> { chilled(720) }
+
+// Her way, but with the first rise in the fridge and the second by the boiler.
+pub fn chilled(minutes: Minutes) -> List<Card> {
+  timed(moved(for_lunch(), 4, :fridge), [(4, minutes)])
+}
+
+// Her way, but with a first rise that waits for a sign that never comes.
+pub fn never_tripled() -> List<Card> {
+  var cards = timed(for_lunch(), [(6, 10)])
+  cards[3].ending = :sign(:tripled)
+  cards
+}
+
+// Here and in `moved`, steps count from 1.
+pub fn timed(take cards: List<Card>, times: [(Int, Minutes)]) -> List<Card> {
+  for (step, minutes) in times { cards[step - 1].ending = :clock(minutes) }
+  cards
+}
+
+pub fn moved(take cards: List<Card>, step: Int, place: Place) -> List<Card> {
+  cards[step - 1].work = :rest(place)
+  cards
+}
 
 // Each time gives a different recipe, which doesn't win and is quick to judge.
 pub fn unrisen(minutes: Minutes) -> List<Card> {

@@ -1,4 +1,5 @@
 // Numbers and cards, as the page words them.
+import ./days { hour, whole_day }
 import ./dough { full }
 import ./kitchens { Kitchen }
 import ./recipe { Card, Water }
@@ -14,6 +15,26 @@ pub fn time_taken(minutes: Int) -> Text {
 }
 
 expect time_taken(0) == "0 min" and time_taken(120) == "2 h" and time_taken(75) == "1 h 15 min"
+
+pub fn clock_time(time: Int) -> Text {
+  "{(time % whole_day / hour).zero_pad(2)}:{(time % hour).zero_pad(2)}"
+}
+
+// Returns none for a time on the day that Len starts.
+pub fn later_day(time: Int) -> Text? {
+  match time / whole_day {
+    0 => none
+    1 => "next day"
+    days => "{days} days later"
+  }
+}
+
+pub fn time_and_day(time: Int) -> Text {
+  if later_day(time) is some(day) { "{clock_time(time)} {day}" } else { clock_time(time) }
+}
+
+expect time_and_day(1439) == "23:59" and time_and_day(1440) == "00:00 next day"
+expect time_and_day(2879) == "23:59 next day" and time_and_day(2945) == "01:05 2 days later"
 
 pub fn bakers_percent(per_kilo: Int) -> Text {
   if per_kilo % 10 == 0 { "{per_kilo / 10}%" } else { "{per_kilo / 10}.{per_kilo % 10}%" }
