@@ -100,6 +100,11 @@ pub fn unrisen(minutes: Minutes) -> List<Card> {
   [her_way[0], Card { ..her_way[6], ending: :clock(minutes) }]
 }
 
+// These all win. The second, third and fourth meet a day each, and the others meet none.
+pub fn five_wins() -> List<List<Card>> {
+  [her_way, for_lunch(), for_market(), for_picnic(), moved(for_picnic(), 6, :counter)]
+}
+
 pub fn endings_offered(card: Card) -> List<Ending> {
   kind = kind_of(card.work)
   kind.signs().map(sign => Ending.sign(sign)) + kind.times().map(time => Ending.clock(time))

@@ -1,8 +1,10 @@
 // Len's record of what he has tried.
 import json { Json }
+import ./days { Day }
 import ./faults { Aspect }
 import ./kitchens { Kitchen, Pair }
 import ./recipe { Card, can_be_followed }
+import ./schedule { fits }
 import ./stages { follow, loaf_of }
 import ./trial { is_as_remembered, try_out }
 
@@ -49,18 +51,40 @@ pub fn Journal.record(edit self, cards: [Card]) {
   marks = Kitchen.all.filter_map(kitchen => mark(cards, kitchen))
   number = (@entries.first()?.number else 0) + 1
   @entries.insert(0, Entry { number, cards, marks })
-  if @entries.find_where(entry => entry.is_a_win()) is some(at) and at >= recent_bakes {
-    @entries.swap(recent_bakes, at)
-    @entries.truncate(recent_bakes + 1)
-  } else {
-    @entries.truncate(recent_bakes)
+  if @entries.size > recent_bakes { @entries = worth_keeping(@entries) }
+}
+
+pub fn Journal.holds_a_win(self) -> Bool { @entries.any(entry => entry.is_a_win()) }
+
+// The diary ticks a day when there is one.
+pub fn Journal.newest_to_meet(self, day: Day) -> Entry? {
+  @entries.first_where(entry => entry.meets(day))
+}
+
+fn worth_keeping(bakes: [Entry]) -> List<Entry> {
+  win = bakes.find_where(entry => entry.is_a_win())
+  met = Day.all.map(day => bakes.find_where(entry => entry.meets(day)))
+  var kept = List<Entry>()
+  for at, entry in bakes {
+    if at < recent_bakes or win == at or met.has(at) { kept.push(entry) }
   }
+
+  kept
+}
+
+// This isn't saved, but worked out from the cards, so bakes from before there was a diary count.
+pub fn Entry.meets(self, day: Day) -> Bool {
+  @is_hers_in(day.pair) and day.pair.kitchens().all(kitchen => fits(follow(@cards, kitchen), day))
 }
 
 fn Entry.is_a_win(self) -> Bool {
   claim result == won(self)
 
-  Pair.home.kitchens().all(kitchen => @marks.any(it => it.kitchen == kitchen and it.is_her_loaf))
+  @is_hers_in(:home)
+}
+
+fn Entry.is_hers_in(self, pair: Pair) -> Bool {
+  pair.kitchens().all(kitchen => @marks.any(it => it.kitchen == kitchen and it.is_her_loaf))
 }
 
 // These are the last 30 bakes and also, if none of those won, the newest that did.

@@ -1,4 +1,7 @@
-import ./helpers { her_way_but, unrisen }
+import ./helpers {
+  chilled, five_wins, for_lunch, for_market, for_picnic, her_way_but, moved, never_tripled, timed,
+  unrisen,
+}
 import ./recipe { her_way }
 
 fn Journal.lose(edit self, times: Int) {
@@ -52,4 +55,46 @@ test "a win takes January and August, and neither of the other kitchens" {
   expect journal.entries[0].marks.filter(it => it.is_her_loaf).map(it => it.kitchen) == hers_in
   journal.lose(30)
   expect journal.entries.size == size
+}
+
+fn Journal.ticks(self) -> List<Day> { Day.all.filter(day => @newest_to_meet(day) is not none) }
+
+test "a day takes her loaf in both of its kitchens, with no clash and in time" {
+  (cards, is_a_win, days) = each<(List<Card>, Bool, List<Day>)>(
+    (her_way, true, []),
+    (for_lunch(), true, [:lunch]),
+    (timed(for_lunch(), [(8, 20), (9, 75)]), true, [:lunch]),
+    (timed(for_lunch(), [(1, 10), (9, 75)]), true, []),
+    (for_market(), true, [:market]),
+    (timed(for_market(), [(3, 10)]), true, []),
+    (for_picnic(), true, [:picnic]),
+    (moved(for_picnic(), 6, :counter), true, []),
+    (timed(chilled(300), [(9, 10)]), false, []),
+    (never_tripled(), false, []),
+  )
+  var journal = Journal {}
+  journal.record(cards)
+  expect journal.holds_a_win() == is_a_win and journal.ticks() == days
+}
+
+test "the newest bake to meet each day is kept, until a newer one meets it" {
+  var journal = Journal {}
+  for cards in five_wins() { journal.record(cards) }
+  journal.lose(35)
+  expect journal.numbers() == thirty_down_from(40) + [5, 4, 3, 2]
+  expect Day.all.map(day => journal.newest_to_meet(day)?.number else 0) == [2, 3, 4]
+  journal.record(for_lunch())
+  expect journal.numbers() == thirty_down_from(41) + [4, 3]
+
+  // Bake 41 is both the newest win and the newest to meet lunch, and is listed once.
+  journal.lose(31)
+  expect journal.numbers() == thirty_down_from(72) + [41, 4, 3]
+}
+
+test "a bake that meets the picnic is kept though it didn't win, and doesn't open the diary" {
+  var journal = Journal {}
+  journal.record(timed(moved(for_picnic(), 9, :cupboard), [(9, 75)]))
+  journal.lose(31)
+  expect journal.numbers() == thirty_down_from(32) + [1]
+  expect journal.ticks() == [Day.picnic] and not journal.holds_a_win()
 }
