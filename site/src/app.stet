@@ -1,6 +1,8 @@
 import widgets/dialog
 import widgets/toasts
 import widgets/tooltips
+import ./baking
+import ./diary { Diary }
 import ./kitchens_panel { KitchensPanel }
 import ./notes { Notes }
 import ./recipe_panel { RecipePanel }
@@ -23,7 +25,10 @@ view Page() {
     </header>
     <div class="workbench">
       <RecipePanel/>
-      <KitchensPanel/>
+      <div>
+        if baking.is_diary_open { <Diary/> }
+        <KitchensPanel/>
+      </div>
     </div>
     <dialog.ConfirmDialog/>
     <toasts.ToastList/>

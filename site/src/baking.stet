@@ -2,6 +2,7 @@
 // changed.
 import storage
 import ./bench
+import ./days { Day }
 import ./journal { Journal }
 import ./kitchens { Pair }
 import ./recipe { first_guess }
@@ -14,7 +15,14 @@ const frame_time = 35ms
 live saved = storage.slot("journal", Journal {})
 pub live entries = @saved.value.entries
 
-pub var pair = Pair.home
+// While a bake is playing, the diary mustn't give away how it ends.
+var journal_before_bake = Journal {}
+pub live journal_so_far = if @is_playing { @journal_before_bake } else { @saved.value }
+pub live is_diary_open = @journal_so_far.holds_a_win()
+
+var visited = Pair.home
+pub var day: Day? = none
+pub live pair = @day?.pair else @visited
 pub var baked_cards = @saved.value.latest_cards()
 var chosen_frame: Int? = none  // This is none at the end of the bake.
 
@@ -32,11 +40,27 @@ pub live last_frame = @baked_cards.size * frames_a_step - 1
 pub live playhead = @chosen_frame else @last_frame
 pub live current_card_id = @chosen_frame.map(frame => @baked_cards[frame / frames_a_step].id)
 
-pub fn visit(chosen: Pair) { @pair = chosen }
+pub fn visit(chosen: Pair) {
+  @day = none
+  @visited = chosen
+}
+
+pub fn choose(chosen: Day?) {
+  @day = chosen
+  if chosen is not none { Window.scroll_into_view("kitchens-title") }
+}
+
+// The diary can be shut from another tab, too.
+task forget_the_day {
+  run while not @is_diary_open
+
+  @day = none
+}
 
 pub fn bake() {
   skip_to_end()
   cards = bench.cards
+  @journal_before_bake = @saved.value
   @saved.change(it => it.record(cards))
   @baked_cards = cards
   Window.scroll_to("kitchens")
@@ -47,7 +71,7 @@ pub fn start_again() {
   skip_to_end()
   @saved.set(Journal {})
   @baked_cards = []
-  @pair = :home
+  visit(:home)
   bench.lay_out(first_guess)
 }
 

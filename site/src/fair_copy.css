@@ -13,6 +13,7 @@
 
 .found p { font: 1.1rem var(--font-heading); text-wrap: balance }
 .found .said { font-size: 1.8rem; font-style: italic }
+.onward button { font: inherit; text-decoration: underline }
 
 @keyframes dawn {
   from { opacity: 0 }

@@ -1,6 +1,7 @@
 // The ending. Once the loaf is hers in both seasons, Len writes the player's recipe out afresh.
 import icons { Icon }
 import widgets/dialog
+import ./baking
 import ./recipe { Card, totals }
 import ./weights { Ingredient }
 import ./wording { instruction }
@@ -16,6 +17,12 @@ pub view Homecoming(cards: [Card]) {
     <button type="button" class="primary" on.click={@is_reading = true}>
       <Icon name={icons.pen_line}/>"Write it out on a clean card"
     </button>
+    if baking.is_diary_open {
+      <p class="onward">
+        "Ida never had all day for it, though. There are three days to fit it around in "
+        <button type="button" class="link" on.click={Window.focus("diary")}>"his diary"</button>"."
+      </p>
+    }
   </section>
   if @is_reading { <FairCopy cards={cards} on.close={@is_reading = false}/> }
 }

@@ -6,8 +6,12 @@ import ./weights { Portion }
 
 pub fn open_with(cards: [Card]) -> BrowserTab {
   tab = open_tab("/")
-  tab.store(:local, "recipe", json.encode(Sheet { cards, next_id: 100 }))
+  put_on_table(tab, cards)
   tab
+}
+
+pub fn put_on_table(tab: BrowserTab, cards: [Card]) {
+  tab.store(:local, "recipe", json.encode(Sheet { cards, next_id: 100 }))
 }
 
 pub fn bake_through(tab: BrowserTab) {

@@ -1,6 +1,7 @@
 // One kitchen: the bake as it goes along there, and then the loaf.
 import ./baking
 import ./chart { Chart }
+import ./days { hour }
 import ./dough { Dough }
 import ./faults { Aspect }
 import ./kitchens { Kitchen }
@@ -13,6 +14,9 @@ import ./trial { Trial }
 import ./verdict { Stalls }
 import ./wording { conditions, time_taken }
 
+// With no day chosen, a bake begins at seven in the morning.
+const usual_start = 7 * hour
+
 pub view KitchenColumn(kitchen: Kitchen) {
   live trial = baking.trials.first_where(it => it.kitchen == kitchen)
   live frames = @trial.map(it => frames_of(it.stages, kitchen)) else []
@@ -24,7 +28,7 @@ pub view KitchenColumn(kitchen: Kitchen) {
       kitchen={kitchen}
       work={@now?.work}
       dough={@now?.dough else Dough {}}
-      elapsed={@now?.elapsed else 0}
+      time={(baking.day?.start else usual_start) + (@now?.elapsed else 0)}
       is_playing={baking.is_playing}
     />
     if @trial is some(trial) and @now is some(now) {

@@ -11,7 +11,7 @@ import ./verdict { Verdict }
 pub view KitchensPanel() {
   <section class="kitchens" id="kitchens" aria-label="The kitchens">
     <header>
-      <h2>"The kitchens"</h2>
+      <h2 id="kitchens-title">{baking.day?.title else "The kitchens"}</h2>
       <tabs.Tabs
         id="pairs"
         aria-label="Which kitchens"

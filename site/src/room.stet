@@ -105,10 +105,8 @@ view Sea() {
   <path d="M26 22q5-5 9 0q4-5 9 0" fill="none" stroke="#56626a" stroke-width="1.3"/>
 }
 
-// Every bake begins at seven in the morning.
-pub view WallClock(elapsed: Int) {
-  live minutes = 7 * 60 + elapsed
-
+// `time` is in minutes from midnight.
+pub view WallClock(time: Int) {
   <g transform="translate(336 36)" stroke="#4a3421" stroke-linecap="round">
     <circle r="23" fill="#fffaf0" stroke-width="3"/>
     for hour in 0..12 { <path d="M0-19v2" transform="rotate({hour * 30})"/> }
@@ -116,13 +114,13 @@ pub view WallClock(elapsed: Int) {
       class="hour-hand"
       d="M0 0v-11"
       stroke-width="2.6"
-      transform="rotate({@minutes % 720 / 2})"
+      transform="rotate({time % 720 / 2})"
     />
     <path
       class="minute-hand"
       d="M0 0v-16"
       stroke-width="1.5"
-      transform="rotate({@minutes % 60 * 6})"
+      transform="rotate({time % 60 * 6})"
     />
   </g>
 }

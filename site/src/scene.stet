@@ -6,10 +6,10 @@ import ./room { Room, WallClock }
 import ./slice { profile_of, shade_of, share }
 
 // `work` is none until something has been baked.
-pub view Scene(kitchen: Kitchen, work: Work?, dough: Dough, elapsed: Int, is_playing: Bool) {
+pub view Scene(kitchen: Kitchen, work: Work?, dough: Dough, time: Int, is_playing: Bool) {
   <svg class="scene" class.playing={is_playing} viewBox="0 0 400 190" aria-hidden="true">
     <Room kitchen={kitchen}/>
-    <WallClock elapsed={elapsed}/>
+    <WallClock time={time}/>
     <Cooker is_lit={work is some(:bake(_, _))}/>
     if work is some(:bake(_, has_lid)) {
       <g class="in-oven" transform="translate(336 170) scale(0.6)">

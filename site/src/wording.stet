@@ -1,5 +1,5 @@
 // Numbers and cards, as the page words them.
-import ./days { hour, whole_day }
+import ./days { Absence, hour, whole_day }
 import ./dough { full }
 import ./kitchens { Kitchen }
 import ./recipe { Card, Water }
@@ -35,6 +35,10 @@ pub fn time_and_day(time: Int) -> Text {
 
 expect time_and_day(1439) == "23:59" and time_and_day(1440) == "00:00 next day"
 expect time_and_day(2879) == "23:59 next day" and time_and_day(2945) == "01:05 2 days later"
+
+pub fn absence_times(away: Absence) -> Text {
+  "{away.whereabouts}, {time_and_day(away.leaves)} to {time_and_day(away.back)}"
+}
 
 pub fn bakers_percent(per_kilo: Int) -> Text {
   if per_kilo % 10 == 0 { "{per_kilo / 10}%" } else { "{per_kilo / 10}.{per_kilo % 10}%" }
