@@ -1,5 +1,6 @@
 import json
 import test_tabs { BrowserTab, css, open_tab }
+import ./journal { Journal }
 import ./recipe { Card, Ending, Minutes, Place, Work, her_way, numbered }
 import ./sheet { Sheet, kind_of }
 import ./weights { Portion }
@@ -12,6 +13,18 @@ pub fn open_with(cards: [Card]) -> BrowserTab {
 
 pub fn put_on_table(tab: BrowserTab, cards: [Card]) {
   tab.store(:local, "recipe", json.encode(Sheet { cards, next_id: 100 }))
+}
+
+// The diary is open at this day, and these cards were the latest to be baked.
+pub fn open_on(title: Str, cards: [Card]) -> BrowserTab {
+  var saved = Journal {}
+  saved.record(her_way)
+  saved.record(cards)
+  tab = open_with(cards)
+  tab.store(:local, "journal", json.encode(saved))
+  tab.reload()
+  tab.click(title)
+  tab
 }
 
 pub fn bake_through(tab: BrowserTab) {

@@ -10,6 +10,7 @@ import ./sheet { kind_of }
 import ./sliced_loaf { SlicedLoaf }
 import ./stages { Stage, total_minutes }
 import ./timeline { Frame, frames_of }
+import ./timetable { Timekeeping, Timetable }
 import ./trial { Trial }
 import ./verdict { Stalls }
 import ./wording { conditions, time_taken }
@@ -38,7 +39,15 @@ pub view KitchenColumn(kitchen: Kitchen) {
         frames={@frames[..=baking.playhead]}
         span={baking.longest_minutes}
       />
-      if not baking.is_playing { <Outcome trial={trial}/> }
+      if not baking.is_playing {
+        if baking.day is some(day) {
+          <div class="on-the-day">
+            <Timetable trial={trial} day={day}/>
+            <Timekeeping trial={trial} day={day}/>
+          </div>
+        }
+        <Outcome trial={trial}/>
+      }
     }
   </article>
 }

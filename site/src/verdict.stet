@@ -56,7 +56,7 @@ pub view Stalls(trial: Trial) {
   }
 }
 
-view StepLink(at: Int, card: Card) {
+pub view StepLink(at: Int, card: Card) {
   if bench.laid_out.position_of(card.id) is none {
     "{step_name(at, card)} (since removed),"
   } else {
