@@ -42,7 +42,7 @@ pub view KitchenColumn(kitchen: Kitchen) {
       if not baking.is_playing {
         if baking.day is some(day) {
           <div class="on-the-day">
-            <Timetable trial={trial} day={day}/>
+            <Timetable trial={trial} day={day} longest_minutes={baking.longest_minutes}/>
             <Timekeeping trial={trial} day={day}/>
           </div>
         }

@@ -1,6 +1,7 @@
 // When each step starts and ends in one kitchen, and what Len has to say about that.
 import fields
 import extra/data_table
+import ./day_chart { DayChart }
 import ./days { Day }
 import ./schedule { Slot, first_clash, lateness, slots_for }
 import ./sheet { Kind, kind_of }
@@ -11,7 +12,7 @@ import ./wording { absence_times, clock_time, later_day, time_and_day, time_take
 data Row { number: Int, kind: Kind, start: Int, end: Int, is_clash: Bool }
 Row is fields.Fields
 
-pub view Timetable(trial: Trial, day: Day) {
+pub view Timetable(trial: Trial, day: Day, longest_minutes: Int) {
   live slots = slots_for(trial.stages, day)
   live rows = List.filled_by(@slots.size, at => row_for(at, @slots[at]))
   live columns = [
@@ -22,6 +23,7 @@ pub view Timetable(trial: Trial, day: Day) {
   live table = data_table.table(@rows, row => "{row.number}", @columns)
 
   <div class="timetable">
+    <DayChart slots={@slots} day={day} longest_minutes={longest_minutes}/>
     <data_table.Table table={@table} label="Timetable for {trial.kitchen.title}" cards={false}>
       view cell(row, field) {
         match field {

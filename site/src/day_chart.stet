@@ -1,0 +1,64 @@
+// The steps drawn against Len's time away and the deadline. Each has a lane of its own, so that a
+// short one can be seen. It's laid out in percentages, so its words don't shrink on a phone.
+import ./days { Day }
+import ./schedule { Slot }
+import ./sheet { kind_of }
+import ./wording { absence_times, time_and_day }
+
+const lane_height = 14
+const least_width = 0.8
+
+// `longest_minutes` is the slower kitchen's time, so that both are drawn to the same scale.
+pub view DayChart(slots: [Slot], day: Day, longest_minutes: Int) {
+  live span = max(longest_minutes, day.deadline - day.start)
+  live floor = slots.size * lane_height + 4
+
+  fn across(time: Int) -> F64 { 100.0 * F64(time - day.start) / F64(@span) }
+
+  <figure class="day-chart">
+    <svg height={@floor + 16} role="img" aria-label="The steps against Len’s day">
+      if day.absence() is some(away) {
+        left = across(away.leaves)
+        <rect class="away" x={share(left)} width={share(across(away.back) - left)} height={@floor}/>
+      }
+      <line class="axis" x2="100%" y1={@floor} y2={@floor}/>
+      deadline = share(across(day.deadline))
+      <line class="deadline" x1={deadline} x2={deadline} y2={@floor}/>
+      for at, slot in slots key at {
+        <Bar at={at} slot={slot} left={across(slot.start)} right={across(slot.end)}/>
+      }
+      <text class="edge" y={@floor + 14}>{time_and_day(day.start)}</text>
+      <text class="edge" x="100%" y={@floor + 14} text-anchor="end">
+        {time_and_day(day.start + @span)}
+      </text>
+    </svg>
+    <figcaption>
+      if day.absence() is some(away) { <span class="away-key">"He’s {absence_times(away)}"</span> }
+      <span class="deadline-key">"Wanted by {time_and_day(day.deadline)}"</span>
+    </figcaption>
+  </figure>
+}
+
+// A bar is thick wherever Len is needed.
+view Bar(at: Int, slot: Slot, left: F64, right: F64) {
+  live top = at * lane_height + 3
+  live is_rest = slot.card.work is :rest(_)
+  live needed_from = min(if @is_rest { right } else { left }, right - least_width)
+
+  <g class="bar kind-{kind_of(slot.card.work).name}" class.clashing={slot.is_clash}>
+    if @is_rest {
+      <rect class="waiting" x={share(left)} y={@top + 3} width={share(right - left)} height="4"/>
+    }
+    <rect
+      class="needed"
+      x={share(@needed_from)}
+      y={@top}
+      width={share(right - @needed_from)}
+      height="10"
+    />
+    <text x={share(left)} dx="-6" y={@top + 9} text-anchor="end">{at + 1}</text>
+    if slot.is_clash { <text x={share(right)} dx="4" y={@top + 9}>"!"</text> }
+  </g>
+}
+
+fn share(percent: F64) -> Text { "{percent.to_fixed(1)}%" }
