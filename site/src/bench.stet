@@ -44,6 +44,11 @@ pub fn move(drop: sortable.Move<Int>) { change(it => drop.apply(edit it.cards, c
 
 pub fn lay_out(earlier: [Card]) { change(it => it.lay_out(earlier)) }
 
+pub fn lay_out_again(earlier: [Card]) {
+  lay_out(earlier)
+  Window.scroll_to("recipe")
+}
+
 pub fn step_back() {
   var restored = newest()
   if @history.undo(edit restored.cards) { @saved.set(restored) }

@@ -21,3 +21,7 @@ dl { display: grid; grid-template-columns: auto 1fr; gap: 0.1rem 0.7rem; margin:
 dt { color: var(--muted-foreground); font-weight: 400; white-space: nowrap }
 dt, dd { margin: 0; font-size: inherit }
 .hint { font: italic 1rem/1.3 var(--font-heading) }
+
+footer { display: flex; flex-wrap: wrap; align-items: center; justify-content: space-between; gap: 0.4rem; margin-top: auto }
+.tick { display: flex; align-items: center; gap: 0.3rem; color: var(--success); font-size: 0.9rem }
+.last-word { padding: 0.6rem 1rem; font: italic 1.2rem/1.4 var(--font-heading); text-align: center; text-wrap: balance }

@@ -1,7 +1,9 @@
 // Len's diary: three days that her loaf has to be fitted around.
 import icons { Icon }
 import ./baking
+import ./bench
 import ./days { Day }
+import ./journal { Entry }
 import ./wording { absence_times, time_and_day }
 
 table memory(day: Day) -> Str {
@@ -11,6 +13,8 @@ table memory(day: Day) -> Str {
 }
 
 pub view Diary() {
+  live met = Day.all.map(day => baking.journal_so_far.newest_to_meet(day))
+
   <section class="diary" id="diary" tabindex="-1" aria-label="Len’s diary">
     <header>
       <h2>"Len’s diary"</h2>
@@ -24,8 +28,13 @@ pub view Diary() {
       "Choose a day, and fit her loaf around it. Len is needed all through a Mix, Fold, Shape or Bake, and when a Rest ends."
     </p>
     <div class="days">
-      for day in Day.all { <DayPage day={day}/> }
+      for day in Day.all { <DayPage day={day} met_by={@met[Int(day)]}/> }
     </div>
+    if @met.all(entry => entry is not none) {
+      <p class="last-word">
+        "Len shuts the diary. “Forty-six years, and I thought it just turned up,” he says. “She fitted it all round me, and never let on.” Then he opens it again at Saturday, and writes: bread."
+      </p>
+    }
   </section>
 }
 
@@ -35,7 +44,7 @@ fn put_aside() {
   Window.focus("diary")
 }
 
-view DayPage(day: Day) {
+view DayPage(day: Day, met_by: Entry?) {
   live is_chosen = baking.day == day
 
   <article class="day day-{day.name}" class.chosen={@is_chosen}>
@@ -59,5 +68,18 @@ view DayPage(day: Day) {
       <dd>{time_and_day(day.deadline)}</dd>
     </dl>
     <p class="hint">"“{memory(day)}”"</p>
+    if met_by is some(entry) {
+      <footer>
+        <b class="tick"><Icon name={icons.check}/>"Met by bake {entry.number}"</b>
+        <button
+          type="button"
+          class="small"
+          aria-label="Lay out again for {day.title}"
+          on.click={bench.lay_out_again(entry.cards)}
+        >
+          "Lay out again"
+        </button>
+      </footer>
+    }
   </article>
 }

@@ -1,5 +1,5 @@
 import test_tabs { BrowserTab, css, open_tab, wait }
-import ./helpers { bake_through, for_picnic, open_with, put_on_table }
+import ./helpers { bake_through, for_lunch, for_market, for_picnic, open_with, put_on_table }
 import ./recipe { her_way }
 
 with test_tabs
@@ -60,6 +60,7 @@ test "choosing a day shows the latest bake in its kitchens, just as it was" {
 }
 
 test "there are three ways to put a day aside" {
+  set_time_limit(120s)
   tab = open_with(her_way)
   bake_through(tab)
   (button, kitchen) =
@@ -89,6 +90,7 @@ test "the wall clocks keep the day's time" {
 }
 
 test "starting again in either tab shuts the diary, and it opens again with no day chosen" {
+  set_time_limit(120s)
   first = open_with(her_way)
   bake_through(first)
   second = open_tab("/")
@@ -105,4 +107,59 @@ test "starting again in either tab shuts the diary, and it opens again with no d
   for tab in [first, second] {
     expect tab.count(css(".day")) == 3 and tab.count(css(".chosen")) == 0
   }
+}
+
+test "a day is ticked once its loaves are cut, whichever is chosen, and three earn a last word" {
+  set_time_limit(120s)
+  tab = open_with(for_market())
+  bake_through(tab)
+  expect tab.texts(css(".day-market .tick")) == ["Met by bake 1"] and tab.count(css(".tick")) == 1
+  tab.click("Market day")
+  put_on_table(tab, for_picnic())
+  bake_through(tab)
+  put_on_table(tab, for_lunch())
+  tab.click("Bake in both kitchens")
+  expect tab.count(css(".tick")) == 2 and tab.count(css(".last-word")) == 0
+  tab.click("Skip to the loaves")
+  expect tab.texts(css(".tick")) == ["Met by bake 3", "Met by bake 1", "Met by bake 2"]
+  expect tab.count(css(".last-word")) == 1
+}
+
+test "two tabs that bake at once each tick a day" {
+  set_time_limit(120s)
+  first = open_with(for_lunch())
+  second = open_tab("/")
+  first.click("Bake in both kitchens")
+  put_on_table(second, for_picnic())
+  bake_through(second)
+  first.click("Skip to the loaves")
+  for tab in [first, second] {
+    expect tab.texts(css(".tick")) == ["Met by bake 1", "Met by bake 2"]
+  }
+}
+
+// The page saved this before it had a diary.
+const older_journal: List<Text> = [
+  `{"entries":[{"number":7,"cards":[`,
+  `{"id":1,"work":{"mix":[{"flour":500,"water":360,"salt":10,"yeast":4},"warm"]},"ending":{"sign":"smooth"}},`,
+  `{"id":2,"work":{"rest":"counter"},"ending":{"clock":20}},`,
+  `{"id":3,"work":"fold","ending":{"sign":"resists"}},`,
+  `{"id":4,"work":{"rest":"cupboard"},"ending":{"sign":"doubled"}},`,
+  `{"id":5,"work":"shape","ending":{"sign":"taut"}},`,
+  `{"id":6,"work":{"rest":"cupboard"},"ending":{"sign":"slow_dent"}},`,
+  `{"id":7,"work":{"bake":[230,true]},"ending":{"clock":25}},`,
+  `{"id":8,"work":{"bake":[230,false]},"ending":{"sign":"conker"}},`,
+  `{"id":9,"work":{"rest":"counter"},"ending":{"sign":"cool"}}],`,
+  `"marks":[`,
+  `{"kitchen":"january","aspects_right":5,"has_stalled":false,"is_her_loaf":true},`,
+  `{"kitchen":"august","aspects_right":5,"has_stalled":false,"is_her_loaf":true},`,
+  `{"kitchen":"flat","aspects_right":5,"has_stalled":false,"is_her_loaf":true},`,
+  `{"kitchen":"cottage","aspects_right":5,"has_stalled":false,"is_her_loaf":true}]}]}`,
+]
+
+test "a bake in a journal that was already saved counts" {
+  tab = open_tab("/")
+  tab.store(:local, "journal", older_journal.join(""))
+  tab.reload()
+  expect tab.texts(css(".day-lunch .tick")) == ["Met by bake 7"] and tab.count(css(".tick")) == 1
 }

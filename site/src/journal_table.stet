@@ -4,17 +4,19 @@ import extra/data_table
 import widgets/dialog
 import ./baking
 import ./bench
+import ./days { Day }
 import ./faults { Aspect }
 import ./journal { Entry }
 import ./kitchens { Kitchen }
 
-data Row { number: Int, january: Text, august: Text, flat: Text, cottage: Text }
+data Row { number: Int, january: Text, august: Text, flat: Text, cottage: Text, days: Text }
 Row is fields.Fields
 
 pub view JournalTable() {
   live rows = baking.entries.map(row_for)
   live columns = [data_table.column("number", "Bake")]
     + Kitchen.all.map(kitchen => data_table.column(kitchen.name, kitchen.title))
+    + (if baking.is_diary_open { [data_table.column("days", "Days met")] } else { [] })
     + [data_table.column("cards", "Cards", sortable: false, has_data: false)]
   live table = data_table.table(@rows, row => "{row.number}", @columns, default_sort: "-number")
 
@@ -62,17 +64,18 @@ fn ask_to_start_again() {
 
 fn lay_out(number: Int) {
   entry = baking.entries.first_where(it => it.number == number) else return
-  bench.lay_out(entry.cards)
-  Window.scroll_to("recipe")
+  bench.lay_out_again(entry.cards)
 }
 
 fn row_for(entry: Entry) -> Row {
+  met = Day.all.filter(day => entry.meets(day))
   Row {
     number: entry.number,
     january: summary(entry, :january),
     august: summary(entry, :august),
     flat: summary(entry, :flat),
     cottage: summary(entry, :cottage),
+    days: if met.is_empty() { "None" } else { met.map(day => day.title).join(", ") },
   }
 }
 

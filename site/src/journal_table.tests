@@ -1,6 +1,8 @@
 import json
 import test_tabs { BrowserTab, css, open_tab }
-import ./helpers { bake_through, her_way_but, open_with, unrisen }
+import ./helpers {
+  bake_through, five_wins, for_picnic, her_way_but, moved, open_with, put_on_table, timed, unrisen,
+}
 import ./journal { Journal }
 import ./recipe { her_way }
 
@@ -14,8 +16,8 @@ test "each different bake is listed with its marks, and outlasts a reload" {
   bake_through(tab)
   tab.reload()
   expect tab.texts(css(".journal tbody td")).filter(text => text != "Lay out again") == [
-    "2", "Her loaf", "5 of 5, stalled", "Her loaf", "Her loaf",
-    "1", "Her loaf", "Her loaf", "Her loaf", "Her loaf",
+    "2", "Her loaf", "5 of 5, stalled", "Her loaf", "Her loaf", "None",
+    "1", "Her loaf", "Her loaf", "Her loaf", "Her loaf", "None",
   ]
   expect tab.count(css(".stall")) == 1
 }
@@ -85,7 +87,7 @@ test "the winning bake outlasts 35 others and a reload, until it's baked again" 
   tab.reload()
   expect numbers_listed(tab) == thirty_down_from(36) + ["1"]
   expect tab.texts(css(".journal tbody tr:last-child td"))
-    == ["1", "Her loaf", "Her loaf", "Her loaf", "Her loaf", "Lay out again"]
+    == ["1", "Her loaf", "Her loaf", "Her loaf", "Her loaf", "None", "Lay out again"]
 
   tab.click("Lay out bake 1 again")
   bake_through(tab)
@@ -109,4 +111,45 @@ test "two tabs that bake at once keep the win, and starting again forgets it" {
   bake_through(first)
   expect first.texts(css(".journal tbody td"))[..3] == ["1", "1 of 5", "0 of 5"]
   expect first.count(css(".journal tbody tr")) == 1
+}
+
+const days_met = ".journal tbody td:nth-child(6)"
+
+test "a row says which days it met once the diary is open, though it was baked before that" {
+  tab = open_with(timed(moved(for_picnic(), 9, :cupboard), [(9, 75)]))
+  bake_through(tab)
+  expect not tab.is_visible("Days met") and not tab.screen().contains("picnic")
+  put_on_table(tab, her_way)
+  bake_through(tab)
+  expect tab.is_visible("Days met") and tab.texts(css(days_met)) == ["None", "The picnic"]
+  expect tab.texts(css(".day-picnic .tick")) == ["Met by bake 1"]
+}
+
+test "the bakes that met the days outlast 35 others and a reload, but not starting again" {
+  set_time_limit(120s)
+  var saved = Journal {}
+  for cards in five_wins() { saved.record(cards) }
+  for minutes in 1..=34 { saved.record(unrisen(minutes)) }
+  tab = open_with(unrisen(60))
+  tab.store(:local, "journal", json.encode(saved))
+  bake_through(tab)
+  for _ in 0..2 {
+    expect numbers_listed(tab) == thirty_down_from(40) + ["5", "4", "3", "2"]
+    expect tab.texts(css(days_met))[5..]
+      == ["None", "The picnic", "Market day", "Jo comes to lunch"]
+    expect tab.texts(css(".tick")) == ["Met by bake 2", "Met by bake 3", "Met by bake 4"]
+    tab.reload()
+  }
+
+  tab.click("Lay out again for Jo comes to lunch")
+  bake_through(tab)
+  expect numbers_listed(tab) == thirty_down_from(41) + ["4", "3"]
+  expect tab.texts(css(".tick")) == ["Met by bake 41", "Met by bake 3", "Met by bake 4"]
+
+  tab.click("Start again")
+  tab.click("Clear the table")
+  expect tab.count(css(".diary")) == 0
+  put_on_table(tab, her_way)
+  bake_through(tab)
+  expect tab.count(css(".day")) == 3 and tab.count(css(".tick")) == 0
 }
