@@ -6,6 +6,7 @@ import ./days { Day }
 import ./journal { Journal }
 import ./kitchens { Pair }
 import ./recipe { first_guess }
+import ./schedule { fits }
 import ./stages { total_minutes }
 import ./timeline { frames_a_step }
 import ./trial { Trial, try_out }
@@ -33,8 +34,10 @@ pub live longest_minutes = @trials.map(trial => total_minutes(trial.stages)).max
 pub live is_playing = play.running
 pub live tasted: List<Trial> = if @is_playing { [] } else { @trials }
 
-pub live is_found =
-  @pair == :home and not @tasted.is_empty() and @tasted.all(it => it.is_her_loaf())
+live are_both_hers = not @tasted.is_empty() and @tasted.all(it => it.is_her_loaf())
+pub live is_found = @day is none and @pair == :home and @are_both_hers
+pub live is_day_met =
+  @day is some(day) and @are_both_hers and @tasted.all(it => fits(it.stages, day))
 
 pub live last_frame = @baked_cards.size * frames_a_step - 1
 pub live playhead = @chosen_frame else @last_frame

@@ -1,4 +1,4 @@
-.day-chart { padding-inline: 1.3rem 0.6rem; color: var(--muted-foreground); font-size: 0.75rem; print-color-adjust: exact }
+.day-chart { padding-inline: 1.3rem 0.6rem; color: var(--muted-foreground); font-size: 0.75rem }
 svg { display: block; width: 100%; overflow: visible }
 text { fill: currentColor; font-size: 12px }
 

@@ -2,7 +2,7 @@
 import icons { Icon }
 import widgets/tabs
 import ./baking
-import ./fair_copy { Homecoming }
+import ./fair_copy { DayMet, Homecoming }
 import ./journal_table { JournalTable }
 import ./kitchen_column { KitchenColumn }
 import ./kitchens { Pair }
@@ -28,6 +28,7 @@ pub view KitchensPanel() {
         <Playback/>
       </div>
       if baking.is_found { <Homecoming cards={baking.baked_cards}/> }
+      if baking.is_day_met and baking.day is some(day) { <DayMet cards={baking.baked_cards} day={day}/> }
       <div class="pair">
         for kitchen in baking.pair.kitchens() { <KitchenColumn kitchen={kitchen}/> }
       </div>
@@ -72,6 +73,8 @@ fn news() -> Text {
   match baking.trials.filter(trial => trial.is_her_loaf()) {
     [] => "Neither loaf is hers yet."
     [only] => "{only.kitchen.title} has her loaf, but the other kitchen doesn’t."
+    _ if baking.is_day_met => "It’s her loaf in both kitchens, and it fits his day."
+    _ if baking.day is not none => "It’s her loaf in both kitchens, but it doesn’t fit his day."
     else => "It’s her loaf in both kitchens."
   }
 }
