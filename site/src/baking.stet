@@ -36,6 +36,7 @@ pub live tasted: List<Trial> = if @is_playing { [] } else { @trials }
 
 live are_both_hers = not @tasted.is_empty() and @tasted.all(it => it.is_her_loaf())
 pub live is_found = @day is none and @pair == :home and @are_both_hers
+
 pub live is_day_met =
   @day is some(day) and @are_both_hers and @tasted.all(it => fits(it.stages, day))
 

@@ -4,10 +4,10 @@ import ./kitchens { Pair }
 pub const hour = 60
 pub const whole_day = 24 * hour
 
-pub table Day | title: Str | pair: Pair | start: Int | deadline: Int {
-  lunch | "Jo comes to lunch" | :home | 7 * hour | 13 * hour
-  market | "Market day" | :home | 8 * hour | 19 * hour
-  picnic | "The picnic" | :away | 18 * hour | whole_day + 12 * hour
+pub table Day | title: Str          | pair: Pair | start: Int | deadline: Int {
+  lunch       | "Jo comes to lunch" | :home      | 7 * hour   | 13 * hour
+  market      | "Market day"        | :home      | 8 * hour   | 19 * hour
+  picnic      | "The picnic"        | :away      | 18 * hour  | whole_day + 12 * hour
 }
 
 // He's there at the minute that he leaves, and at the minute that he's back.

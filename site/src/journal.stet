@@ -3,6 +3,7 @@ import json { Json }
 import ./days { Day }
 import ./faults { Aspect }
 import ./kitchens { Kitchen, Pair }
+import ./punctuality { suits }
 import ./recipe { Card, can_be_followed }
 import ./schedule { fits }
 import ./stages { follow, loaf_of }
@@ -28,7 +29,7 @@ pub fn Journal.record(edit self, cards: [Card]) {
   } else {
     @entries.size > 0
       and @entries[0].cards == cards
-      and is_kept_from(@entries, [@entries[0]] + earlier)
+      and @entries == kept_from([@entries[0]] + earlier, earlier.size + 1)
   }
 
   // Only a newer win can take the place of the newest, so no number of bakes loses it.
@@ -40,6 +41,21 @@ pub fn Journal.record(edit self, cards: [Card]) {
     }
   }
 
+  // Nor does any number of bakes lose the newest that met a day, or tick one that none has met.
+  claim every day: Day {
+    @entries.first_where(it => met(it, day))
+      == if not is_repeat and met(@entries[0], day) {
+        some(@entries[0])
+      } else {
+        earlier.first_where(it => met(it, day))
+      }
+  }
+
+  // The new row meets a day just when its cards do.
+  claim if not is_repeat and can_be_followed(cards) {
+    every day: Day { met(@entries[0], day) == would_meet(cards, day) }
+  }
+
   // The new row has each kitchen's own result.
   claim if not is_repeat and can_be_followed(cards) {
     (every kitchen: Kitchen { @entries[0].marks.any(it => it.kitchen == kitchen) })
@@ -48,25 +64,76 @@ pub fn Journal.record(edit self, cards: [Card]) {
 
   if cards == @latest_cards() { return }
 
-  marks = Kitchen.all.filter_map(kitchen => mark(cards, kitchen))
-  number = (@entries.first()?.number else 0) + 1
-  @entries.insert(0, Entry { number, cards, marks })
-  if @entries.size > recent_bakes { @entries = worth_keeping(@entries) }
+  bakes = [entry_for(cards, (@entries.first()?.number else 0) + 1)] + @entries
+  prove every day: Day {
+    bakes.first_where(it => met(it, day))
+      == if met(bakes[0], day) { some(bakes[0]) } else { earlier.first_where(it => met(it, day)) }
+  } by {
+    find_join([bakes[0]], earlier, it => met(it, day))
+  }
+
+  proof find_join([bakes[0]], earlier, won)
+  @entries = worth_keeping(bakes)
+  prove if @entries.find_where(won) is some(kept) { is_newest_win(@entries, kept) }
 }
 
-pub fn Journal.holds_a_win(self) -> Bool { @entries.any(entry => entry.is_a_win()) }
+fn entry_for(cards: [Card], number: Int) -> Entry {
+  claim result.cards == cards
+  claim if can_be_followed(cards) {
+    every day: Day { met(result, day) == would_meet(cards, day) }
+  }
+
+  claim if can_be_followed(cards) {
+    (every kitchen: Kitchen { result.marks.any(it => it.kitchen == kitchen) })
+      and every given in result.marks { is_earned(given, cards) }
+  }
+
+  Entry { number, cards, marks: Kitchen.all.filter_map(kitchen => mark(cards, kitchen)) }
+}
+
+pub fn Journal.holds_a_win(self) -> Bool {
+  claim result == any entry in @entries { won(entry) }
+
+  @entries.any(entry => entry.is_a_win())
+}
 
 // The diary ticks a day when there is one.
 pub fn Journal.newest_to_meet(self, day: Day) -> Entry? {
+  claim result == @entries.first_where(it => met(it, day))
+
   @entries.first_where(entry => entry.meets(day))
 }
 
 fn worth_keeping(bakes: [Entry]) -> List<Entry> {
+  claim result == kept_from(bakes, bakes.size)
+  claim if bakes.size > 0 { result.size > 0 and result[0] == bakes[0] }
+  claim bakes.first_where(won) == result.first_where(won)
+  claim every day: Day {
+    result.first_where(it => met(it, day)) == bakes.first_where(it => met(it, day))
+  }
+
+  proof keeps_the_newest_win(bakes, bakes.size)
+  prove every day: Day {
+    kept_from(bakes, bakes.size).first_where(it => met(it, day))
+      == bakes.first_where(it => met(it, day))
+  } by {
+    keeps_the_newest_to_meet(bakes, bakes.size, day)
+  }
+
   win = bakes.find_where(entry => entry.is_a_win())
-  met = Day.all.map(day => bakes.find_where(entry => entry.meets(day)))
+  newest = Day.all.map(day => bakes.find_where(entry => entry.meets(day)))
   var kept = List<Entry>()
   for at, entry in bakes {
-    if at < recent_bakes or win == at or met.has(at) { kept.push(entry) }
+    invariant kept == kept_from(bakes, at)
+
+    invariant if at > 0 { kept.size > 0 and kept[0] == bakes[0] }
+
+    prove (win == at) == is_newest_win(bakes, at)
+    prove every day: Day {
+      (newest[Int(day)] == at) == is_newest_to_meet(bakes, at, day)
+    }
+
+    if at < recent_bakes or win == at or newest.has(at) { kept.push(entry) }
   }
 
   kept
@@ -74,6 +141,8 @@ fn worth_keeping(bakes: [Entry]) -> List<Entry> {
 
 // This isn't saved, but worked out from the cards, so bakes from before there was a diary count.
 pub fn Entry.meets(self, day: Day) -> Bool {
+  claim result == met(self, day)
+
   @is_hers_in(day.pair) and day.pair.kitchens().all(kitchen => fits(follow(@cards, kitchen), day))
 }
 
@@ -87,15 +156,71 @@ fn Entry.is_hers_in(self, pair: Pair) -> Bool {
   pair.kitchens().all(kitchen => @marks.any(it => it.kitchen == kitchen and it.is_her_loaf))
 }
 
-// These are the last 30 bakes and also, if none of those won, the newest that did.
-spec fn is_kept_from(kept: [Entry], bakes: [Entry]) -> Bool {
-  if any at in 30..bakes.size { is_newest_win(bakes, at) } {
-    any at in 30..bakes.size {
-      is_newest_win(bakes, at) and kept == bakes[..30] + [bakes[at]]
-    }
-  } else {
-    kept == bakes[..min(bakes.size, 30)]
+// Of the newest `count` bakes, these are the ones that are kept, in order and once each.
+spec fn kept_from(bakes: [Entry], count: Int) -> [Entry] {
+  if count <= 0 or count > bakes.size { return [] }
+  at = count - 1
+  is_kept = at < 30
+    or is_newest_win(bakes, at)
+    or any day: Day { is_newest_to_meet(bakes, at, day) }
+  if is_kept { kept_from(bakes, at) + [bakes[at]] } else { kept_from(bakes, at) }
+}
+
+proof fn keeps_the_newest_win(bakes: [Entry], count: Int) {
+  require 0 <= count <= bakes.size
+  claim kept_from(bakes, count).first_where(won) == bakes[..count].first_where(won)
+
+  if count > 0 {
+    keeps_the_newest_win(bakes, count - 1)
+    find_join(kept_from(bakes, count - 1), [bakes[count - 1]], won)
+    find_join(bakes[..(count - 1)], [bakes[count - 1]], won)
   }
+}
+
+proof fn keeps_the_newest_to_meet(bakes: [Entry], count: Int, day: Day) {
+  require 0 <= count <= bakes.size
+  claim kept_from(bakes, count).first_where(it => met(it, day))
+    == bakes[..count].first_where(it => met(it, day))
+
+  if count > 0 {
+    keeps_the_newest_to_meet(bakes, count - 1, day)
+    find_join(kept_from(bakes, count - 1), [bakes[count - 1]], it => met(it, day))
+    find_join(bakes[..(count - 1)], [bakes[count - 1]], it => met(it, day))
+  }
+}
+
+spec fn is_newest_to_meet(entries: [Entry], at: Int, day: Day) -> Bool {
+  0 <= at < entries.size
+    and met(entries[at], day)
+    and every newer in 0..at { not met(entries[newer], day) }
+}
+
+spec fn met(entry: Entry, day: Day) -> Bool {
+  opaque
+
+  every kitchen: Kitchen {
+    if is_used_on(kitchen, day) {
+      (any it in entry.marks { it.kitchen == kitchen and it.is_her_loaf })
+        and suits(follow(entry.cards, kitchen), day)
+    }
+  }
+}
+
+spec fn would_meet(cards: [Card], day: Day) -> Bool {
+  opaque
+
+  every kitchen: Kitchen {
+    stages = follow(cards, kitchen)
+    if is_used_on(kitchen, day) {
+      Aspect.all.count(aspect => is_as_remembered(loaf_of(stages), aspect)) == 5
+        and (every stage in stages { not stage.is_stalled })
+        and suits(stages, day)
+    }
+  }
+}
+
+spec fn is_used_on(kitchen: Kitchen, day: Day) -> Bool {
+  if day is :picnic { kitchen is :flat | :cottage } else { kitchen is :january | :august }
 }
 
 spec fn is_newest_win(entries: [Entry], at: Int) -> Bool {

@@ -28,7 +28,9 @@ pub view KitchensPanel() {
         <Playback/>
       </div>
       if baking.is_found { <Homecoming cards={baking.baked_cards}/> }
-      if baking.is_day_met and baking.day is some(day) { <DayMet cards={baking.baked_cards} day={day}/> }
+      if baking.is_day_met and baking.day is some(day) {
+        <DayMet cards={baking.baked_cards} day={day}/>
+      }
       <div class="pair">
         for kitchen in baking.pair.kitchens() { <KitchenColumn kitchen={kitchen}/> }
       </div>

@@ -110,17 +110,7 @@ pub view WallClock(time: Int) {
   <g transform="translate(336 36)" stroke="#4a3421" stroke-linecap="round">
     <circle r="23" fill="#fffaf0" stroke-width="3"/>
     for hour in 0..12 { <path d="M0-19v2" transform="rotate({hour * 30})"/> }
-    <path
-      class="hour-hand"
-      d="M0 0v-11"
-      stroke-width="2.6"
-      transform="rotate({time % 720 / 2})"
-    />
-    <path
-      class="minute-hand"
-      d="M0 0v-16"
-      stroke-width="1.5"
-      transform="rotate({time % 60 * 6})"
-    />
+    <path class="hour-hand" d="M0 0v-11" stroke-width="2.6" transform="rotate({time % 720 / 2})"/>
+    <path class="minute-hand" d="M0 0v-16" stroke-width="1.5" transform="rotate({time % 60 * 6})"/>
   </g>
 }
