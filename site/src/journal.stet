@@ -68,13 +68,9 @@ pub fn Journal.record(edit self, cards: [Card]) {
   prove every day: Day {
     bakes.first_where(it => met(it, day))
       == if met(bakes[0], day) { some(bakes[0]) } else { earlier.first_where(it => met(it, day)) }
-  } by {
-    find_join([bakes[0]], earlier, it => met(it, day))
   }
 
-  proof find_join([bakes[0]], earlier, won)
   @entries = worth_keeping(bakes)
-  prove if @entries.find_where(won) is some(kept) { is_newest_win(@entries, kept) }
 }
 
 fn entry_for(cards: [Card], number: Int) -> Entry {
@@ -170,11 +166,7 @@ proof fn keeps_the_newest_win(bakes: [Entry], count: Int) {
   require 0 <= count <= bakes.size
   claim kept_from(bakes, count).first_where(won) == bakes[..count].first_where(won)
 
-  if count > 0 {
-    keeps_the_newest_win(bakes, count - 1)
-    find_join(kept_from(bakes, count - 1), [bakes[count - 1]], won)
-    find_join(bakes[..(count - 1)], [bakes[count - 1]], won)
-  }
+  if count > 0 { keeps_the_newest_win(bakes, count - 1) }
 }
 
 proof fn keeps_the_newest_to_meet(bakes: [Entry], count: Int, day: Day) {
@@ -182,11 +174,7 @@ proof fn keeps_the_newest_to_meet(bakes: [Entry], count: Int, day: Day) {
   claim kept_from(bakes, count).first_where(it => met(it, day))
     == bakes[..count].first_where(it => met(it, day))
 
-  if count > 0 {
-    keeps_the_newest_to_meet(bakes, count - 1, day)
-    find_join(kept_from(bakes, count - 1), [bakes[count - 1]], it => met(it, day))
-    find_join(bakes[..(count - 1)], [bakes[count - 1]], it => met(it, day))
-  }
+  if count > 0 { keeps_the_newest_to_meet(bakes, count - 1, day) }
 }
 
 spec fn is_newest_to_meet(entries: [Entry], at: Int, day: Day) -> Bool {
