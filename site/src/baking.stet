@@ -18,8 +18,10 @@ pub live entries = @saved.value.entries
 
 // While a bake is playing, the diary mustn't give away how it ends.
 var journal_before_bake = Journal {}
-pub live journal_so_far = if @is_playing { @journal_before_bake } else { @saved.value }
+live journal_so_far = if @is_playing { @journal_before_bake } else { @saved.value }
 pub live is_diary_open = @journal_so_far.holds_a_win()
+pub live ticks = Day.all.map(day => @journal_so_far.newest_to_meet(day))
+pub live is_diary_done = @ticks.all(tick => tick is not none)
 
 var visited = Pair.home
 pub var day: Day? = none
@@ -87,10 +89,17 @@ action play() {
     await sleep(frame_time)
   }
 
+  keep_the_ending_in_view()
   @chosen_frame = none
 }
 
+// A first win is about to open the diary, above the kitchens, which would push them down the page.
+fn keep_the_ending_in_view() {
+  if not @is_diary_open and @saved.value.holds_a_win() { Window.scroll_to("kitchens") }
+}
+
 pub fn skip_to_end() {
+  keep_the_ending_in_view()
   play.stop()
   @chosen_frame = none
 }

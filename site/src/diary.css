@@ -24,4 +24,6 @@ dt, dd { margin: 0; font-size: inherit }
 
 footer { display: flex; flex-wrap: wrap; align-items: center; justify-content: space-between; gap: 0.4rem; margin-top: auto }
 .tick { display: flex; align-items: center; gap: 0.3rem; color: var(--success); font-size: 0.9rem }
+.onward { font: 1.1rem var(--font-heading); text-wrap: balance }
+.onward button { font: inherit; text-decoration: underline }
 .last-word { padding: 0.6rem 1rem; font: italic 1.2rem/1.4 var(--font-heading); text-align: center; text-wrap: balance }

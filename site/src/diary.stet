@@ -13,8 +13,6 @@ table memory(day: Day) -> Str {
 }
 
 pub view Diary() {
-  live met = Day.all.map(day => baking.journal_so_far.newest_to_meet(day))
-
   <section class="diary" id="diary" tabindex="-1" aria-label="Len’s diary">
     <header>
       <h2>"Len’s diary"</h2>
@@ -28,9 +26,9 @@ pub view Diary() {
       "Choose a day, and fit her loaf around it. Len is needed all through a Mix, Fold, Shape or Bake, and when a Rest ends."
     </p>
     <div class="days">
-      for day in Day.all { <DayPage day={day} met_by={@met[Int(day)]}/> }
+      for day in Day.all { <DayPage day={day} met_by={baking.ticks[Int(day)]}/> }
     </div>
-    if @met.all(entry => entry is not none) {
+    if baking.is_diary_done {
       <p class="last-word">
         "Len shuts the diary. “Forty-six years, and I thought it just turned up,” he says. “She fitted it all round me, and never let on.” Then he opens it again at Saturday, and writes: bread."
       </p>
@@ -38,10 +36,31 @@ pub view Diary() {
   </section>
 }
 
+// An ending points on to the diary.
+pub view ToTheDiary() {
+  if not baking.is_diary_open { return }
+
+  <p class="onward">
+    if baking.is_diary_done {
+      "All three days are ticked, and Len has a last word in "
+    } else if baking.is_day_met {
+      "He ticks it off. There’s more to do in "
+    } else {
+      "Ida had to fit it around the day, though. Len has three such days in "
+    }
+    <button type="button" class="link" on.click={turn_to_the_diary()}>"his diary"</button>"."
+  </p>
+}
+
+fn turn_to_the_diary() {
+  Window.focus("diary")
+  Window.scroll_to("diary")
+}
+
 // The button goes with the day, so the focus needs somewhere to be.
 fn put_aside() {
   baking.choose(none)
-  Window.focus("diary")
+  turn_to_the_diary()
 }
 
 view DayPage(day: Day, met_by: Entry?) {

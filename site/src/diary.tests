@@ -115,6 +115,7 @@ test "a day is ticked once its loaves are cut, whichever is chosen, and three ea
   bake_through(tab)
   expect tab.texts(css(".day-market .tick")) == ["Met by bake 1"] and tab.count(css(".tick")) == 1
   tab.click("Market day")
+  expect tab.texts(css(".onward")) == ["He ticks it off. There’s more to do in his diary."]
   put_on_table(tab, for_picnic())
   bake_through(tab)
   put_on_table(tab, for_lunch())
@@ -123,6 +124,9 @@ test "a day is ticked once its loaves are cut, whichever is chosen, and three ea
   tab.click("Skip to the loaves")
   expect tab.texts(css(".tick")) == ["Met by bake 3", "Met by bake 1", "Met by bake 2"]
   expect tab.count(css(".last-word")) == 1
+  tab.click("Jo comes to lunch")
+  expect tab.texts(css(".onward"))
+    == ["All three days are ticked, and Len has a last word in his diary."]
 }
 
 test "two tabs that bake at once each tick a day" {
@@ -162,4 +166,16 @@ test "a bake in a journal that was already saved counts" {
   tab.store(:local, "journal", older_journal.join(""))
   tab.reload()
   expect tab.texts(css(".day-lunch .tick")) == ["Met by bake 7"] and tab.count(css(".tick")) == 1
+}
+
+test "the diary doesn't push the ending off the screen as it opens, and is found from its top" {
+  set_time_limit(120s)
+  tab = open_with(her_way)
+  (width, is_skipped) = each((1200, false), (1200, true), (360, true))
+  tab.resize(width, 700)
+  tab.click("Bake in both kitchens")
+  if is_skipped { tab.click("Skip to the loaves") } else { wait(11s) }
+  expect 0.0 <= tab.bounding_box(css(".found")).y <= 300.0
+  tab.click("his diary")
+  expect 0.0 <= tab.bounding_box(css(".diary")).y <= 300.0
 }

@@ -13,7 +13,6 @@
 
 .found > p { font: 1.1rem var(--font-heading); text-wrap: balance }
 .found > .said { font-size: 1.8rem; font-style: italic }
-.onward button { font: inherit; text-decoration: underline }
 
 @keyframes dawn {
   from { opacity: 0 }
@@ -27,6 +26,7 @@ li { margin: 0; padding-block: 0.2rem; border-bottom: 1px solid #7fa3c466 }
 .signed { text-align: end }
 
 .occasion, h4 { font: italic 700 1.25rem var(--font-hand) }
+.occasion { outline: none }
 h4 { margin-bottom: 0.3rem }
 .timetables { display: grid; grid-template-columns: repeat(auto-fit, minmax(min(16rem, 100%), 1fr)); gap: 1rem }
 .timetables > div { break-inside: avoid }

@@ -3,6 +3,7 @@ import icons { Icon }
 import widgets/dialog
 import ./baking
 import ./days { Day }
+import ./diary { ToTheDiary }
 import ./recipe { Card, totals }
 import ./timetable { Timetable }
 import ./weights { Ingredient }
@@ -15,12 +16,7 @@ pub view Homecoming(cards: [Card]) {
     </p>
     <p class="said">"“There you are,” he says."</p>
     <WriteOut cards={cards} day={none}/>
-    if baking.is_diary_open {
-      <p class="onward">
-        "Ida never had all day for it, though. There are three days to fit it around in "
-        <button type="button" class="link" on.click={Window.focus("diary")}>"his diary"</button>"."
-      </p>
-    }
+    <ToTheDiary/>
   </section>
 }
 
@@ -34,6 +30,7 @@ pub view DayMet(cards: [Card], day: Day) {
   <section class="found day-met" aria-label="The day is met">
     <p class="said">{sigh(day)}</p>
     <WriteOut cards={cards} day={day}/>
+    <ToTheDiary/>
   </section>
 }
 
@@ -53,7 +50,10 @@ view FairCopy(cards: [Card], day: Day?, on.close) {
 
   <dialog.Dialog class="fair-copy light" aria-label="Ida’s Saturday loaf" on.close={on.close()}>
     <h2>"Ida’s Saturday loaf"</h2>
-    if day is some(chosen) { <h3 class="occasion">{chosen.title}</h3> }
+    // This card is taller than the window, and would open at its foot if a button had the focus.
+    if day is some(chosen) {
+      <h3 class="occasion" tabindex="-1" autofocus>{chosen.title}</h3>
+    }
     <p class="needs">{Ingredient.all.map(it => "{@bowl.grams(it)} g {it.name}").join(" · ")}</p>
     <ol>
       for card in cards { <li>{instruction(card)}</li> }

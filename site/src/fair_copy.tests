@@ -58,3 +58,12 @@ test "a day's clean card is printed by itself, on one sheet" {
   expect tab.is_visible(css(".occasion")) and not tab.is_visible("Len’s diary")
   expect tab.is_visible(css(".fair-copy td", text: "11:36 next day"))
 }
+
+test "a day's clean card opens at its top, though it's taller than a phone" {
+  set_time_limit(120s)
+  tab = open_on("The picnic", for_picnic())
+  tab.resize(360, 700)
+  tab.click(write_out)
+  expect tab.bounding_box(css(".fair-copy h2")).y >= 0.0
+  expect not tab.overflows_horizontally(css(".fair-copy"))
+}
