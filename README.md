@@ -87,7 +87,7 @@ The claims have their own definitions of each measure and of which cards have wh
 - Len mentions one fault for each of shape, holes, crumb, crust and taste, so mending one may uncover another.
 - Any recipe with no faults in January and August wins. The other two kitchens don't count toward that.
 - A step that takes no time still needs Len at that moment, so it can clash.
-- The chosen day isn't saved. Pressing it again, or choosing "At home" or "Away from home", puts it aside. While a day is chosen, the ending and its clean card are for meeting that day.
+- The chosen day isn't saved. "Put the day aside", pressing the day again, or turning to the other two kitchens puts it aside. While a day is chosen, the ending and its clean card are for meeting that day.
 - While a bake plays, the diary stays as it was, so that it doesn't give away the ending.
 - The recipe and the journal are kept in the browser. A typed weight is saved at Enter, or on leaving its field or the page.
 

@@ -1,5 +1,7 @@
 import test_tabs { BrowserTab, css, open_tab, wait }
-import ./helpers { bake_through, for_lunch, for_market, for_picnic, open_with, put_on_table }
+import ./helpers {
+  bake_through, for_lunch, for_market, for_picnic, open_on, open_with, put_on_table,
+}
 import ./recipe { her_way }
 
 with test_tabs
@@ -66,6 +68,8 @@ test "there are three ways to put a day aside" {
   (button, kitchen) =
     each(("Market day", "january"), ("Put the day aside", "january"), ("Away from home", "flat"))
   tab.click("Market day")
+  tab.click("At home")  // That tab is already selected, so nothing happens.
+  expect tab.count(css(".chosen")) == 1
   tab.click(button)
   expect tab.is_visible("The kitchens") and tab.count(css(".chosen")) == 0
   expect tab.count(css(".kitchen.in-{kitchen}")) == 1
@@ -178,4 +182,10 @@ test "the diary doesn't push the ending off the screen as it opens, and is found
   expect 0.0 <= tab.bounding_box(css(".found")).y <= 300.0
   tab.click("his diary")
   expect 0.0 <= tab.bounding_box(css(".diary")).y <= 300.0
+}
+
+test "random use never breaks a day" {
+  set_time_limit(120s)
+  tab = open_on("Market day", for_market())
+  tab.run_random_steps(60)
 }

@@ -88,6 +88,6 @@ test "a step that Len gives up on makes lunch late, and the loaf sour" {
 test "a clash and lateness can come together, and he's only away on the first day" {
   tab = open_on("Market day", timed(her_way, [(1, 10), (2, 60), (3, 5), (4, 1440), (9, 1440)]))
   expect clashes(tab, "august") == "2 3" and column(tab, "august", 3)[3] == "09:15 next day"
-  expect column(tab, "august", 3)[8].ends_with(" 2 days later")
+  expect column(tab, "august", 3)[8].ends_with(" (2 days later)")
   expect tab.texts(css(".in-august .trouble .link")) == ["Step 2, Rest,", "Step 9, Rest,"]
 }

@@ -25,7 +25,7 @@ pub fn later_day(time: Int) -> Text? {
   match time / whole_day {
     0 => none
     1 => "next day"
-    days => "{days} days later"
+    days => "({days} days later)"
   }
 }
 
@@ -34,7 +34,7 @@ pub fn time_and_day(time: Int) -> Text {
 }
 
 expect time_and_day(1439) == "23:59" and time_and_day(1440) == "00:00 next day"
-expect time_and_day(2879) == "23:59 next day" and time_and_day(2945) == "01:05 2 days later"
+expect time_and_day(2879) == "23:59 next day" and time_and_day(2945) == "01:05 (2 days later)"
 
 pub fn absence_times(away: Absence) -> Text {
   "{away.whereabouts}, {time_and_day(away.leaves)} to {time_and_day(away.back)}"
