@@ -42,11 +42,19 @@ The claims have their own definitions of each measure and of which cards have wh
 
 **What Len says follows from the loaf's faults** (trial.stet, journal.stet). It's proved that an aspect has a criticism to show just when it has a fault, that this is one of the criticisms above, and that it's for the aspect's first fault. The score counts the aspects with no fault, and a loaf is hers just when it has no fault and every sign came. That the page's ending takes both January and August is only tested.
 
+**The number that Len gives for a loaf's strength or ripeness is never one of hers** (her_range.stet). It's proved that just the four criticisms have such a number, that it's the loaf's own, rounded away from hers, and that her range is just where a loaf has neither fault. The sentence that gives it is only tested.
+
 **Len says that a kind of step is missing only when it is** (omissions.stet). It's proved that a step is found missing for a fault just when the owner's table below says so. That his explanation then says it, and that the rest of it suits the named card, are only tested.
 
 **A recipe is refused only for a true reason** (recipe.stet). It's proved that a recipe is followed just when it begins by mixing flour and water, has a Bake card, and after that only rests or bakes. It's also proved that a card can be added just when there are fewer than 16 (sheet.stet).
 
-**No number of bakes removes the newest win from the journal** (journal.stet). It's proved that recording a bake keeps just the last 30 and, if none of those won, the newest that did, each unchanged. A win there is a row that's marked as her loaf in both January and August. It's also proved that a new row has a mark for every kitchen, and that each gives that kitchen's own result. Numbering the rows, wording their marks and saving them are only tested.
+**A step is marked as a clash just when it needs Len while he's away** (schedule.stet, punctuality.stet). That's proved of the timetable that's worked out for any steps on any day, against a second copy of the days' times. So are each step's start and end, which clash is the first, whether a loaf is late and by how much, and which step is named for that. It's also proved that steps which fit a day never leave a loaf in the oven, or a step to be ended, while he's away. Wording and drawing the timetable are only tested.
+
+**The diary never changes a kitchen's loaf or its steps' lengths** (schedule.stet). A recipe is followed without knowing the day, and it's proved that the timetable gives each step just the minutes that it took, with no gaps. That the page shows the same loaves whichever day is chosen is only tested.
+
+**A day is ticked just when some bake has met it, and no number of bakes loses the newest that did** (journal.stet). It's proved that a new row meets a day just when its cards give her loaf in both of that day's kitchens, with no clash and in time. It's proved that the bake that's found for a day is the newest row to meet it, and that recording a bake changes that only by meeting the day itself. The days aren't saved: they're worked out from a row's marks and cards, so old journals count. Showing the ticks, opening and shutting the diary, and offering a day's clean card are only tested.
+
+**No number of bakes removes the newest win from the journal** (journal.stet). It's proved that recording a bake keeps just the last 30, the newest win and the newest to meet each day, in order, once each and unchanged. A win there is a row that's marked as her loaf in both January and August. It's also proved that a new row has a mark for every kitchen, and that each gives that kitchen's own result. Numbering the rows, wording their marks and saving them are only tested.
 
 **Also only tested:** that the puzzle can be solved from the clues, that January's times fail in August and the reverse, how the model behaves, and all that the page words, shows, draws and saves. The model is made up for the game, and hasn't been measured against real bread.
 
@@ -88,11 +96,12 @@ The claims have their own definitions of each measure and of which cards have wh
 - Any recipe with no faults in January and August wins. The other two kitchens don't count toward that.
 - A step that takes no time still needs Len at that moment, so it can clash.
 - The chosen day isn't saved. "Put the day aside", pressing the day again, or turning to the other two kitchens puts it aside. While a day is chosen, the ending and its clean card are for meeting that day.
-- While a bake plays, the diary stays as it was, so that it doesn't give away the ending.
+- While a bake plays, the diary stays as it was and the timetables are hidden, so that they don't give away the ending.
+- A day's clean card takes one sheet for a recipe of nine cards, and two for the longest.
 - The recipe and the journal are kept in the browser. A typed weight is saved at Enter, or on leaving its field or the page.
 
 ## The code
 
-It's all in site/src. The rules have no vars or views: besides those above, they're in weights, kitchens, signs, faults, gauges and blame, and timeline, slice, wording and remarks work out what's shown. Fairness, hindsight and ranking hold only definitions for the claims, and are never built into the page. The state is in bench and baking, and the rest are views.
+It's all in site/src. The rules have no vars or views: besides those above, they're in weights, kitchens, days, signs, faults, gauges and blame, and timeline, slice, wording and remarks work out what's shown. Fairness, hindsight, ranking and punctuality hold only definitions for the claims, and are never built into the page. The state is in bench and baking, and the rest are views.
 
-The page uses Stet's look, sortable, data_table, undo, icons, dialog, menus, tabs, toasts and tooltips. The comparison with Len's memory isn't a data_table, since it's five passages of prose with nothing to sort. It has no shortcuts widget, since its few commands are all buttons in view.
+The page uses Stet's look, sortable, data_table, undo, icons, dialog, menus, tabs, toasts and tooltips. The comparison with Len's memory isn't a data_table, since it's five passages of prose with nothing to sort. The diary's days aren't tabs, since all three show at once and none need be chosen. It has no shortcuts widget, since its few commands are all buttons in view.
