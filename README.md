@@ -4,6 +4,7 @@ Ida baked the same loaf every Saturday. Len has her stained card, and what he re
 
 - Read her card down its eight numbered lines, and press the stains for clues.
 - Arrange Mix, Fold, Rest, Shape and Bake cards, and end each by the clock or by a sign.
+- Type a weight in the Dough total, and every Mix card is weighed out again to make that much.
 - Bake. Both kitchens follow the cards, and each loaf is sliced and set against Len's memory. Every criticism links to a card.
 - "Wind back" replays any moment, and "Away from home" tries two more kitchens.
 - Once her loaf is found, Len's diary has three days to fit it around.
@@ -82,7 +83,14 @@ The claims have their own definitions of each measure and of which cards have wh
   - He's needed all through a Mix, Fold, Shape or Bake, and at the moment that a Rest ends. A step *clashes* if it needs him while he's away. He's there at the minute that he leaves, and at the minute that he's back. Every clash is marked, and he speaks of the first.
   - A loaf is *late* if its last step ends after the deadline. He names the step that took most minutes, not counting those while he was away, and a tie goes to the later step. Neither a clash nor lateness is a fault of the loaf.
   - A day is *met* by her loaf in both of its kitchens, with no clash and in time. Every bake counts for all three days, even one from before the diary opened. The diary ticks the day, and the bake's clean card has both timetables.
-- **"Crumbly, like cake", "Rubbery", "Bland" and "Sour" give the finished loaf's number and hers,** which is a strength of 54 to 84 or a ripeness of 27 to 90. The loaf's is rounded away from hers.
+  - A step that takes no time still needs Len at that moment, so it can clash.
+  - The chosen day isn't saved. "Put the day aside", pressing the day again, or turning to the other two kitchens puts it aside. While a day is chosen, the ending and its clean card are for meeting that day.
+  - While a bake plays, the diary stays as it was and the timetables are hidden, so that they don't give away the ending.
+- **"Crumbly, like cake", "Rubbery", "Bland" and "Sour" give the finished loaf's number and hers,** which is a strength of 54 to 84 or a ripeness of 27 to 90. The loaf's is rounded away from hers, and the step's numbers are rounded the same way: up for "Rubbery" and "Sour", and down for the other two.
+- **The Dough total is a field.** A weight that's typed there has all the Mix cards weighed out again in proportion, so that the dough weighs that much. Nothing is baked.
+  - Only the weights on Mix cards change, and 0 g stays 0 g. One Undo takes it all back, and leaving the field as it was changes nothing.
+  - A weight is typed as on a card. It's refused if it's under 100 g, or if a card would need more than 1000 g of anything. A refusal says why, and leaves the recipe as it was.
+  - While no card weighs anything out, the field can't be used.
 - **A limit: when Len weighs a card, later steps keep their times,** and don't wait for their signs again. So very rarely he names a card on which no ending helps, because a stronger dough would then rest for longer.
 - **A limit: saves stay in the browser's local storage.** A browser that's killed can lose the last minute of them.
 
@@ -94,10 +102,12 @@ The claims have their own definitions of each measure and of which cards have wh
 - Dough only ferments while it rests. Water from the kettle kills the yeast on the same card.
 - Len mentions one fault for each of shape, holes, crumb, crust and taste, so mending one may uncover another.
 - Any recipe with no faults in January and August wins. The other two kitchens don't count toward that.
-- A step that takes no time still needs Len at that moment, so it can clash.
-- The chosen day isn't saved. "Put the day aside", pressing the day again, or turning to the other two kitchens puts it aside. While a day is chosen, the ending and its clean card are for meeting that day.
-- While a bake plays, the diary stays as it was and the timetables are hidden, so that they don't give away the ending.
 - A day's clean card takes one sheet for a recipe of nine cards, and two for the longest.
+- A typed dough weight is met to the gram. Each ingredient's total is its exact share, rounded up or down, and so is each weight on a card. The totals are settled first, and then shared among the cards.
+  - The spare grams go first to what would otherwise be 0 g, beginning with the yeast, and with the earliest card. After that they go to the largest fractions.
+  - So a share of under 1 g can still become 0 g, if the spare grams run out. If that's step 1's flour or water, the recipe can't be baked until it's mended or undone.
+  - The 1000 g limit is on the exact share, so 1000.2 g is refused, and is called 1001 g.
+  - Typing the weight that the dough already has is never refused, even if it's under 100 g.
 - The recipe and the journal are kept in the browser. A typed weight is saved at Enter, or on leaving its field or the page.
 
 ## The code
