@@ -2,7 +2,6 @@
 import ./dough { Dough, degree, percent }
 import ./effort { left_undone }
 import ./faults { Aspect, Fault }
-import ./gauges { Gauge }
 import ./her_range { number_behind }
 import ./kitchens { Kitchen }
 import ./omissions { omission_behind }
@@ -120,8 +119,8 @@ pub table complaint(fault: Fault) -> (Str, Str) {
 // Says what the blamed step did, in a sentence that follows its name.
 pub fn evidence(fault: Fault, stage: Stage) -> Text {
   gauge = fault.gauge
-  (noun, before) = describe(gauge, stage.before)
-  (_, after) = describe(gauge, stage.after)
+  (noun, before) = describe(fault, stage.before)
+  (_, after) = describe(fault, stage.after)
   match fault.limit {
     _ if stage.before.bowl.flour == 0 => "left {noun} at {after}."
     :at_most(_) => "took {noun} from {before} to {after}."
@@ -143,20 +142,24 @@ pub fn beside_hers(fault: Fault, loaf: Dough) -> Text? {
   "The finished loaf’s {quality.name} is {number}, and hers was {quality.least} to {quality.most}."
 }
 
-fn describe(gauge: Gauge, dough: Dough) -> (Text, Text) {
-  reading = gauge.read(dough)
+fn describe(fault: Fault, dough: Dough) -> (Text, Text) {
+  reading = fault.gauge.read(dough)
   (score, of_flour) = ("{reading / percent}", "{bakers_percent(reading)} of the flour")
-  match gauge {
+  match fault.gauge {
     :flour => ("the flour", "{reading} g")
     :water => ("the water", of_flour)
     :salt => ("the salt", of_flour)
     :yeast => ("the yeast", of_flour)
     :live_yeast => ("the live yeast", "{reading / 1000} g")
     :blend => ("the mixing", "{score}%")
-    :strength | :toughness | :torn => ("its strength", "{dough.strength / percent}")
+    // These are rounded as the finished loaf's is, so that one measure never shows as two numbers.
+    :strength | :toughness | :ripeness => {
+      (quality, number) = number_behind(fault, dough) else panic("these gauges' faults give one")
+      ("its {quality.name}", "{number}")
+    }
+    :torn => ("its strength", "{dough.strength / percent}")
     :roundness => ("its skin", "{score}% taut")
     :air => ("its size", times_its_size(reading))
-    :ripeness => ("its ripeness", score)
     :peak_warmth => ("the middle", "{reading / degree} °C")
     :coolness => ("the middle", "{dough.warmth / degree} °C")
     :color => ("the browning", "{score}%")

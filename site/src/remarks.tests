@@ -94,6 +94,19 @@ test "a second Bake isn't credited with the heat that the middle only had in the
   expect evidence(:gummy, trial.stages[8]) == "got the middle no hotter than 45 °C."
 }
 
+test "a step's numbers are rounded up for Rubbery and Sour, and down for the other faults" {
+  stage = follow(her_way, :january)[3]
+  low = Dough { ..stage.after, strength: 70_001, ripeness: 24_001 }
+  high = Dough { ..stage.after, strength: 84_001, ripeness: 91_000 }
+  (rose, fell) =
+    (Stage { ..stage, before: low, after: high }, Stage { ..stage, before: high, after: low })
+  expect evidence(:tough, rose) == "took its strength from 71 to 85."
+  expect evidence(:sour, rose) == "took its ripeness from 25 to 91."
+  expect evidence(:weak, fell) == "took its strength from 84 down to 70."
+  expect evidence(:bland, fell) == "left its ripeness at 24."
+  expect evidence(each(Fault.sunken, Fault.ragged), fell) == "took its strength from 84 to 70."
+}
+
 // Her cards, with little yeast, a second lot of flour and water somewhere, and a Rest between the
 // Bakes. Any but the first may be left out, or have another ending.
 fn roundabout(edit rng: random.Rng) -> List<Card> {

@@ -258,3 +258,13 @@ test "a rubbery loaf's strength is given, and not just the part that it didn't n
   expect tab.texts(css(".aspect-crumb .in-august .beside-hers"))
     == ["The finished loaf’s strength is 85, and hers was 54 to 84."]
 }
+
+test "a sour loaf's ripeness is the same number for the step and for the loaf" {
+  tab = open_with(her_way_but(5, :clock(360)))
+  bake_through(tab)
+  expect tab.texts(css(".aspect-taste .in-august strong")) == ["Sour"]
+  expect tab.texts(css(".aspect-taste .in-august p"))[1..] == [
+    "Step 6, Rest, took its ripeness from 25 to 107.",
+    "The finished loaf’s ripeness is 107, and hers was 27 to 90.",
+  ]
+}
