@@ -3,7 +3,7 @@ import test_tabs { BrowserTab, css, open_tab }
 import ./journal { Journal }
 import ./recipe { Card, Ending, Minutes, Place, Work, her_way, numbered }
 import ./sheet { Sheet, kind_of }
-import ./weights { Portion }
+import ./weights { Grams, Portion }
 
 pub fn open_with(cards: [Card]) -> BrowserTab {
   tab = open_tab("/")
@@ -131,4 +131,17 @@ pub fn endings_offered(card: Card) -> List<Ending> {
 pub fn rounded(tab: BrowserTab, selector: Str, attribute: Str) -> Text? {
   text = try tab.attribute(css(selector), attribute)
   (try text.to_float()).to_fixed(1)
+}
+
+// Her way, but with these weights of flour, water, salt and yeast.
+pub fn her_way_with(flour: Grams, water: Grams, salt: Grams, yeast: Grams) -> List<Card> {
+  [Card { ..her_way[0], work: :mix(Portion { flour, water, salt, yeast }, :warm) }] + her_way[1..]
+}
+
+// Her way, but with some of the flour and water, and all of the salt, in a second Mix at step 3.
+pub fn in_two_mixes() -> List<Card> {
+  var cards = her_way_with(400, 300, 0, 4)
+  second = Portion { flour: 100, water: 60, salt: 10 }
+  cards.insert(2, Card { id: 10, work: :mix(second, :tap), ending: :clock(5) })
+  cards
 }

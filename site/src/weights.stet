@@ -2,7 +2,8 @@
 import json { Json }
 
 // The kitchen scale goes up to a kilogram.
-pub type Grams = Int where 0 <= it <= 1000
+pub const max_grams = 1000
+pub type Grams = Int where 0 <= it <= max_grams
 
 pub fn read_grams(text: Str) -> Grams? { Grams.of(try text.trim().to_int()) }
 
