@@ -23,7 +23,6 @@ select { width: auto; min-width: 0; min-height: 1.9rem; padding-block: 0; font-s
 
 .scales { display: grid; grid-template-columns: repeat(4, minmax(0, 1fr)); gap: 0.4rem; align-items: start }
 .scales label { gap: 0.1rem; color: var(--muted-foreground); font-size: 0.75rem }
-.scales input { width: 100%; min-width: 0; font-size: 1rem }
 
 .ending select { flex: 1 }
 .ending .segmented { flex: none }

@@ -5,6 +5,7 @@ import widgets/toasts
 import ./baking
 import ./bench
 import ./faults { Aspect }
+import ./grams_field { GramsField }
 import ./recipe { Card, Dial, Ending, Place, Water, Work }
 import ./remarks { complaint }
 import ./sheet { Kind, kind_of }
@@ -152,12 +153,8 @@ view Scales(portion: Portion, number: Int, on.weigh: Portion) {
   </div>
 }
 
-// Once the field is left, it always shows the weight that the recipe really has.
 view WeightField(ingredient: Ingredient, grams: Grams, number: Int, on.weigh: Grams) {
-  var typed: Text? = none
-
-  fn settle() {
-    text = @typed.take() else return
+  fn weigh(text: Str) {
     if read_grams(text) is some(weight) { return on.weigh(weight) }
     toasts.show(
       "The scale weighs 0 to 1000 whole grams, so the {ingredient.name} is still {grams} g.",
@@ -165,27 +162,9 @@ view WeightField(ingredient: Ingredient, grams: Grams, number: Int, on.weigh: Gr
     )
   }
 
-  // A field gets no blur when the page is reloaded or closed.
-  task settle_on_leaving {
-    run while @typed is not none
-
-    await Window.wait_for(["pagehide", "visibilitychange"])
-    settle()
-  }
-
   <label>
     {ingredient.label}
-    <span class="input">
-      <input
-        inputmode="numeric"
-        aria-label="{ingredient.label} in step {number}"
-        value={@typed else "{grams}"}
-        on.input={@typed = value}
-        on.blur={settle()}
-        on.keydown.enter={settle()}
-      />
-      <span>"g"</span>
-    </span>
+    <GramsField grams={grams} aria-label="{ingredient.label} in step {number}" on.settle={weigh(value)}/>
   </label>
 }
 
