@@ -4,6 +4,7 @@ import extra/sortable
 import extra/undo
 import ./baking
 import ./recipe { Card, first_guess }
+import ./scaling { Refusal, scale }
 import ./sheet { Kind, Sheet }
 
 const first_sheet = Sheet { cards: first_guess, next_id: first_guess.size + 1 }
@@ -39,6 +40,12 @@ pub fn add(kind: Kind, after_id: Int?) {
 pub fn remove(id: Int) { change(it => it.remove(id)) }
 
 pub fn rewrite(card: Card) { change(it => it.rewrite(card)) }
+
+pub fn scale_to(wanted: Int) -> Refusal? {
+  var refusal: Refusal? = none
+  change(it => refusal = scale(edit it.cards, wanted))
+  refusal
+}
 
 pub fn move(drop: sortable.Move<Int>) { change(it => drop.apply(edit it.cards, card => card.id)) }
 

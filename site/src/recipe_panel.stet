@@ -3,6 +3,7 @@ import icons { Icon }
 import extra/sortable { Sortable }
 import ./baking
 import ./bench
+import ./dough_field { DoughField }
 import ./recipe { Snag, find_snag, totals }
 import ./sheet { Kind, kind_of, max_cards }
 import ./step_card { StepCard }
@@ -89,7 +90,7 @@ view Totals() {
         }
       </div>
     }
-    <div><dt>"Dough"</dt><dd class="grams">"{@bowl.total()} g"</dd></div>
+    <div><dt>"Dough"</dt><dd><DoughField/></dd></div>
   </dl>
 }
 

@@ -10,14 +10,16 @@ fn kinds(tab: BrowserTab) -> Text { tab.texts(css(".step h3")).join(" ") }
 
 test "the totals follow every Mix card" {
   tab = open_tab("/")
-  expect tab.texts(css(".grams")) == ["500 g", "340 g", "5 g", "7 g", "852 g"]
+  expect tab.texts(css(".grams")) == ["500 g", "340 g", "5 g", "7 g"]
+  expect tab.value("Dough weight") == "852"
   tab.click("Add a card after step 2")
   tab.click(role(:menuitem, "Mix"))
   expect kinds(tab) == "Mix Rest Mix Shape Rest Bake"
   tab.type("Flour in step 3", "33")
   tab.type("Salt in step 3", "6")
   tab.press("tab")
-  expect tab.texts(css(".grams")) == ["533 g", "340 g", "11 g", "7 g", "891 g"]
+  expect tab.texts(css(".grams")) == ["533 g", "340 g", "11 g", "7 g"]
+  expect tab.value("Dough weight") == "891"
   expect tab.texts(css(".share")) == ["63.7% of flour", "2% of flour", "1.3% of flour"]
 }
 
@@ -27,7 +29,8 @@ test "a weight that isn't a whole number of grams on the scale changes nothing" 
   tab.press(each("tab", "enter"))
   expect tab.value("Yeast in step 1") == "7"
   expect tab.has_text(css(".toast"), "the yeast is still 7 g")
-  expect tab.texts(css(".grams")) == ["500 g", "340 g", "5 g", "7 g", "852 g"]
+  expect tab.texts(css(".grams")) == ["500 g", "340 g", "5 g", "7 g"]
+  expect tab.value("Dough weight") == "852"
 }
 
 test "a card switches between the clock and a sign, and a second press changes nothing" {
@@ -130,7 +133,7 @@ test "the Bake button and its warning never cover the control that has the focus
   tab = open_with(cards)
   tab.resize(width, 720)
   tab.focus("Ask Len about the last line")
-  while not tab.is_focused("Add a Bake card") {
+  while not tab.is_focused("Dough weight") {
     tab.press("tab")
     expect not tab.bounding_box(css(":focus")).overlaps(tab.bounding_box(css(".go")))
   }

@@ -5,7 +5,9 @@ import json { Json }
 pub const max_grams = 1000
 pub type Grams = Int where 0 <= it <= max_grams
 
-pub fn read_grams(text: Str) -> Grams? { Grams.of(try text.trim().to_int()) }
+pub fn read_weight(text: Str) -> Int? { text.trim().to_int() }
+
+pub fn read_grams(text: Str) -> Grams? { Grams.of(try read_weight(text)) }
 
 pub table Ingredient | label: Str {
   flour              | "Flour"
