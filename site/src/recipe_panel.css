@@ -20,9 +20,9 @@ h2 { margin-inline-end: auto }
 
 .spares button:enabled:hover { translate: 0 -3px; rotate: -2deg }
 
-.totals { display: grid; grid-template-columns: repeat(4, 1fr) 6.5rem; gap: 0; margin: 0; text-align: center }
+.totals { display: grid; grid-template-columns: repeat(4, 1fr) 5.2rem; gap: 0.3rem; margin: 0; text-align: center }
 .totals div { display: block }
-.totals div:last-child { padding-inline-start: 0.5rem; border-inline-start: 1px solid var(--rule) }
+.totals div:last-child { padding-inline-start: 0.4rem; border-inline-start: 1px solid var(--rule) }
 dd { margin: 0 }
 dt, .share { color: var(--muted-foreground); font-size: 0.72rem }
 .grams { font: 600 1.1rem var(--font-heading) }

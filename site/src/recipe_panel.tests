@@ -1,6 +1,6 @@
 import json
 import test_tabs { BrowserTab, css, open_tab, role }
-import ./helpers { open_with }
+import ./helpers { her_way_with, open_with }
 import ./recipe { Card, her_way }
 import ./sheet { Sheet }
 
@@ -137,4 +137,11 @@ test "the Bake button and its warning never cover the control that has the focus
     tab.press("tab")
     expect not tab.bounding_box(css(":focus")).overlaps(tab.bounding_box(css(".go")))
   }
+}
+
+test "a card's weights can be read in full on a phone" {
+  set_time_limit(120s)
+  tab = open_with(her_way_with(1000, 720, 20, 8))
+  tab.resize(360, 740)
+  expect not tab.overflows_horizontally("Flour in step 1")
 }
