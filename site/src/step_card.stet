@@ -164,7 +164,11 @@ view WeightField(ingredient: Ingredient, grams: Grams, number: Int, on.weigh: Gr
 
   <label>
     {ingredient.label}
-    <GramsField grams={grams} aria-label="{ingredient.label} in step {number}" on.settle={weigh(value)}/>
+    <GramsField
+      grams={grams}
+      aria-label="{ingredient.label} in step {number}"
+      on.settle={weigh(value)}
+    />
   </label>
 }
 
