@@ -2,8 +2,10 @@
 import json { Json }
 
 // The kitchen scale goes up to a kilogram.
+pub type Grams = Int where 0 <= it <= 1000
 pub const max_grams = 1000
-pub type Grams = Int where 0 <= it <= max_grams
+
+expect Grams.of(max_grams) is not none and Grams.of(max_grams + 1) is none
 
 pub fn read_weight(text: Str) -> Int? { text.trim().to_int() }
 
