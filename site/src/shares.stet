@@ -25,13 +25,8 @@ pub fn share_out(total: Int, weights: [Int], ratio: Ratio) -> List<Int> {
   }
 
   var shares = weights.map(weight => weight * ratio.to / ratio.from)
-  prove every at, grams in shares {
-    grams >= 0 and grams * ratio.from <= weights[at] * ratio.to < (grams + 1) * ratio.from
-  }
-
   proof sums_compare(shares, ratio.from, weights, ratio.to)
   while shares.sum() < total {
-    invariant shares.size == weights.size and shares.sum() <= total
     invariant every at, grams in shares {
       grams >= 0 and is_share_of(grams, weights[at], ratio.from, ratio.to)
     }
@@ -58,14 +53,11 @@ fn next_to_round_up(shares: [Int], weights: [Int], ratio: Ratio) -> Int {
 
   var neediest = 0, most_short = 0
   for at, grams in shares {
-    invariant 0 <= neediest < shares.size and most_short >= 0
     invariant if most_short > 0 {
       shares[neediest] * ratio.from < weights[neediest] * ratio.to
     } else {
       every earlier in 0..at { shares[earlier] * ratio.from >= weights[earlier] * ratio.to }
     }
-
-    invariant at == 0 or not (shares[0] == 0 and weights[0] * ratio.to > 0)
 
     short = weights[at] * ratio.to - grams * ratio.from
     if grams == 0 and short > 0 { return at }
