@@ -23,6 +23,16 @@ The proofs are about calls that return. It's proved that judging a recipe always
 
 **Ingredient totals are exact in whole grams** (recipe.stet, stages.stet, dough.stet). It's proved that the recipe's totals, and the dough in every kitchen, are the sums of the Mix cards. It's also proved that a loaf and its steam add up to the dough, and that a loaf never gains weight or loses more than its water.
 
+**A typed dough weight changes only the weights on Mix cards, and a refused one changes nothing** (scaling.stet, shares.stet). It's proved that:
+
+- every card keeps its place and all but its weights, and 0 g stays 0 g;
+- the dough then weighs just what was asked for, and each weight and each ingredient's total is less than a gram from its exact share;
+- a dough that had yeast still has some;
+- a new weight is refused just when there's no dough, it's under 100 g, or a card would need more than 1000 g, and the reason is a true one;
+- a refusal, or the weight that the dough already has, leaves the cards as they were.
+
+Which other weights get the spare grams is only tested. So are reading the field, wording a refusal, saving and Undo, and that scaling always ends without a panic.
+
 **Every criticism points to a step that contributed to the fault** (trial.stet, fairness.stet). A fault is too much or too little of something that can be measured after each step. It's proved that a loaf gets one criticism for each fault that it has and for no other, and that:
 
 - for too much, the step raised the measure, and no later step took all of that away;
@@ -43,7 +53,7 @@ The claims have their own definitions of each measure and of which cards have wh
 
 **What Len says follows from the loaf's faults** (trial.stet, journal.stet). It's proved that an aspect has a criticism to show just when it has a fault, that this is one of the criticisms above, and that it's for the aspect's first fault. The score counts the aspects with no fault, and a loaf is hers just when it has no fault and every sign came. That the page's ending takes both January and August is only tested.
 
-**The number that Len gives for a loaf's strength or ripeness is never one of hers** (her_range.stet). It's proved that just the four criticisms have such a number, that it's the loaf's own, rounded away from hers, and that her range is just where a loaf has neither fault. The sentence that gives it is only tested.
+**The number that Len gives for a loaf's strength or ripeness is never one of hers** (her_range.stet). It's proved that just the four criticisms have such a number, that it's the loaf's own, rounded away from hers, and that her range is just where a loaf has neither fault. The sentence that gives it, and that the step's numbers are rounded in the same way, are only tested.
 
 **Len says that a kind of step is missing only when it is** (omissions.stet). It's proved that a step is found missing for a fault just when the owner's table below says so. That his explanation then says it, and that the rest of it suits the named card, are only tested.
 
@@ -105,7 +115,7 @@ The claims have their own definitions of each measure and of which cards have wh
 - A day's clean card takes one sheet for a recipe of nine cards, and two for the longest.
 - A typed dough weight is met to the gram. Each ingredient's total is its exact share, rounded up or down, and so is each weight on a card. The totals are settled first, and then shared among the cards.
   - The spare grams go first to what would otherwise be 0 g, beginning with the yeast, and with the earliest card. After that they go to the largest fractions.
-  - So a share of under 1 g can still become 0 g, if the spare grams run out. If that's step 1's flour or water, the recipe can't be baked until it's mended or undone.
+  - So a share of under 1 g can still become 0 g, if the spare grams run out, and scaling up again won't bring it back. If that's step 1's flour or water, the recipe can't be baked until it's mended or undone.
   - The 1000 g limit is on the exact share, so 1000.2 g is refused, and is called 1001 g.
   - Typing the weight that the dough already has is never refused, even if it's under 100 g.
 - The recipe and the journal are kept in the browser. A typed weight is saved at Enter, or on leaving its field or the page.
