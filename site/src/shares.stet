@@ -68,6 +68,7 @@ fn next_to_round_up(shares: [Int], weights: [Int], ratio: Ratio) -> Int {
 }
 
 // If each item of one list is at most the other's, once both are multiplied, so is its sum.
+// The sums are then at least as far apart as the first items.
 proof fn sums_compare(low: [Int], low_times: Int, high: [Int], high_times: Int) {
   require low.size == high.size
   claim if (every at in 0..low.size { low[at] * low_times <= high[at] * high_times }) {
