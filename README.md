@@ -17,9 +17,11 @@ It's written in Stet, whose pages are experimental. It has only been tried in Ch
 
 ## The rules, and what's proved
 
-The proofs are about calls that return. It's proved that judging a recipe always ends, but that it doesn't panic is only tested, on generated recipes. The ranges of weights, times and oven dials are checked at run time, as they're typed or read from storage.
+The proofs cover the game's rules, and not the page around them. **What the page reads, words, shows, draws and saves is only tested,** and so is Undo. That includes all of Len's explanations, praise and advice, and REVIEWS.md lists some that are wrong.
 
-**A step that waits for a sign ends when the dough first shows it, or reports that it never will** (waiting.stet, stages.stet). It's proved that the step ends in the first minute that shows the sign, that "never" is reported only if no minute at all would show it, that Len then gives up after just the time that's given below, and that the search always ends. The search has no time limit: a dough that's left long enough stops changing exactly, and the search runs until then. What each sign means, such as how large "doubled" is, is only tested.
+It's proved that judging a recipe always ends. That scaling ends, and that nothing panics, are only tested. The ranges of weights, times and oven dials are checked at run time, as they're typed or read from storage.
+
+**A step that waits for a sign ends when the dough first shows it, or reports that it never will** (waiting.stet, stages.stet). It's proved that the step ends in the first minute that shows the sign, and that "never" is reported only if no wait, however long, would show it. Len is then proved to give up after just the time that's given below. What each sign means, such as how large "doubled" is, is only tested.
 
 **Ingredient totals are exact in whole grams** (recipe.stet, stages.stet, dough.stet). It's proved that the recipe's totals, and the dough in every kitchen, are the sums of the Mix cards. It's also proved that a loaf and its steam add up to the dough, and that a loaf never gains weight or loses more than its water.
 
@@ -27,47 +29,51 @@ The proofs are about calls that return. It's proved that judging a recipe always
 
 - every card keeps its place and all but its weights, and 0 g stays 0 g;
 - the dough then weighs just what was asked for, and each weight and each ingredient's total is less than a gram from its exact share;
-- a dough that had yeast still has some;
+- a dough that had yeast still has some, though it may be on a card whose kettle water kills it;
 - a new weight is refused just when there's no dough, it's under 100 g, or a card would need more than 1000 g, and the reason is a true one;
 - a refusal, or the weight that the dough already has, leaves the cards as they were.
 
-Which other weights get the spare grams is only tested. So are reading the field, wording a refusal, saving and Undo, and that scaling always ends without a panic.
+A gram is a lot of salt or yeast, so a small dough may be far from the recipe's proportions, and scaling it up again keeps the error. Apart from that gram of yeast, which weights are rounded up is only tested.
 
-**Every criticism points to a step that contributed to the fault** (trial.stet, fairness.stet). A fault is too much or too little of something that can be measured after each step. It's proved that a loaf gets one criticism for each fault that it has and for no other, and that:
+**Every criticism points to a step that contributed to the fault** (trial.stet, fairness.stet, ranking.stet, hindsight.stet). A fault is too much or too little of a *measure*, such as salt, air or strength. It's proved that a loaf gets one criticism for each fault that it has and for no other, and that the card is chosen by the rules below. It isn't proved that this card is the player's mistake, or that changing it would help, since the rules follow only the fault's own measure. So when too little yeast makes a Rest run long, Len names the Rest for the sour loaf, and not the Mix.
 
-- for too much, the step raised the measure, and no later step took all of that away;
-- for too little, the step *stopped short*, or it *took some away* and no later step raised the measure to enough. Otherwise the measure was short from that step on, and the step either had the job of raising it, or baked a dough for which no step had that job;
-- a card that neither stopped short nor took any away is named for too little only if that's so of every card;
-- a card that *did no harm* is never named for too little while another did some;
-- a Rest of 20 min or less is never named for a weak loaf while any card stopped short.
+For **too much**, he names the card that added most, not counting what later cards took away again. That may be a card that's just as she had it, when a later one tipped the loaf over.
 
-A card *stopped short* if raising the measure was its job, and the loaf would have had more with the card's best ending, while the other steps kept their times. That's the ending, of those on the card, that leaves the measure highest, so a Rest that runs past its peak counts too. For an ingredient, a card stopped short if it could have put more in, and no later card made up the lack. Only a card's own jobs count: a Mix isn't named for the air that a weak dough can't hold.
+For **too little**, he asks three things of each card:
 
-A card *did harm* if it stopped short, or if it took some away for good and the loaf would have had more without it, again with the others keeping their times. Flour that goes in after a Fold counts as taking strength away and as doing harm, if the dough is weak from then on, even where kneading it in hides the loss.
+- Did it *stop short?* It did if raising the measure was its job, and the loaf would have had more with the card's best ending. That's the one that leaves the measure highest, so a Rest that runs past its peak counts too. For an ingredient, it stopped short if it could have put more in, and no later card made up the lack.
+- Did it *take some away?* It did if it lowered the measure, and no later card raised that to enough.
+- Did it *do harm?* It did if it stopped short, or if it took some away and the loaf would have had more without the card.
 
-It's proved that what a card left undone, and what the loaf would have had without it, are worked out in just that way (effort.stet, hindsight.stet). That the earliest of equally good endings is taken is only tested.
+When he imagines another ending, or no card, the later steps keep their times. Only a card's own jobs count, so a Mix isn't named for the air that a weak dough can't hold. Flour that goes in after a Fold counts as taking strength away and doing harm if the dough is weak from then on, even where kneading hides the loss.
 
-**Which card is named** is proved too (ranking.stet). For too much, it's the one that added most for good. For too little, cards that did harm come first. After that it's the one that cost most, by what it left undone or took away, except that for strength a Rest of 20 min or less comes last. A tie goes to the later card. Len looks back only as far as the last card that stopped short or, not being a Rest, did harm to a dough that had enough. If no card stopped short or took any away, he names the last card that had the job, even one that took 0 min, or else the first Bake.
+He works back from the end of the recipe. He stops at a card that stopped short, or at one, other than a Rest, that did harm to a dough that had enough. Of the cards that he has seen stop short or take some away, he chooses in this order:
 
-The claims have their own definitions of each measure and of which cards have which job, and the code is proved to agree with them. A plain model in fairness.tests has its own as well, and drawn recipes are tested against it. All three share the dough model, the endings that a card offers, and the table of faults. That table's measures, limits and order are only tested.
+1. One that did harm. A harmless card is never named while any card did harm.
+2. For a weak loaf, anything but a Rest of 20 min or less. Such a Rest is never named while any card stopped short.
+3. The one that left most undone or took most away, and the later one in a tie.
 
-**What Len says follows from the loaf's faults** (trial.stet, journal.stet). It's proved that an aspect has a criticism to show just when it has a fault, that this is one of the criticisms above, and that it's for the aspect's first fault. The score counts the aspects with no fault, and a loaf is hers just when it has no fault and every sign came. That the page's ending takes both January and August is only tested.
+If no card stopped short or took any away, he names the last card that had the job, or else the first Bake. That card may have taken 0 min, or done all that it could, as with a Rest before the yeast goes in.
 
-**The number that Len gives for a loaf's strength or ripeness is never one of hers** (her_range.stet). It's proved that just the four criticisms have such a number, that it's the loaf's own, rounded away from hers, and that her range is just where a loaf has neither fault. The sentence that gives it, and that the step's numbers are rounded in the same way, are only tested.
+These proofs take as given the dough model, the endings that each card offers, and the table of faults with its measures, limits and order. Those are only tested. So is that the earliest of equally good endings counts as the best.
 
-**Len says that a kind of step is missing only when it is** (omissions.stet). It's proved that a step is found missing for a fault just when the owner's table below says so. That his explanation then says it, and that the rest of it suits the named card, are only tested.
+**Which criticisms Len gives, and his score, follow from the loaf's faults** (trial.stet). It's proved that he criticizes each of shape, holes, crumb, crust and taste just when it has a fault, and that he picks the first such fault in the table. The score counts those of the five that have none. A loaf is hers just when it has no fault and every sign came. That the ending takes both January and August is only tested.
+
+**When Len faults the finished loaf's strength or ripeness, its number is outside her range** (her_range.stet). It's proved that just "Crumbly, like cake", "Rubbery", "Bland" and "Sour" have such a number, that it's the loaf's own, rounded away from hers, and that her range is just where a loaf has neither too much nor too little. That doesn't cover a step's numbers, or the chart's, which always round down.
+
+**Len says that a kind of step is missing only when it is** (omissions.stet). It's proved that a step is found missing for a fault just when the owner's table below says so.
 
 **A recipe is refused only for a true reason** (recipe.stet). It's proved that a recipe is followed just when it begins by mixing flour and water, has a Bake card, and after that only rests or bakes. It's also proved that a card can be added just when there are fewer than 16 (sheet.stet).
 
-**A step is marked as a clash just when it needs Len while he's away** (schedule.stet, punctuality.stet). That's proved of the timetable that's worked out for any steps on any day, against a second copy of the days' times. So are each step's start and end, which clash is the first, whether a loaf is late and by how much, and which step is named for that. It's also proved that steps which fit a day never leave a loaf in the oven, or a step to be ended, while he's away. Wording and drawing the timetable are only tested.
+**A step is marked as a clash just when it needs Len while he's away** (schedule.stet, punctuality.stet). That's proved for any steps on any day. So are each step's start and end, which clash is the first, whether a loaf is late and by how much, and which step is named for that. It's also proved that steps which fit a day never leave a loaf in the oven, or a step to be ended, while he's away.
 
-**The diary never changes a kitchen's loaf or its steps' lengths** (schedule.stet). A recipe is followed without knowing the day, and it's proved that the timetable gives each step just the minutes that it took, with no gaps. That the page shows the same loaves whichever day is chosen is only tested.
+**The diary never changes a kitchen's loaf or its steps' lengths** (schedule.stet). It's proved that the timetable gives each step just the minutes that it took, with no gaps. That the loaves are the same whichever day is chosen is only tested.
 
-**A day is ticked just when some bake has met it, and no number of bakes loses the newest that did** (journal.stet). It's proved that a new row meets a day just when its cards give her loaf in both of that day's kitchens, with no clash and in time. It's proved that the bake that's found for a day is the newest row to meet it, and that recording a bake changes that only by meeting the day itself. The days aren't saved: they're worked out from a row's marks and cards, so old journals count. Showing the ticks, opening and shutting the diary, and offering a day's clean card are only tested.
+**A day is ticked just when some bake has met it** (journal.stet). It's proved that a new bake meets a day just when its cards give her loaf in both of that day's kitchens, with no clash and in time, and that the tick is for the newest bake that did. The ticks aren't saved, but worked out from the journal, so bakes from before there was a diary count.
 
-**No number of bakes removes the newest win from the journal** (journal.stet). It's proved that recording a bake keeps just the last 30, the newest win and the newest to meet each day, in order, once each and unchanged. A win there is a row that's marked as her loaf in both January and August. It's also proved that a new row has a mark for every kitchen, and that each gives that kitchen's own result. Numbering the rows, wording their marks and saving them are only tested.
+**No number of bakes removes the newest win from the journal, or the newest bake that met a day** (journal.stet). It's proved that the journal keeps just those and the last 30, in order, once each and unchanged. A win is her loaf in both January and August. It's also proved that a new row has each kitchen's own result, and that baking the same cards twice running adds only one row. Numbering the rows is only tested.
 
-**Also only tested:** that the puzzle can be solved from the clues, that January's times fail in August and the reverse, how the model behaves, and all that the page words, shows, draws and saves. The model is made up for the game, and hasn't been measured against real bread.
+**Also only tested:** that the puzzle can be solved from the clues, that January's times fail in August and the reverse, and how the model behaves. The model is made up for the game, and hasn't been measured against real bread.
 
 ## Decided by the owner
 
