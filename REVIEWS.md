@@ -46,3 +46,39 @@ These follow README.md's rules, but could hurt a player.
   - The good recipe at 100 g and then at 874 g again is 498, 358, 9 and 9 g, which "Tastes of yeast". Turning to another tab with "105" of "1050" typed rounds it in the same way.
   - 600, 390, 7 and 3 g at 100 g has no salt.
   - The yeast that's kept may be dead. With 500, 360, 10 and 1 g and kettle water on step 1, and 4 g of yeast on a later Mix, 150 g keeps only the scalded gram.
+
+## 2027-01-08, a second review, of 9e7cf12
+
+I drove the built page in Chromium, and looked where the review above didn't. The code hasn't changed since, so its six bugs stand, and these are numbered on from them.
+
+**Tried, with nothing wrong but what's listed below**
+- About 1,300 recipes that are up to four changes from the good one, reading each kind of criticism that they brought. I also set the drawings of about 20 loaves beside Len's words.
+- The puzzle as the clues give it. All 36 readings win (352 to 375 g of water, 3 or 4 g of yeast, and 10 to 30 min for the tea), and each day can be met by following its hint.
+- The keyboard, dragging by touch, a phone on its side, dark mode, and printing a day's clean card of 9 and 16 cards on A4 and Letter.
+- "Wind back" through a stalled step. Editing, baking again and reloading while a bake plays. Sorting a journal of two pages. Recipes built to be slow, of which the worst took a second.
+
+### Bugs, worst first
+
+7. **A splash of water leaves "Streaks of flour" in a dough that was already smooth.**
+   - Input: the good recipe, with a 3 min Mix of 0, 10, 0 and 0 g after step 2. Holding the salt back for that card does the same.
+   - It did: "Streaks of flour. The mixing stopped while there were still dry pockets", with white streaks drawn on the slice. Both loaves are 4 of 5, so it costs the win.
+   - Right: no dry flour. All of it went in at step 1, which ran until it turned smooth. If the water or salt isn't mixed in, Len should say that.
+8. **Len speaks of a rise, and of yeast at work, in a loaf that had neither.**
+   - Input: the good recipe with 0 g of yeast.
+   - It did: "Steam kept it supple while it rose", under "A brick. With no live yeast, it came out the size that it went in."
+   - With 5 g of salt as well, it's "the yeast had little to hold it back", and with 20 g, "it slowed the yeast as well". A fresh page shows the first of those once its yeast is set to 0 g.
+   - With 7 g of yeast and kettle water on step 1, and 1 g of yeast on a 5 min Mix after step 2, January says "So much yeast hurries the rise". Both rises stalled, the loaf is "Squat", and nothing mentions the scalding.
+   - Right: explanations that are true of this loaf, and don't contradict each other.
+9. **A loaf with almost no water is "Moist and well set".**
+   - Input: the good recipe with 36 g of water, as a slip for 360 g, or with 1 g.
+   - It did: ticks the crumb as "Moist and well set", and scores the loaf 4 of 5.
+   - Right: 500 g of flour with 1 g of water isn't moist, so the crumb isn't as he remembers.
+10. **A loaf that's praised as "Tall and round" is drawn flatter than one that's faulted as "Sprawling".**
+    - Input: Mix 500, 360, 10 and 4 g (blood warm) until no dry flour is left, Shape until taut, Rest until it has risen by half, and then the good recipe's steps 7 to 9.
+    - It did: "Tall and round. A tight skin sent the rise upward instead of outward", of a slice that's plainly lower and wider than her outline. January's is drawn 333 wide by 126 high, and hers 294 by 167. The good recipe with a 2 min Shape is 338 by 145, and is "Sprawling".
+    - Right: the drawing and the verdict agree, since SPEC.md has the slice explained beside his recollection.
+
+### For the owner to decide
+
+- **Should a win be announced while "Away from home" is showing?** Turn to it on a fresh page, and bake the good recipe with step 8 lasting 20 min. That's the first win, but the page says "Neither loaf is hers yet", has no ending, and opens the diary without a word. The reverse happens with step 9 by the boiler: "It's her loaf in both kitchens", though August stalled and it's no win.
+- **Are cards that read the same "the same cards"?** Bake the good recipe, remove step 9, and add a Rest that waits until the loaf is cool. The page says "The cards have changed", and baking adds a second row. README.md says that baking the same cards twice running adds only one.
