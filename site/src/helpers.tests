@@ -32,6 +32,12 @@ pub fn bake_through(tab: BrowserTab) {
   tab.click("Skip to the loaves")
 }
 
+pub fn pair_showing(tab: BrowserTab) -> Text {
+  tab.texts(css("[role=tab][aria-selected=true]")).join("")
+}
+
+pub fn news_on(tab: BrowserTab) -> Text { tab.texts(css(".news")).join("") }
+
 pub fn her_way_but(at: Int, ending: Ending) -> List<Card> {
   var cards = her_way
   cards[at].ending = ending

@@ -1,5 +1,5 @@
-import test_tabs { BrowserTab, css, open_tab, wait }
-import ./helpers { bake_through, her_way_but, moved, open_with }
+import test_tabs { css, open_tab, wait }
+import ./helpers { bake_through, her_way_but, moved, news_on, open_with, pair_showing }
 import ./recipe { her_way }
 
 with test_tabs
@@ -83,12 +83,6 @@ test "the same cards are followed away from home, where the ovens differ" {
     == ["22 °C, oven 30° hot", "18 °C, oven 20° cool, old yeast"]
   expect tab.texts(css(".aspect-crust strong")) == ["Burnt", "Too pale"]
 }
-
-fn pair_showing(tab: BrowserTab) -> Text {
-  tab.texts(css("[role=tab][aria-selected=true]")).join("")
-}
-
-fn news_on(tab: BrowserTab) -> Text { tab.texts(css(".news")).join("") }
 
 test "a first win that's baked away from home turns the page to its ending, and the next doesn't" {
   set_time_limit(120s)
