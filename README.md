@@ -57,7 +57,7 @@ If no card stopped short or took any away, he names the last card that had the j
 
 These proofs take as given the dough model, the endings that each card offers, and the table of faults with its measures, limits and order. Those are only tested. So is that the earliest of equally good endings counts as the best.
 
-**Which criticisms Len gives, and his score, follow from the loaf's faults** (trial.stet). It's proved that he criticizes each of shape, holes, crumb, crust and taste just when it has a fault, and that he picks the first such fault in the table. The score counts those of the five that have none. A loaf is hers just when it has no fault and every sign came. That the ending takes both January and August is only tested.
+**Which criticisms Len gives, and his score, follow from the loaf's faults** (trial.stet). It's proved that he criticizes each of shape, holes, crumb, crust and taste just when it has a fault, and that he picks the first such fault in the table. The score counts those of the five that have none. A loaf is hers just when it has no fault and every sign came. The news away from home rests on a check that's proved to pass just for her loaf in both January and August. The news's words, the turning of the page, and that the ending takes both those kitchens are only tested.
 
 **When Len faults the finished loaf's strength or ripeness, its number is outside her range** (her_range.stet). It's proved that just "Crumbly, like cake", "Rubbery", "Bland" and "Sour" have such a number, that it's the loaf's own, rounded away from hers, and that her range is just where a loaf has neither too much nor too little. That doesn't cover a step's numbers, or the chart's, which always round down.
 
@@ -102,6 +102,8 @@ These proofs take as given the dough model, the endings that each card offers, a
   - A step that takes no time still needs Len at that moment, so it can clash.
   - The chosen day isn't saved. "Put the day aside", pressing the day again, or turning to the other two kitchens puts it aside. While a day is chosen, the ending and its clean card are for meeting that day.
   - While a bake plays, the diary stays as it was and the timetables are hidden, so that they don't give away the ending.
+- **The journal's first win turns the page to "At home",** and shows the ending, once it has played or been skipped. No other bake turns the page.
+- **Away from home, with no day chosen, the news names its kitchens,** and says whether the bake makes her loaf in both January and August. Nothing gives that away while a bake plays.
 - **"Crumbly, like cake", "Rubbery", "Bland" and "Sour" give the finished loaf's number and hers,** which is a strength of 54 to 84 or a ripeness of 27 to 90. The loaf's is rounded away from hers, and the step's numbers are rounded the same way: up for "Rubbery" and "Sour", and down for the other two.
 - **The Dough total is a field.** A weight that's typed there has all the Mix cards weighed out again in proportion, so that the dough weighs that much. Nothing is baked.
   - Only the weights on Mix cards change, and 0 g stays 0 g. One Undo takes it all back, and leaving the field as it was changes nothing.
@@ -118,6 +120,7 @@ These proofs take as given the dough model, the endings that each card offers, a
 - Dough only ferments while it rests. Water from the kettle kills the yeast on the same card.
 - Len mentions one fault for each of shape, holes, crumb, crust and taste, so mending one may uncover another.
 - Any recipe with no faults in January and August wins. The other two kitchens don't count toward that.
+- A bake that's cut short by pressing Bake again is in the journal, but hasn't been tasted, so the diary stays as it was until the new one ends. If it was the first win, the new bake takes its place, and turns the page if it wins too.
 - A day's clean card takes one sheet for a recipe of nine cards, and two for the longest.
 - A typed dough weight is met to the gram. Each ingredient's total is its exact share, rounded up or down, and so is each weight on a card. The totals are settled first, and then shared among the cards.
   - The spare grams go first to what would otherwise be 0 g, beginning with the yeast, and with the earliest card. After that they go to the largest fractions.

@@ -75,7 +75,8 @@ test "her loaf in both kitchens away from home isn't the ending either" {
   tab.type("Place for step 9", "by the boiler")
   bake_through(tab)
   tab.click("Away from home")
-  expect tab.is_visible("It’s her loaf in both kitchens.") and tab.count(css(".found")) == 0
+  news = "Jo’s flat and the cottage have her loaf, but January and August don’t both have it."
+  expect tab.is_visible(news) and tab.count(css(".found")) == 0
 }
 
 test "starting again asks first, and then forgets the recipe and the bakes" {

@@ -9,7 +9,7 @@ import ./recipe { first_guess }
 import ./schedule { fits }
 import ./stages { total_minutes }
 import ./timeline { frames_a_step }
-import ./trial { Trial, try_out }
+import ./trial { Trial, makes_a_win, try_out }
 
 const frame_time = 35ms
 
@@ -39,6 +39,9 @@ pub live tasted: List<Trial> = if @is_playing { [] } else { @trials }
 live are_both_hers = not @tasted.is_empty() and @tasted.all(it => it.is_her_loaf())
 pub live is_found = @day is none and @pair == :home and @are_both_hers
 
+// This doesn't depend on which kitchens are showing.
+pub live is_a_win = makes_a_win(@baked_cards)
+
 pub live is_day_met =
   @day is some(day) and @are_both_hers and @tasted.all(it => fits(it.stages, day))
 
@@ -64,17 +67,26 @@ task forget_the_day {
 }
 
 pub fn bake() {
-  skip_to_end()
+  // A bake that this one cuts short hasn't been tasted, so the diary goes on waiting.
+  if not @is_playing {
+    @saved.read_again()
+    @journal_before_bake = @saved.value
+  }
+
+  stop_playing()
   cards = bench.cards
-  @journal_before_bake = @saved.value
   @saved.change(it => it.record(cards))
   @baked_cards = cards
   Window.scroll_to("kitchens")
-  if not Window.matches_media("(prefers-reduced-motion: reduce)") { play() }
+  if Window.matches_media("(prefers-reduced-motion: reduce)") {
+    greet_a_first_win()
+  } else {
+    play()
+  }
 }
 
 pub fn start_again() {
-  skip_to_end()
+  stop_playing()
   @saved.set(Journal {})
   @baked_cards = []
   visit(:home)
@@ -89,22 +101,29 @@ action play() {
     await sleep(frame_time)
   }
 
-  keep_the_ending_in_view()
+  greet_a_first_win()
   @chosen_frame = none
 }
 
-// A first win is about to open the diary, above the kitchens, which would push them down the page.
-fn keep_the_ending_in_view() {
-  if not @is_diary_open and @saved.value.holds_a_win() { Window.scroll_to("kitchens") }
+// The ending is at home. The diary opens above the kitchens, which would push them down the page,
+// and it does so even if the win was another tab's.
+fn greet_a_first_win() {
+  if @journal_before_bake.holds_a_win() or not @saved.value.holds_a_win() { return }
+  if @is_a_win { visit(:home) }
+  Window.scroll_to("kitchens")
 }
 
-pub fn skip_to_end() {
-  keep_the_ending_in_view()
+fn stop_playing() {
   play.stop()
   @chosen_frame = none
 }
 
+pub fn skip_to_end() {
+  greet_a_first_win()
+  stop_playing()
+}
+
 pub fn wind_to(frame: Int) {
-  skip_to_end()
+  stop_playing()
   if 0 <= frame < @last_frame { @chosen_frame = frame }
 }

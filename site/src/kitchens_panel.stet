@@ -5,7 +5,7 @@ import ./baking
 import ./fair_copy { DayMet, Homecoming }
 import ./journal_table { JournalTable }
 import ./kitchen_column { KitchenColumn }
-import ./kitchens { Pair }
+import ./kitchens { Kitchen, Pair }
 import ./verdict { Verdict }
 
 pub view KitchensPanel() {
@@ -60,8 +60,11 @@ view Playback() {
 }
 
 fn news() -> Text {
+  // Away from home, "both kitchens" could be taken for the two that make a win.
+  is_visiting = baking.pair == :away and baking.day is none
   if baking.is_playing {
-    return "The same cards, followed to the letter in both kitchens…"
+    kitchens = if is_visiting { "Jo’s flat and the cottage" } else { "both kitchens" }
+    return "The same cards, followed to the letter in {kitchens}…"
   }
 
   if baking.trials.is_empty() {
@@ -72,11 +75,26 @@ fn news() -> Text {
     return "The cards have changed since these loaves. Bake again to try them."
   }
 
-  match baking.trials.filter(trial => trial.is_her_loaf()) {
+  hers_in = baking.trials.filter(trial => trial.is_her_loaf()).map(trial => trial.kitchen)
+  if is_visiting { return news_from_away(hers_in, baking.is_a_win) }
+  match hers_in {
     [] => "Neither loaf is hers yet."
-    [only] => "{only.kitchen.title} has her loaf, but the other kitchen doesn’t."
+    [only] => "{only.title} has her loaf, but the other kitchen doesn’t."
     _ if baking.is_day_met => "It’s her loaf in both kitchens, and it fits his day."
     _ if baking.day is not none => "It’s her loaf in both kitchens, but it doesn’t fit his day."
     else => "It’s her loaf in both kitchens."
   }
+}
+
+fn news_from_away(hers_in: [Kitchen], is_a_win: Bool) -> Text {
+  away = match hers_in {
+    [] => "Neither Jo’s flat nor the cottage has her loaf"
+    [:flat] => "Jo’s flat has her loaf and the cottage doesn’t"
+    [:cottage] => "The cottage has her loaf and Jo’s flat doesn’t"
+    else => "Jo’s flat and the cottage have her loaf"
+  }
+
+  link = if is_a_win == (hers_in.size == 2) { "and" } else { "but" }
+  at_home = if is_a_win { "both have it" } else { "don’t both have it" }
+  "{away}, {link} January and August {at_home}."
 }

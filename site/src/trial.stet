@@ -8,7 +8,7 @@ import ./fairness {
 }
 import ./faults { Aspect, Fault, faults_in }
 import ./gauges { Gauge }
-import ./kitchens { Kitchen }
+import ./kitchens { Kitchen, Pair }
 import ./ranking { cost_of, cost_the_most, is_a_lapse, is_in_view, is_most_to_blame, outranks }
 import ./recipe { Card, can_be_followed, find_snag }
 import ./stages { Stage, follow, loaf_of }
@@ -100,6 +100,19 @@ pub fn Trial.is_her_loaf(self) -> Bool {
   claim result == (every_sign_came and every aspect: Aspect { @criticism_of(aspect) is none })
 
   @criticisms.is_empty() and not @has_stalled()
+}
+
+pub fn makes_a_win(cards: [Card]) -> Bool {
+  claim result
+    == (can_be_followed(cards) and comes_out_right(cards, :january) and comes_out_right(cards, :august))
+
+  Pair.home.kitchens().all(kitchen => try_out(cards, kitchen) is some(it) and it.is_her_loaf())
+}
+
+spec fn comes_out_right(cards: [Card], kitchen: Kitchen) -> Bool {
+  stages = follow(cards, kitchen)
+  (every stage in stages { not stage.is_stalled })
+    and every fault: Fault { not has_fault(loaf_of(stages), fault) }
 }
 
 pub spec fn is_as_remembered(loaf: Dough, aspect: Aspect) -> Bool {
