@@ -268,3 +268,31 @@ test "a sour loaf's ripeness is the same number for the step and for the loaf" {
     "The finished loaf’s ripeness is 107, and hers was 27 to 90.",
   ]
 }
+
+test "a bland loaf that rested by the clock is offered a longer rest, and not less yeast" {
+  tab = open_tab("/")
+  tab.type("Salt in step 1", "10")
+  tab.type("Yeast in step 1", "5")
+  bake_through(tab)
+  expect tab.has_text(css(".in-january .score"), "1 of 5")
+  expect tab.texts(css(".aspect-taste .in-january :is(strong, p)")) == [
+    "Bland",
+    "Flavour takes time. A longer rest gives it that.",
+    "Step 4, Rest, left its ripeness at 19.",
+    "The finished loaf’s ripeness is 19, and hers was 27 to 90.",
+  ]
+}
+
+test "a bland loaf that waited for its rise is offered less yeast, and that mends it" {
+  tab = open_with(her_way)
+  tab.click("Remove step 4")
+  bake_through(tab)
+  expect tab.texts(css(".aspect-taste .in-august :is(strong, p)"))[..3] == [
+    "Bland",
+    "Flavour takes time. A longer rest gives it that, and so does less yeast.",
+    "Step 5, Rest, left its ripeness at 21.",
+  ]
+  tab.type("Yeast in step 1", "3")
+  bake_through(tab)
+  expect tab.is_visible("It’s her loaf in both kitchens.")
+}
