@@ -1,9 +1,12 @@
 import random
-import ./helpers { endings_offered, flour_in_two_lots, her_way_but, kneaded_on, short_mix_with }
+import ./helpers {
+  endings_offered, flour_in_two_lots, her_way_but, her_way_with, kneaded_on, short_mix_with,
+}
 import ./kitchens { Kitchen }
-import ./recipe { Card, first_guess, her_way }
+import ./recipe { Card, Ending, Place, first_guess, her_way }
 import ./sheet { kind_of }
-import ./stages { follow }
+import ./signs { shows }
+import ./stages { follow, loaf_of }
 import ./trial { try_out }
 import ./weights { Portion }
 
@@ -206,4 +209,37 @@ test "on drawn recipes too, Len says that a step is missing just when it is" (
 ) {
   var rng = random.new(seed)
   for _ in 0..3 { expect_true_omissions(roundabout(edit rng), kitchen) }
+}
+
+// A Rest may go by the clock, wait for a sign, find it showing already, or wait for it in vain.
+const rests: List<(Place, Ending)> = [
+  (:counter, :clock(10)),
+  (:cupboard, :clock(60)),
+  (:counter, :sign(:half_risen)),
+  (:cupboard, :sign(:slow_dent)),
+  (:fridge, :sign(:cool)),
+]
+
+test "a bland loaf is offered less yeast just when a Rest waited for it, and then that does help" {
+  set_time_limit(120s)
+  (yeast, kitchen) = (each(1, 2, 5), each(Kitchen.january, Kitchen.august))
+  rises = [each(rests), each(rests)][..each(0..=2)].map(((place, ending)) => Card {
+    id: 10,
+    work: :rest(place),
+    ending,
+  })
+
+  cards = her_way_with(500, 360, 10, yeast)[..1] + [her_way[2]] + rises + her_way[6..]
+  trial = try_out(cards, kitchen) else panic("these cards can be followed")
+  (headline, said) = finding(trial, :taste)
+  waited = trial.stages[2..(2 + rises.size)].any(it => {
+    it.card.ending is :sign(sign) and not shows(it.before, sign) and shows(it.after, sign)
+  })
+
+  is_offered = said.contains("less yeast")
+  expect is_offered == (headline == "Bland" and waited and yeast > 1)
+  if is_offered {
+    with_less = her_way_with(500, 360, 10, 1)[..1] + cards[1..]
+    expect loaf_of(follow(with_less, kitchen)).ripeness > trial.loaf().ripeness
+  }
 }
