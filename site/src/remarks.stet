@@ -52,6 +52,8 @@ fn explain_card(criticism: Criticism, trial: Trial) -> Text {
     (:squat | :dense, :rest(_)) if passed_its_peak(stage, trial.kitchen) =>
       "It was left past its peak, when gas leaks out faster than the yeast can make it."
     (:bland, :bake(_, _)) => "Flavour takes time, and it went into the oven without any."
+    (:bland, _) if would_rest_longer_with_less_yeast(trial) =>
+      "Flavour takes time. A longer rest gives it that, and so does less yeast."
     else => complaint(criticism.fault).1
   }
 }
@@ -76,6 +78,14 @@ fn explain_mixing(criticism: Criticism, trial: Trial) -> Str {
 fn passed_its_peak(stage: Stage, kitchen: Kitchen) -> Bool {
   frames_of([stage], kitchen).any(frame => frame.dough.air > stage.after.air)
     and stage.after.minute_later(stage.card.work, kitchen).air <= stage.after.air
+}
+
+// Yeast doesn't ripen a dough any faster or slower. It only decides how soon a sign comes.
+fn would_rest_longer_with_less_yeast(trial: Trial) -> Bool {
+  trial.loaf().bowl.yeast > 1 and trial.stages.any(stage => {
+    is_unbaked_rest = stage.card.work is :rest(_) and not stage.before.is_baked
+    is_unbaked_rest and stage.card.ending is :sign(_) and stage.minutes > 0 and not stage.is_stalled
+  })
 }
 
 table praise(aspect: Aspect) -> (Str, Str) {
@@ -113,7 +123,7 @@ pub table complaint(fault: Fault) -> (Str, Str) {
   :pasty     => ("Flour paste", "Most of bread’s flavour is made by living yeast, and this had none.")
   :beery     => ("Tastes of yeast", "So much yeast hurries the rise, and leaves a smell of beer.")
   :sour      => ("Sour", "It fermented for so long that the acid took over.")
-  :bland     => ("Bland", "Flavour takes time. A longer rest gives it that, and so does less yeast.")
+  :bland     => ("Bland", "Flavour takes time. A longer rest gives it that.")
 }
 
 // Says what the blamed step did, in a sentence that follows its name.

@@ -243,3 +243,10 @@ test "a bland loaf is offered less yeast just when a Rest waited for it, and the
     expect loaf_of(follow(with_less, kitchen)).ripeness > trial.loaf().ripeness
   }
 }
+
+test "a gram of yeast on each of two cards is more than 1 g" {
+  warm_rise = Card { ..her_way[3], work: :rest(:cupboard), ending: :sign(:half_risen) }
+  cards = her_way_with(500, 360, 10, 1)[..1] + [mix_card(Portion { yeast: 1 }), warm_rise]
+  trial = try_out(cards + her_way[6..], :august) else panic("these cards can be followed")
+  expect finding(trial, :taste).1.ends_with("and so does less yeast.")
+}
