@@ -145,3 +145,22 @@ test "a card's weights can be read in full on a phone" {
   tab.resize(360, 740)
   expect not tab.overflows_horizontally("Flour in step 1")
 }
+
+test "on a phone, a card's weights and settings have the room that they need, and none overlap" {
+  set_time_limit(120s)
+  tab = open_with(her_way_with(1000, 1000, 1000, 1000))
+  tab.type("Water’s warmth in step 1", "water hot from the kettle")
+  tab.type("Sign for step 1", "until it stretches paper thin")
+
+  // The cards are at their widest here, so each menu is as wide as its words.
+  tab.resize(1000, 740)
+  needed = tab.bounding_boxes(css(".step header select")).map(box => box.width)
+  for width in [320, 360, 390] {
+    tab.resize(width, 740)
+    for at, box in tab.bounding_boxes(css(".step header select")) { expect box.width >= needed[at] }
+    expect not tab.overflows_horizontally(css("html, .step, .scales input"))
+    expect not tab.bounding_box(css("#card-7 .lid"))
+      .overlaps(tab.bounding_box(css("#card-7 .card-buttons")))
+    expect not tab.overflows_horizontally(css(".lid"))
+  }
+}
