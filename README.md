@@ -13,7 +13,7 @@ It's written in Stet, whose pages are experimental. It has only been tried in Ch
 
     stet run --watch                  # serves it on port 8080, and needs Node 22.15 or later
     stet prove --thorough
-    stet test --thorough --scripts
+    stet test --thorough --scripts    # needs Chromium
 
 ## The rules, and what's proved
 
@@ -110,6 +110,7 @@ These proofs take as given the dough model, the endings that each card offers, a
   - Only the weights on Mix cards change, and 0 g stays 0 g. One Undo takes it all back, and leaving the field as it was changes nothing.
   - A weight is typed as on a card. It's refused if it's under 100 g, or if a card would need more than 1000 g of anything. A refusal says why, and leaves the recipe as it was.
   - While no card weighs anything out, the field can't be used.
+- **From 320 px up, every weight and choice on a card shows whole,** with nothing overlapping and no sideways scrolling. Cards grow taller on a phone.
 - **A limit: when Len weighs a card, later steps keep their times,** and don't wait for their signs again. So very rarely he names a card on which no ending helps, because a stronger dough would then rest for longer.
 - **A limit: saves stay in the browser's local storage.** A browser that's killed can lose the last minute of them.
 

@@ -28,7 +28,9 @@ pub view StepCard(card: Card) {
     <header>
       <span class="step-number">{@number}</span>
       <h3>{@kind.label}</h3>
-      <Setting work={card.work} number={@number} on.pick={set_work(value)}/>
+      <div class="setting">
+        <Setting work={card.work} number={@number} on.pick={set_work(value)}/>
+      </div>
       <CardButtons id={card.id} number={@number}/>
     </header>
     if card.work is :mix(portion, water) {
