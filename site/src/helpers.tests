@@ -151,3 +151,9 @@ pub fn in_two_mixes() -> List<Card> {
   cards.insert(2, Card { id: 10, work: :mix(second, :tap), ending: :clock(5) })
   cards
 }
+
+// The cards, with a 5 min Mix after this step, whose water is from the tap.
+pub fn with_mix_after(take cards: List<Card>, step: Int, portion: Portion) -> List<Card> {
+  cards.insert(step, Card { id: 10, work: :mix(portion, :tap), ending: :clock(5) })
+  cards
+}

@@ -1,6 +1,7 @@
 import test_tabs { css, open_tab }
 import ./helpers {
-  bake_through, baked_on, her_way_but, kneaded_on, kneaded_twice, open_with, short_mix_with,
+  bake_through, baked_on, her_way_but, her_way_with, kneaded_on, kneaded_twice, open_with,
+  short_mix_with, with_mix_after,
 }
 import ./recipe { Card, her_way }
 import ./weights { Portion }
@@ -295,4 +296,67 @@ test "a bland loaf that waited for its rise is offered less yeast, and that mend
   tab.type("Yeast in step 1", "3")
   bake_through(tab)
   expect tab.is_visible("It’s her loaf in both kitchens.")
+}
+
+test "when a second Mix tips the loaf over, Len gives the loaf's amount as well as step 1's" {
+  (added, aspect, headline, step_left, loaf_has) = each(
+    (
+      Portion { flour: 160, water: 115, salt: 3 },
+      "shape",
+      "Too big",
+      "the flour at 500 g",
+      "flour is 660 g",
+    ),
+    (
+      Portion { water: 50 },
+      "shape",
+      "A puddle",
+      "the water at 72% of the flour",
+      "water is 82% of the flour",
+    ),
+    (
+      Portion { salt: 5 },
+      "taste",
+      "Salty",
+      "the salt at 2% of the flour",
+      "salt is 3% of the flour",
+    ),
+    (
+      Portion { yeast: 3 },
+      "taste",
+      "Tastes of yeast",
+      "the yeast at 0.8% of the flour",
+      "yeast is 1.4% of the flour",
+    ),
+  )
+  tab = open_with(with_mix_after(her_way, 2, added))
+  bake_through(tab)
+  for kitchen in ["january", "august"] {
+    expect tab.texts(css(".aspect-{aspect} .in-{kitchen} strong")) == [headline]
+    expect tab.texts(css(".aspect-{aspect} .in-{kitchen} p"))[1..]
+      == ["Step 1, Mix, left {step_left}.", "The finished loaf’s {loaf_has}."]
+  }
+}
+
+test "when a third Bake burns the loaf, Len gives the loaf's browning as well as step 8's" {
+  extra = Card { id: 10, work: :bake(230, false), ending: :clock(10) }
+  tab = open_with(her_way[..8] + [extra] + her_way[8..])
+  bake_through(tab)
+  for kitchen in ["january", "august"] {
+    expect tab.texts(css(".aspect-crust .in-{kitchen} :is(strong, p)")) == [
+      "Burnt",
+      "The crust went past brown, and turned bitter.",
+      "Step 8, Bake, took the browning from 15% to 60%.",
+      "The finished loaf’s browning is 84%.",
+    ]
+  }
+}
+
+test "an amount that's the same for the step and the loaf is given just once" {
+  tab = open_with(her_way_with(660, 360, 10, 4))
+  bake_through(tab)
+  for kitchen in ["january", "august"] {
+    expect tab.texts(css(".aspect-shape .in-{kitchen} p"))[1..]
+      == ["Step 1, Mix, left the flour at 660 g."]
+  }
 }
