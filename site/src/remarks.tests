@@ -3,12 +3,12 @@ import ./helpers {
   endings_offered, flour_in_two_lots, her_way_but, her_way_with, kneaded_on, short_mix_with,
 }
 import ./kitchens { Kitchen }
-import ./recipe { Card, Ending, Place, first_guess, her_way }
+import ./recipe { Card, Dial, Ending, Minutes, Place, Water, Work, first_guess, her_way }
 import ./sheet { kind_of }
 import ./signs { shows }
 import ./stages { follow, loaf_of }
 import ./trial { try_out }
-import ./weights { Portion }
+import ./weights { Grams, Ingredient, Portion }
 
 // What Len says of the holes in January: the explanation, and then what the named step did.
 fn said_of_holes(cards: [Card]) -> Text {
@@ -249,4 +249,98 @@ test "a gram of yeast on each of two cards is more than 1 g" {
   cards = her_way_with(500, 360, 10, 1)[..1] + [mix_card(Portion { yeast: 1 }), warm_rise]
   trial = try_out(cards + her_way[6..], :august) else panic("these cards can be followed")
   expect finding(trial, :taste).1.ends_with("and so does less yeast.")
+}
+
+fn pick<T: Copy>(edit rng: random.Rng, choices: [T]) -> T { choices[rng.below(choices.size)] }
+
+fn any_mix(edit rng: random.Rng, flour: [Grams], water: [Grams]) -> Work {
+  portion = Portion {
+    flour: pick(edit rng, flour),
+    water: pick(edit rng, water),
+    salt: pick<Grams>(edit rng, [0, 0, 5, 10, 10, 20]),
+    yeast: pick<Grams>(edit rng, [0, 0, 1, 4, 4, 7]),
+  }
+
+  :mix(portion, pick(edit rng, Water.all))
+}
+
+// Her cards, with up to eight changes of any kind that a player can make.
+fn astray(edit rng: random.Rng) -> List<Card> {
+  var cards = her_way
+  for _ in 0..=rng.below(8) {
+    at = rng.below(cards.size)
+    match (rng.below(6), cards[at].work) {
+      (0, _) => cards[0].work = any_mix(edit rng, [300, 500, 500, 660], [1, 360, 360, 360, 420])
+      (1, :mix(_, _) | :fold | :shape | :rest(_)) => {
+        work = any_mix(edit rng, [0, 0, 0, 160], [0, 0, 50])
+        cards.insert(at + 1, Card { id: 10, work, ending: :clock(pick<Minutes>(edit rng, [3, 5])) })
+      }
+      (2, _) => cards.insert(at, cards[at])
+      (3, _) if at > 0 => _ = cards.remove(at)
+      (4, :rest(_)) => cards[at].work = :rest(pick(edit rng, Place.all))
+      (4, :bake(_, _)) =>
+        cards[at].work = :bake(pick<Dial>(edit rng, [150, 230, 280]), rng.below(2) == 0)
+      else => cards[at].ending = pick(edit rng, endings_offered(cards[at]))
+    }
+  }
+
+  cards
+}
+
+// The same few thousand bakes each time, so that a test can tell that it has met every case.
+fn many_trials() -> List<Trial> {
+  var rng = random.new(1), trials = List<Trial>()
+  while trials.size < 2000 {
+    if try_out(astray(edit rng), pick(edit rng, Kitchen.all)) is some(trial) { trials.push(trial) }
+  }
+
+  trials
+}
+
+// How much a dough has of what this fault is too much of. Tearing is told by the strength left.
+fn amount_in(dough: Dough, fault: Fault) -> Text? {
+  of_flour = Ingredient.all.map(it => "{bakers_percent(dough.bowl.per_kilo(it))} of the flour")
+  match fault {
+    :huge => "{dough.bowl.flour} g"
+    :slack => of_flour[1]
+    :salty => of_flour[2]
+    :beery => of_flour[3]
+    :sunken | :ragged => "{dough.strength / 1000}"
+    :cavernous => times_its_size(dough.air)
+    :dry => "{dough.steam_grams()} g"
+    :tough => "{dough.strength.ceil_div(1000)}"
+    :sour => "{dough.ripeness.ceil_div(1000)}"
+    :burnt => "{dough.color / 1000}%"
+    :leathery => "{dough.unsteamed_minutes} min"
+    else => none
+  }
+}
+
+test "whatever a loaf has too much of, Len gives the loaf's own amount, and not hers" {
+  set_time_limit(120s)
+  var tipped_over = Set<Fault>()
+  for trial in many_trials() {
+    for Criticism { fault, at } in trial.criticisms {
+      (stage, loaf) = (trial.stages[at], trial.loaf())
+      added = beside_hers(fault, loaf)
+      if fault.limit is :at_least(_) {
+        expect (added is not none) == (fault is :weak | :bland)
+        continue
+      }
+
+      amount = amount_in(loaf, fault) else panic("every excess has an amount")
+      is_the_steps = evidence(fault, stage).ends_with(" {amount}.")
+      if not is_the_steps { tipped_over.add(fault) }
+      if fault is :tough | :sour {
+        expect added is some(words) and words.contains(" is {amount}, and hers was ")
+      } else if is_the_steps {
+        expect added is none
+      } else {
+        expect added is some(words) and words.ends_with(" is {amount}.")
+        expect added is some(words) and not words.contains("hers")
+      }
+    }
+  }
+
+  expect Fault.all.filter(it => it.limit is :at_most(_) and not tipped_over.has(it)) == []
 }
