@@ -105,6 +105,7 @@ These proofs take as given the dough model, the endings that each card offers, a
 - **The journal's first win turns the page to "At home",** and shows the ending, once it has played or been skipped. No other bake turns the page.
 - **Away from home, with no day chosen, the news names its kitchens,** and says whether the bake makes her loaf in both January and August. Nothing gives that away while a bake plays.
 - **"Crumbly, like cake", "Rubbery", "Bland" and "Sour" give the finished loaf's number and hers,** which is a strength of 54 to 84 or a ripeness of 27 to 90. The loaf's is rounded away from hers, and the step's numbers are rounded the same way: up for "Rubbery" and "Sour", and down for the other two.
+- **Any other criticism of too much gives the finished loaf's amount, if that differs from the named step's.** It's worded and rounded as the step's is, so "Sunken" and "Ragged" give the strength that's left. Len never gives her amounts of water, salt or yeast, since they're the puzzle.
 - **"Bland" offers less yeast just when** a Rest before the first Bake spent time waiting for a sign that came, and the dough has more than 1 g of yeast. Less yeast only gives flavour by making such a wait longer.
 - **The Dough total is a field.** A weight that's typed there has all the Mix cards weighed out again in proportion, so that the dough weighs that much. Nothing is baked.
   - Only the weights on Mix cards change, and 0 g stays 0 g. One Undo takes it all back, and leaving the field as it was changes nothing.

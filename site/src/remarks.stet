@@ -147,9 +147,18 @@ pub fn evidence(fault: Fault, stage: Stage) -> Text {
   }
 }
 
-pub fn beside_hers(fault: Fault, loaf: Dough) -> Text? {
-  (quality, number) = try number_behind(fault, loaf)
-  "The finished loaf’s {quality.name} is {number}, and hers was {quality.least} to {quality.most}."
+// The blamed step's amount may be just as she had it, if a later step tipped the loaf over. Her own
+// amounts are the puzzle, so Len only gives hers for the measures that have no units.
+pub fn finished_amount(fault: Fault, stage: Stage, loaf: Dough) -> Text? {
+  if number_behind(fault, loaf) is some((quality, number)) {
+    hers = "{quality.least} to {quality.most}"
+    return "The finished loaf’s {quality.name} is {number}, and hers was {hers}."
+  }
+
+  (noun, amount) = describe(fault, loaf)
+  if fault.limit is :at_least(_) or amount == describe(fault, stage.after).1 { return none }
+  (_, some(bare_noun)) = noun.cut(' ') else panic("every noun follows “the” or “its”")
+  "The finished loaf’s {bare_noun} is {amount}."
 }
 
 fn describe(fault: Fault, dough: Dough) -> (Text, Text) {

@@ -322,7 +322,7 @@ test "whatever a loaf has too much of, Len gives the loaf's own amount, and not 
   for trial in many_trials() {
     for Criticism { fault, at } in trial.criticisms {
       (stage, loaf) = (trial.stages[at], trial.loaf())
-      added = beside_hers(fault, loaf)
+      added = finished_amount(fault, stage, loaf)
       if fault.limit is :at_least(_) {
         expect (added is not none) == (fault is :weak | :bland)
         continue

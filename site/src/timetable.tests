@@ -81,7 +81,7 @@ test "a step that Len gives up on makes lunch late, and the loaf sour" {
     "It’s ready at 17:35, which is 4 h 35 min late. Step 4, Rest, took longest, at 8 h.",
     "It’s ready at 18:14, which is 5 h 14 min late. Step 4, Rest, took longest, at 8 h.",
   ]
-  expect tab.texts(css(".aspect-taste .in-january :is(strong, .beside-hers)"))
+  expect tab.texts(css(".aspect-taste .in-january :is(strong, .finished-amount)"))
     == ["Sour", "The finished loaf’s ripeness is 98, and hers was 27 to 90."]
 }
 

@@ -28,7 +28,7 @@ h4 {
 .finding small { color: var(--muted-foreground); font-size: 0.7rem }
 strong { display: flex; align-items: center; gap: 0.3rem; color: var(--success); font: 700 1.1rem var(--font-heading) }
 .faulty strong { color: var(--destructive) }
-.cause, .beside-hers { color: var(--muted-foreground) }
+.cause, .finished-amount { color: var(--muted-foreground) }
 .link { font-size: inherit; font-weight: 700; text-decoration: underline }
 
 .stall { padding: 0.5rem 0.7rem; border-radius: 6px; background: var(--destructive-soft); font-size: 0.85rem }

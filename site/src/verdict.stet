@@ -38,8 +38,8 @@ view Finding(trial: Trial, aspect: Aspect) {
       <p class="cause">
         <StepLink at={criticism.at} card={stage.card}/>" {remarks.evidence(criticism.fault, stage)}"
       </p>
-      if remarks.beside_hers(criticism.fault, trial.loaf()) is some(numbers) {
-        <p class="beside-hers">{numbers}</p>
+      if remarks.finished_amount(criticism.fault, stage, trial.loaf()) is some(numbers) {
+        <p class="finished-amount">{numbers}</p>
       }
     }
   </div>

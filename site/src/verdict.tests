@@ -245,7 +245,7 @@ test "a bland loaf's ripeness is set beside hers, and a sprawling one has no suc
   tab = open_with(her_way.filter(card => card.work is not :shape))
   bake_through(tab)
   expect tab.texts(css(".faulty.in-august strong")).has("Sprawling")
-  expect tab.texts(css(".in-august .beside-hers"))
+  expect tab.texts(css(".in-august .finished-amount"))
     == ["The finished loaf’s ripeness is 24, and hers was 27 to 90."]
 }
 
@@ -256,7 +256,7 @@ test "a rubbery loaf's strength is given, and not just the part that it didn't n
   expect tab.texts(css(".aspect-crumb .in-august strong")) == ["Rubbery"]
 
   // It's 84.295, which would pass for hers if it were rounded any other way.
-  expect tab.texts(css(".aspect-crumb .in-august .beside-hers"))
+  expect tab.texts(css(".aspect-crumb .in-august .finished-amount"))
     == ["The finished loaf’s strength is 85, and hers was 54 to 84."]
 }
 
