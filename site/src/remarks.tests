@@ -1,6 +1,7 @@
 import random
 import ./helpers {
-  endings_offered, flour_in_two_lots, her_way_but, her_way_with, kneaded_on, short_mix_with,
+  endings_offered, flour_in_two_lots, her_way_but, her_way_with, kneaded_on, short_mix_with, timed,
+  with_mix_after,
 }
 import ./kitchens { Kitchen }
 import ./recipe { Card, Dial, Ending, Minutes, Place, Water, Work, first_guess, her_way }
@@ -343,4 +344,61 @@ test "whatever a loaf has too much of, Len gives the loaf's own amount, and not 
   }
 
   expect Fault.all.filter(it => it.limit is :at_most(_) and not tipped_over.has(it)) == []
+}
+
+// The headline and the explanation, in January.
+fn said_of(aspect: Aspect, cards: [Card]) -> Text {
+  trial = try_out(cards, :january) else panic("these cards can be followed")
+  (headline, explanation) = finding(trial, aspect)
+  "{headline}. {explanation}"
+}
+
+test "yeast that went in after the last rise gets no credit, and no blame, for the flavour" {
+  (minutes, words) = each<(Minutes, Text)>(
+    (300, "Nutty and rounded. The dough rested for long enough to make flavour."),
+    (1440, "Sour. It rested for so long that the acid took over."),
+  )
+  unleavened = timed(her_way_with(500, 360, 10, 0)[..5], [(4, minutes)])
+  cards = with_mix_after(unleavened, 4, Portion { yeast: 4 }) + her_way[6..]
+  expect said_of(:taste, cards) == words
+}
+
+test "salt that went in after the last rise isn't said to have slowed the yeast" {
+  expect said_of(:taste, with_mix_after(her_way, 6, Portion { salt: 10 }))
+    == "Salty. The salt drowns the wheat."
+}
+
+test "a lid that came off too soon isn't said to have been missing at the start" {
+  expect said_of(:crust, her_way_but(6, :clock(10)))
+    == "Thick and dull. The lid came off before the crust had formed, and without steam it dried hard."
+}
+
+test "flour that was mixed in isn't said to be in dry pockets" {
+  late = timed(with_mix_after(her_way, 2, Portion { water: 10, salt: 1 }), [(3, 3)])
+  expect said_of(:crumb, late)
+    == "Streaks of flour. The mixing stopped before the last of the water and salt was worked in."
+}
+
+test "a weak loaf that's drawn flat isn't said to have risen upward instead of outward" {
+  rise = Card { ..her_way[5], ending: :sign(:half_risen) }
+  expect said_of(:shape, short_mix_with([])[..1] + [her_way[4], rise] + her_way[6..])
+    == "Tall and round. It had a tight skin, though such weak dough can’t make the most of one."
+}
+
+test "a squat loaf that once doubled isn't said to have hardly risen at all" {
+  expect said_of(:shape, her_way_but(5, :clock(10)))
+    == "Squat. It had hardly risen again when it went into the oven."
+}
+
+test "a sprawling loaf that never rose isn't said to have spread as it did" {
+  expect said_of(:shape, her_way[..1] + her_way[6..])
+    == "Sprawling. Without a freshly tightened skin, dough spreads. The recipe has no Shape."
+}
+
+test "where the yeast did its work, Len still says what it did" {
+  expect said_of(:crust, her_way).contains("Steam kept it supple while it rose")
+  expect said_of(:taste, her_way).contains("A little yeast had long enough")
+  expect said_of(:taste, first_guess).contains("the yeast had little to hold it back")
+  expect said_of(:taste, her_way_with(500, 360, 20, 4)).contains("it slowed the yeast as well")
+  expect said_of(:taste, her_way_with(500, 360, 10, 7)).contains("hurries the rise")
 }

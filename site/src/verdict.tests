@@ -1,4 +1,4 @@
-import test_tabs { css, open_tab }
+import test_tabs { BrowserTab, css, open_tab }
 import ./helpers {
   bake_through, baked_on, her_way_but, her_way_with, kneaded_on, kneaded_twice, open_with,
   short_mix_with, with_mix_after,
@@ -359,4 +359,39 @@ test "an amount that's the same for the step and the loaf is given just once" {
     expect tab.texts(css(".aspect-shape .in-{kitchen} p"))[1..]
       == ["Step 1, Mix, left the flour at 660 g."]
   }
+}
+
+// Each kitchen's headline for this aspect, and its explanation.
+fn said_of(tab: BrowserTab, aspect: Str) -> List<Text> {
+  tab.texts(css(".aspect-{aspect} .finding > :is(strong, strong + p)"))
+}
+
+test "a salty loaf with no yeast isn't said to have risen, or to have had its yeast slowed" {
+  tab = open_with(her_way_with(500, 360, 20, 0))
+  bake_through(tab)
+  expect tab.texts(css(".score")).map(score => score[..6]) == ["2 of 5", "2 of 5"]
+  expect tab.texts(css(".faulty.in-august strong")) == ["A brick", "No holes at all", "Salty"]
+  crust: List<Text> = [
+    "Thin and deep brown",
+    "The lid kept it supple at first, and then the heat browned it.",
+  ]
+  taste: List<Text> = ["Salty", "The salt drowns the wheat."]
+  expect said_of(tab, "crust") == crust + crust and said_of(tab, "taste") == taste + taste
+}
+
+test "scalded yeast isn't said to have had little to hold it back" {
+  tab = open_tab("/")
+  tab.type("Water’s warmth in step 1", "water hot from the kettle")
+  bake_through(tab)
+  taste: List<Text> = ["Short of salt", "It tastes of cardboard."]
+  expect said_of(tab, "taste") == taste + taste
+}
+
+test "yeast that was mostly scalded isn't said to have hurried rises that stalled" {
+  tab = open_with(with_mix_after(her_way_with(500, 360, 10, 7), 2, Portion { yeast: 1 }))
+  tab.type("Water’s warmth in step 1", "water hot from the kettle")
+  bake_through(tab)
+  expect tab.count(css(".in-january .stall")) == 2
+  taste: List<Text> = ["Tastes of yeast", "So much yeast leaves a smell of beer."]
+  expect said_of(tab, "taste") == taste + taste
 }
