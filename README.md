@@ -17,7 +17,7 @@ It's written in Stet, whose pages are experimental. It has only been tried in Ch
 
 ## The rules, and what's proved
 
-The proofs cover the game's rules, and not the page around them. **What the page reads, words, shows, draws and saves is only tested,** and so is Undo. That includes all of Len's explanations, praise and advice, and REVIEWS.md lists some that are wrong.
+The proofs cover the game's rules, and not the page around them. **What the page reads, words, shows, draws and saves is only tested,** and so is Undo. That includes all of Len's explanations, praise and advice, which are tested against a replay of the dough on some thousands of drawn recipes.
 
 It's proved that judging a recipe always ends. That scaling ends, and that nothing panics, are only tested. The ranges of weights, times and oven dials are checked at run time, as they're typed or read from storage.
 
@@ -107,6 +107,7 @@ These proofs take as given the dough model, the endings that each card offers, a
 - **"Crumbly, like cake", "Rubbery", "Bland" and "Sour" give the finished loaf's number and hers,** which is a strength of 54 to 84 or a ripeness of 27 to 90. The loaf's is rounded away from hers, and the step's numbers are rounded the same way: up for "Rubbery" and "Sour", and down for the other two.
 - **Any other criticism of too much gives the finished loaf's amount, if that differs from the named step's.** It's worded and rounded as the step's is, so "Sunken" and "Ragged" give the strength that's left. Len never gives her amounts of water, salt or yeast, since they're the puzzle.
 - **"Bland" offers less yeast just when** a Rest before the first Bake spent time waiting for a sign that came, and the dough has more than 1 g of yeast. Less yeast only gives flavour by making such a wait longer.
+- **What Len says happened to a loaf did happen,** in praise or blame. A headline goes by the fault alone, but its explanation has to be true of that loaf.
 - **The Dough total is a field.** A weight that's typed there has all the Mix cards weighed out again in proportion, so that the dough weighs that much. Nothing is baked.
   - Only the weights on Mix cards change, and 0 g stays 0 g. One Undo takes it all back, and leaving the field as it was changes nothing.
   - A weight is typed as on a card. It's refused if it's under 100 g, or if a card would need more than 1000 g of anything. A refusal says why, and leaves the recipe as it was.
@@ -122,6 +123,11 @@ These proofs take as given the dough model, the endings that each card offers, a
 - A sign that already shows takes no time. Sizes are measured from the freshly mixed dough.
 - Dough only ferments while it rests. Water from the kettle kills the yeast on the same card.
 - Len mentions one fault for each of shape, holes, crumb, crust and taste, so mending one may uncover another.
+- Where his usual explanation wouldn't be true, Len says less, or says what did happen.
+  - He says that a loaf rose in the oven, or spread as it rose, only if it isn't squat. One that had risen and then lost it has "hardly risen again".
+  - He says that yeast was slowed, unchecked or hurried only if a Rest added a tenth to the dough's size while it had that much salt, or live yeast. It's never unchecked or hurried if a Rest stalled before the oven.
+  - Yeast gets the credit or the blame for ripeness only if the Rests that it was alive for gave enough by themselves.
+  - "Streaks of flour" names what wasn't mixed in, if all the flour was. "Thick and dull" says that the lid came off too soon, if the first Bake had one. "Tall and round" admits that a weak dough is weak.
 - Any recipe with no faults in January and August wins. The other two kitchens don't count toward that.
 - A bake that's cut short by pressing Bake again is in the journal, but hasn't been tasted, so the diary stays as it was until the new one ends. If it was the first win, the new bake takes its place, and turns the page if it wins too.
 - A day's clean card takes one sheet for a recipe of nine cards, and two for the longest.
@@ -134,6 +140,6 @@ These proofs take as given the dough model, the endings that each card offers, a
 
 ## The code
 
-It's all in site/src. The rules have no vars or views: besides those above, they're in weights, kitchens, days, signs, faults, gauges and blame, and timeline, slice, wording and remarks work out what's shown. Fairness, hindsight, ranking and punctuality hold only definitions for the claims, and are never built into the page. The state is in bench and baking, and the rest are views.
+It's all in site/src. The rules have no vars or views: besides those above, they're in weights, kitchens, days, signs, faults, gauges and blame, and timeline, slice, history, wording and remarks work out what's shown. Fairness, hindsight, ranking and punctuality hold only definitions for the claims, and are never built into the page. The state is in bench and baking, and the rest are views.
 
 The page uses Stet's look, sortable, data_table, undo, icons, dialog, menus, tabs, toasts and tooltips. The comparison with Len's memory isn't a data_table, since it's five passages of prose with nothing to sort. The diary's days aren't tabs, since all three show at once and none need be chosen. It has no shortcuts widget, since its few commands are all buttons in view.

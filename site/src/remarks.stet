@@ -3,6 +3,10 @@ import ./dough { Dough, degree, percent }
 import ./effort { left_undone }
 import ./faults { Aspect, Fault }
 import ./her_range { number_behind }
+import ./history {
+  began_under_a_lid, has_risen, has_too_much_live_yeast, left_unmixed, ripened_by_yeast, rises,
+  rose_freely, would_rest_longer_with_less_yeast,
+}
 import ./kitchens { Kitchen }
 import ./omissions { omission_behind }
 import ./stages { Stage }
@@ -29,8 +33,20 @@ pub table recollection(aspect: Aspect) -> Str {
 // Returns a headline, and then the explanation.
 pub fn finding(trial: Trial, aspect: Aspect) -> (Text, Text) {
   if trial.criticism_of(aspect) is some(it) { return (complaint(it.fault).0, explain(it, trial)) }
-  (headline, explanation) = praise(aspect)
-  (headline, explanation)
+  (praise(aspect).0, explain_praise(aspect, trial))
+}
+
+fn explain_praise(aspect: Aspect, trial: Trial) -> Text {
+  loaf = trial.loaf()
+  match aspect {
+    :shape if Fault.weak.is_in(loaf) =>
+      "It had a tight skin, though such weak dough can’t make the most of one."
+    :crust if has_risen(loaf) and loaf.steam_grams() > 0 =>
+      "Steam kept it supple while it rose, and then the heat browned it."
+    :taste if not rises(trial).is_empty() and not Fault.bland.is_in(ripened_by_yeast(trial)) =>
+      "A little yeast had long enough to make flavour as well as gas."
+    else => praise(aspect).1
+  }
 }
 
 fn explain(criticism: Criticism, trial: Trial) -> Text {
@@ -52,9 +68,34 @@ fn explain_card(criticism: Criticism, trial: Trial) -> Text {
     (:squat | :dense, :rest(_)) if passed_its_peak(stage, trial.kitchen) =>
       "It was left past its peak, when gas leaks out faster than the yeast can make it."
     (:bland, :bake(_, _)) => "Flavour takes time, and it went into the oven without any."
-    (:bland, _) if would_rest_longer_with_less_yeast(trial) =>
+    else => explain_loaf(criticism.fault, trial)
+  }
+}
+
+// The rest have to suit what the dough went through, whichever card is named.
+fn explain_loaf(fault: Fault, trial: Trial) -> Text {
+  match fault {
+    :sprawling if has_risen(trial.loaf()) =>
+      "Without a freshly tightened skin, dough spreads as it rises."
+    :squat if frames_of(trial.stages, trial.kitchen).any(frame => has_risen(frame.dough)) =>
+      "It had hardly risen again when it went into the oven."
+    :streaky if not left_unmixed(trial).has(:flour) => {
+      late = left_unmixed(trial).map(it => it.name).join(" and ")
+      "The mixing stopped before the last of the {late} was worked in."
+    }
+    :leathery if began_under_a_lid(trial) =>
+      "The lid came off before the crust had formed, and without steam it dried hard."
+    :unsalted if rose_freely(trial) and rises(trial).any(dough => fault.is_in(dough)) =>
+      "It tastes of cardboard, and the yeast had little to hold it back."
+    :salty if rises(trial).any(dough => fault.is_in(dough)) =>
+      "The salt drowns the wheat, and it slowed the yeast as well."
+    :beery if rose_freely(trial) and rises(trial).any(has_too_much_live_yeast) =>
+      "So much yeast hurries the rise, and leaves a smell of beer."
+    :sour if fault.is_in(ripened_by_yeast(trial)) =>
+      "It fermented for so long that the acid took over."
+    :bland if would_rest_longer_with_less_yeast(trial) =>
       "Flavour takes time. A longer rest gives it that, and so does less yeast."
-    else => complaint(criticism.fault).1
+    else => complaint(fault).1
   }
 }
 
@@ -80,20 +121,13 @@ fn passed_its_peak(stage: Stage, kitchen: Kitchen) -> Bool {
     and stage.after.minute_later(stage.card.work, kitchen).air <= stage.after.air
 }
 
-// Yeast doesn't ripen a dough any faster or slower. It only decides how soon a sign comes.
-fn would_rest_longer_with_less_yeast(trial: Trial) -> Bool {
-  trial.loaf().bowl.yeast > 1 and trial.stages.any(stage => {
-    is_unbaked_rest = stage.card.work is :rest(_) and not stage.before.is_baked
-    is_unbaked_rest and stage.card.ending is :sign(_) and stage.minutes > 0 and not stage.is_stalled
-  })
-}
-
+// In this table and the next, an explanation is for the loaves that have no other above.
 table praise(aspect: Aspect) -> (Str, Str) {
   :shape => ("Tall and round", "A tight skin sent the rise upward instead of outward.")
   :holes => ("Open and even", "Strong dough held its bubbles, and the oven caught them near their best.")
   :crumb => ("Moist and well set", "It cooked right through, and had time to set before the knife.")
-  :crust => ("Thin and deep brown", "Steam kept it supple while it rose, and then the heat browned it.")
-  :taste => ("Nutty and rounded", "A little yeast had long enough to make flavour as well as gas.")
+  :crust => ("Thin and deep brown", "The lid kept it supple at first, and then the heat browned it.")
+  :taste => ("Nutty and rounded", "The dough rested for long enough to make flavour.")
 }
 
 pub table complaint(fault: Fault) -> (Str, Str) {
@@ -102,7 +136,7 @@ pub table complaint(fault: Fault) -> (Str, Str) {
   :brick     => ("A brick", "With no live yeast, it came out the size that it went in.")
   :sunken    => ("Sunken", "It rose further than its strength could bear, and fell in.")
   :slack     => ("A puddle", "Dough this wet runs outward, however well it’s shaped.")
-  :sprawling => ("Sprawling", "Without a freshly tightened skin, dough spreads as it rises.")
+  :sprawling => ("Sprawling", "Without a freshly tightened skin, dough spreads.")
   :squat     => ("Squat", "It had hardly risen when it went into the oven.")
   :lifeless  => ("No holes at all", "Nothing was alive to make gas. The yeast was left out, or scalded.")
   :ragged    => ("Ragged", "The bubbles stretched until their walls tore, and the gas got out.")
@@ -118,11 +152,11 @@ pub table complaint(fault: Fault) -> (Str, Str) {
   :burnt     => ("Burnt", "The crust went past brown, and turned bitter.")
   :pale      => ("Too pale", "It needed more heat or more time, out in the open oven.")
   :leathery  => ("Thick and dull", "With no steam around it at the start, the crust dried hard.")
-  :unsalted  => ("Short of salt", "It tastes of cardboard, and the yeast had little to hold it back.")
-  :salty     => ("Salty", "The salt drowns the wheat, and it slowed the yeast as well.")
+  :unsalted  => ("Short of salt", "It tastes of cardboard.")
+  :salty     => ("Salty", "The salt drowns the wheat.")
   :pasty     => ("Flour paste", "Most of bread’s flavour is made by living yeast, and this had none.")
-  :beery     => ("Tastes of yeast", "So much yeast hurries the rise, and leaves a smell of beer.")
-  :sour      => ("Sour", "It fermented for so long that the acid took over.")
+  :beery     => ("Tastes of yeast", "So much yeast leaves a smell of beer.")
+  :sour      => ("Sour", "It rested for so long that the acid took over.")
   :bland     => ("Bland", "Flavour takes time. A longer rest gives it that.")
 }
 
