@@ -86,6 +86,7 @@ These proofs take as given the dough model, the endings that each card offers, a
   | Squat, Close and heavy, or Bland | no Rest before the first Bake |
   | Smeared by the knife | no Rest after the first Bake |
 
+- **"Too much" names the card that added most,** and not the one that tipped the loaf over. Blame follows only the fault's own measure.
 - **The journal keeps the last 30 bakes, the newest win, and the newest bake that met each day,** and lists none twice. A win is her loaf in both January and August. A kept row has its number, its marks and "Lay out again". Once a newer bake has done the same, the older is a bake like any other. "Start again" forgets everything, and so shuts the diary.
 - **The diary opens once the journal holds a win.** Choosing a day shows the latest bake in that day's kitchens, with a timetable for each.
 
@@ -112,6 +113,12 @@ These proofs take as given the dough model, the endings that each card offers, a
   - Only the weights on Mix cards change, and 0 g stays 0 g. One Undo takes it all back, and leaving the field as it was changes nothing.
   - A weight is typed as on a card. It's refused if it's under 100 g, or if a card would need more than 1000 g of anything. A refusal says why, and leaves the recipe as it was.
   - While no card weighs anything out, the field can't be used.
+- **A typed dough weight is met to the gram,** with no warning of rounding. Each ingredient's total is its exact share, rounded up or down, and so is each weight on a card. The totals are settled first, and then shared among the cards.
+  - The spare grams go first to what would otherwise be 0 g, beginning with the yeast, and with the earliest card. After that they go to the largest fractions.
+  - So a share of under 1 g can still become 0 g, if the spare grams run out, and scaling up again won't bring it back. If that's step 1's flour or water, the recipe can't be baked until it's mended or undone.
+  - The 1000 g limit is on the exact share, so 1000.2 g is refused, and is called 1001 g.
+  - Typing the weight that the dough already has is never refused, even if it's under 100 g.
+- **A card that's removed and made again is a new card,** even if it reads the same. The page says that the cards have changed, and baking them adds a row to the journal.
 - **From 320 px up, every weight and choice on a card shows whole,** with nothing overlapping and no sideways scrolling. Cards grow taller on a phone.
 - **A limit: when Len weighs a card, later steps keep their times,** and don't wait for their signs again. So very rarely he names a card on which no ending helps, because a stronger dough would then rest for longer.
 - **A limit: saves stay in the browser's local storage.** A browser that's killed can lose the last minute of them.
@@ -131,11 +138,6 @@ These proofs take as given the dough model, the endings that each card offers, a
 - Any recipe with no faults in January and August wins. The other two kitchens don't count toward that.
 - A bake that's cut short by pressing Bake again is in the journal, but hasn't been tasted, so the diary stays as it was until the new one ends. If it was the first win, the new bake takes its place, and turns the page if it wins too.
 - A day's clean card takes one sheet for a recipe of nine cards, and two for the longest.
-- A typed dough weight is met to the gram. Each ingredient's total is its exact share, rounded up or down, and so is each weight on a card. The totals are settled first, and then shared among the cards.
-  - The spare grams go first to what would otherwise be 0 g, beginning with the yeast, and with the earliest card. After that they go to the largest fractions.
-  - So a share of under 1 g can still become 0 g, if the spare grams run out, and scaling up again won't bring it back. If that's step 1's flour or water, the recipe can't be baked until it's mended or undone.
-  - The 1000 g limit is on the exact share, so 1000.2 g is refused, and is called 1001 g.
-  - Typing the weight that the dough already has is never refused, even if it's under 100 g.
 - The recipe and the journal are kept in the browser. A typed weight is saved at Enter, or on leaving its field or the page.
 
 ## The code

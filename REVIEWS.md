@@ -1,5 +1,7 @@
 # Reviews
 
+These record the page as it was. The owner has since answered their questions, in README.md, and bugs 1 to 4, 6 and 8 are mended. Bug 5 still stands. So do the headlines and drawings in 7, 9 and 10, since no loaf or headline was to change, though the explanations under them are now true.
+
 ## 2027-01-08, of a54cd26
 
 I drove the built page in Chromium. "The good recipe" is the one in TICKET.md, and weights are in the order flour, water, salt, yeast.

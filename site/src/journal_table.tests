@@ -153,3 +153,14 @@ test "the bakes that met the days outlast 35 others and a reload, but not starti
   bake_through(tab)
   expect tab.count(css(".day")) == 3 and tab.count(css(".tick")) == 0
 }
+
+test "a card that's removed and made again is a new card" {
+  tab = open_with(her_way)
+  bake_through(tab)
+  tab.click("Remove step 9")
+  tab.click("Add a Rest card")
+  tab.click("End step 9 by a sign")
+  expect tab.is_visible("The cards have changed since these loaves. Bake again to try them.")
+  bake_through(tab)
+  expect tab.texts(css(".journal tbody td:nth-child(2)")) == ["Her loaf", "Her loaf"]
+}
