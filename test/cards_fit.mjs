@@ -7,7 +7,7 @@ import { createServer } from "node:http";
 import { tmpdir } from "node:os";
 import { extname, join } from "node:path";
 
-const { SITE, PORT, CHROME, CHROME_PATH } = process.env;
+const { SITE, CHROME, CHROME_PATH } = process.env;
 const widths = [];
 for (let width = 320; width <= 1600; width += width < 480 ? 2 : 20) widths.push(width);
 
@@ -65,7 +65,7 @@ const server = createServer(({ url }, reply) => {
   const file = join(SITE, url === "/" ? "index.html" : url);
   if (!(extname(file) in types)) return reply.writeHead(404).end();
   reply.writeHead(200, { "content-type": types[extname(file)] }).end(readFileSync(file));
-}).listen(PORT, "127.0.0.1");
+}).listen(0, "127.0.0.1");
 
 const profile = mkdtempSync(join(tmpdir(), "cards-fit-"));
 const browser = spawn(
@@ -74,6 +74,7 @@ const browser = spawn(
   { stdio: ["ignore", "ignore", "ignore", "pipe", "pipe"], timeout: 300_000 },
 );
 process.exitCode = 1;
+process.on("exit", () => browser.kill());
 browser.on("close", () => {
   server.close();
   rmSync(profile, { recursive: true, force: true, maxRetries: 5 });
@@ -111,7 +112,7 @@ await call("Page.addScriptToEvaluateOnNewDocument", {
   source: `localStorage.recipe = ${JSON.stringify(JSON.stringify({ cards, next_id: 17 }))}`,
 });
 await call("Emulation.setEmulatedMedia", { features: [{ name: "prefers-reduced-motion", value: "reduce" }] });
-await call("Page.navigate", { url: `http://127.0.0.1:${PORT}/` });
+await call("Page.navigate", { url: `http://127.0.0.1:${server.address().port}/` });
 await waitFor(".go button");
 await inPage(`document.querySelector(".go button").click()`);
 await waitFor(".finding");
