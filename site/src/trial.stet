@@ -104,7 +104,9 @@ pub fn Trial.is_her_loaf(self) -> Bool {
 
 pub fn makes_a_win(cards: [Card]) -> Bool {
   claim result
-    == (can_be_followed(cards) and comes_out_right(cards, :january) and comes_out_right(cards, :august))
+    == (can_be_followed(cards)
+      and comes_out_right(cards, :january)
+      and comes_out_right(cards, :august))
 
   Pair.home.kitchens().all(kitchen => try_out(cards, kitchen) is some(it) and it.is_her_loaf())
 }
