@@ -19,11 +19,11 @@ test "whichever kitchens have her loaf, the news in either pair tells truly whet
   tab = open_with(
     each<List<Card>>(
       her_way,
-      her_way_but(7, :clock(20)),
-      her_way_but(7, :clock(15)),
-      her_way_but(7, :clock(10)),
-      her_way_but(5, :clock(75)),
-      her_way_but(5, :clock(180)),
+      her_way_but(8, :clock(20)),
+      her_way_but(8, :clock(15)),
+      her_way_but(8, :clock(10)),
+      her_way_but(6, :clock(75)),
+      her_way_but(6, :clock(180)),
       moved(her_way, 9, :cupboard),
     )
   )
@@ -52,7 +52,7 @@ fn gives_away_a_win(tab: BrowserTab) -> Bool {
 
 test "however a bake is seen out, the page turns home just for the first win, and not before" {
   set_time_limit(120s)
-  (cards, wins) = each((her_way_but(7, :clock(20)), true), (moved(her_way, 9, :cupboard), false))
+  (cards, wins) = each((her_way_but(8, :clock(20)), true), (moved(her_way, 9, :cupboard), false))
   (has_won_before, viewing) = (each(false, true), each(Viewing.all))
   tab = open_with(her_way)
   if has_won_before { bake_through(tab) }
@@ -77,7 +77,7 @@ test "however a bake is seen out, the page turns home just for the first win, an
 test "a first win's ending is in view, whether it's played or not" {
   set_time_limit(120s)
   (width, is_played) = (each(320, 1200), each(false, true))
-  tab = open_with(her_way_but(7, :clock(20)))
+  tab = open_with(her_way_but(8, :clock(20)))
   tab.resize(width, 700)
   tab.set_reduced_motion(not is_played)
   tab.click("Away from home")
@@ -87,8 +87,8 @@ test "a first win's ending is in view, whether it's played or not" {
 }
 
 test "a first win that's cut short by another bake leaves the ending to that one, if it wins" {
-  (cards, wins) = each<(List<Card>, Bool)>((her_way, true), (her_way_but(7, :clock(10)), false))
-  tab = open_with(her_way_but(7, :clock(20)))
+  (cards, wins) = each<(List<Card>, Bool)>((her_way, true), (her_way_but(8, :clock(10)), false))
+  tab = open_with(her_way_but(8, :clock(20)))
   tab.click("Away from home")
   tab.click(bake_button)
   put_on_table(tab, cards)
@@ -113,7 +113,7 @@ test "a win in another tab neither turns this one, nor becomes its news" {
 test "a tab that slept through the first win doesn't take its own for the first" {
   var elsewhere = Journal {}
   elsewhere.record(her_way)
-  tab = open_with(her_way_but(7, :clock(20)))
+  tab = open_with(her_way_but(8, :clock(20)))
   tab.store(:local, "journal", json.encode(elsewhere), is_heard: false)
   tab.click("Away from home")
   bake_through(tab)

@@ -10,12 +10,12 @@ fn undone_by_each(cards: [Card], gauge: Gauge, least: Int) -> List<Int> {
 
 test "what a card left undone is as worked out by hand" {
   // Mixing blends 25% a minute.
-  expect undone_by_each(her_way_but(0, :clock(1)), :blend, 100_000)
+  expect undone_by_each(her_way_but(1, :clock(1)), :blend, 100_000)
     == [75_000, 0, 0, 0, 0, 0, 0, 0, 0]
 
   // This browns it to 15% under the lid, and to 27% in all. The lid's best is "conker brown" at
   // 60%, a sign that comes 25 minutes after the card's longest time.
-  expect undone_by_each(her_way_but(7, :clock(5)), :color, 55_000)
+  expect undone_by_each(her_way_but(8, :clock(5)), :color, 55_000)
     == [0, 0, 0, 0, 0, 0, 45_000, 73_000, 0]
 
   // That's 10 g to the kilogram.

@@ -219,7 +219,7 @@ fn overhauled(edit rng: random.Rng) -> List<Card> {
 test "whichever one ending of her recipe is changed, the plain rule names the same cards" {
   (at, kitchen) = (each(0..her_way.size), each(Kitchen.january, Kitchen.august))
   for ending in endings_offered(her_way[at]) {
-    trial = try_out(her_way_but(at, ending), kitchen) else panic("these cards can be followed")
+    trial = try_out(her_way_but(at + 1, ending), kitchen) else panic("these cards can be followed")
     expect trial.criticisms == plain_criticisms(trial)
   }
 }

@@ -1,3 +1,4 @@
+// What the tests share. A `step` counts from 1, as it does on the page, so her Bakes are 7 and 8.
 import json
 import test_tabs { BrowserTab, css, open_tab }
 import ./journal { Journal }
@@ -38,15 +39,15 @@ pub fn pair_showing(tab: BrowserTab) -> Text {
 
 pub fn news_on(tab: BrowserTab) -> Text { tab.texts(css(".news")).join("") }
 
-pub fn her_way_but(at: Int, ending: Ending) -> List<Card> {
+pub fn her_way_but(step: Int, ending: Ending) -> List<Card> {
   var cards = her_way
-  cards[at].ending = ending
+  cards[step - 1].ending = ending
   cards
 }
 
 // Her way, but mixed only until no dry flour is left, and with these steps after the Fold.
 pub fn short_mix_with(after_fold: [(Work, Ending)]) -> List<Card> {
-  steps = her_way_but(0, :sign(:blended)).map(card => (card.work, card.ending))
+  steps = her_way_but(1, :sign(:blended)).map(card => (card.work, card.ending))
   numbered(steps[..3] + after_fold + steps[3..])
 }
 
@@ -107,7 +108,6 @@ pub fn never_tripled() -> List<Card> {
   cards
 }
 
-// Here and in `moved`, steps count from 1.
 pub fn timed(take cards: List<Card>, times: [(Int, Minutes)]) -> List<Card> {
   for (step, minutes) in times { cards[step - 1].ending = :clock(minutes) }
   cards

@@ -14,7 +14,7 @@ fn thirty_down_from(newest: Int) -> List<Int> { List.filled_by(30, at => newest 
 
 test "the journal keeps the latest thirty bakes, and goes on counting" {
   var journal = Journal {}
-  for minutes in 1..=32 { journal.record(her_way_but(1, :clock(minutes))) }
+  for minutes in 1..=32 { journal.record(her_way_but(2, :clock(minutes))) }
   expect journal.entries.size == 30
   expect journal.entries[0].number == 32 and journal.entries[29].number == 3
 }
@@ -33,7 +33,7 @@ test "once there's a newer win, the older is a bake like any other" {
   var journal = Journal {}
   journal.record(her_way)
   journal.lose(3)
-  journal.record(her_way_but(1, :clock(30)))
+  journal.record(her_way_but(2, :clock(30)))
   journal.lose(25)
   expect journal.numbers() == thirty_down_from(30)
   journal.lose(1)
@@ -46,9 +46,9 @@ test "a win takes January and August, and neither of the other kitchens" {
   var by_the_boiler = her_way
   by_the_boiler[8].work = :rest(:cupboard)
   (cards, hers_in, size) = each<(List<Card>, List<Kitchen>, Int)>(
-    (her_way_but(7, :clock(20)), [:january, :august], 31),
+    (her_way_but(8, :clock(20)), [:january, :august], 31),
     (by_the_boiler, [:january, :flat, :cottage], 30),
-    (her_way_but(5, :clock(60)), [:august], 30),
+    (her_way_but(6, :clock(60)), [:august], 30),
   )
   var journal = Journal {}
   journal.record(cards)

@@ -43,7 +43,7 @@ test "two tabs that bake at once share a journal, and each shows its own loaves"
 }
 
 test "ten minutes with the lid off only suits Jo's hot oven" {
-  tab = open_with(her_way_but(7, :clock(10)))
+  tab = open_with(her_way_but(8, :clock(10)))
   bake_through(tab)
 
   // The others are pale. The two cold kitchens' loaves also only get from 70 °C to about 88 °C.
@@ -51,7 +51,7 @@ test "ten minutes with the lid off only suits Jo's hot oven" {
 }
 
 test "twenty minutes with the lid off wins, but is burnt at Jo's and pale at the cottage" {
-  tab = open_with(her_way_but(7, :clock(20)))
+  tab = open_with(her_way_but(8, :clock(20)))
   bake_through(tab)
   expect tab.texts(css(".journal tbody td"))[1..5] == ["Her loaf", "Her loaf", "4 of 5", "4 of 5"]
   tab.click("Away from home")

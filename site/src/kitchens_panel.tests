@@ -86,7 +86,7 @@ test "the same cards are followed away from home, where the ovens differ" {
 
 test "a first win that's baked away from home turns the page to its ending, and the next doesn't" {
   set_time_limit(120s)
-  tab = open_with(her_way_but(7, :clock(20)))
+  tab = open_with(her_way_but(8, :clock(20)))
   tab.click("Away from home")
   tab.click("Bake in both kitchens")
   wait(11s)

@@ -33,7 +33,7 @@ test "a weak loaf is explained by what the named card did" {
       "The mixing stopped before it had built the strength that it could. Step 1 left its strength at 20.",
     ),
     (
-      her_way_but(2, :clock(1)),
+      her_way_but(3, :clock(1)),
       "Wet dough gets its strength from folding. Step 3 left its strength at 49.",
     ),
     (
@@ -62,7 +62,7 @@ test "a weak loaf is explained by what the named card did" {
 
 test "a heavy loaf is explained by a short rise, or by the handling that knocked it back" {
   knocked = "Handling knocked air out of it, and it didn’t rise enough again before the oven."
-  expect said_of_holes(her_way_but(5, :sign(:half_risen)))
+  expect said_of_holes(her_way_but(6, :sign(:half_risen)))
     == "The bubbles hadn’t filled up when the oven set them. Step 6 left its size at 1.5×."
   expect said_of_holes(her_way[..5] + her_way[6..])
     == "{knocked} Step 5 took its size from 2.0× down to 1.3×."
@@ -369,7 +369,7 @@ test "salt that went in after the last rise isn't said to have slowed the yeast"
 }
 
 test "a lid that came off too soon isn't said to have been missing at the start" {
-  expect said_of(:crust, her_way_but(6, :clock(10)))
+  expect said_of(:crust, her_way_but(7, :clock(10)))
     == "Thick and dull. The lid came off before the crust had formed, and without steam it dried hard."
 }
 
@@ -386,7 +386,7 @@ test "a weak loaf that's drawn flat isn't said to have risen upward instead of o
 }
 
 test "a squat loaf that once doubled isn't said to have hardly risen at all" {
-  expect said_of(:shape, her_way_but(5, :clock(10)))
+  expect said_of(:shape, her_way_but(6, :clock(10)))
     == "Squat. It had hardly risen again when it went into the oven."
 }
 

@@ -1,19 +1,19 @@
 import ./helpers { her_way_but }
 import ./stages { follow }
 
-fn minutes_for(at: Int, sign: Sign) -> Int? {
-  stage = follow(her_way_but(at, :sign(sign)), :august)[at]
+fn minutes_for(step: Int, sign: Sign) -> Int? {
+  stage = follow(her_way_but(step, :sign(sign)), :august)[step - 1]
   if stage.is_stalled { none } else { stage.minutes }
 }
 
 test "the signs of handling and browning come at the minutes worked out by hand" {
-  expect minutes_for(0, :blended) == 4        // It gains 25% a minute.
-  expect minutes_for(0, :smooth) == 8         // It gains 5 a minute, up to 40.
-  expect minutes_for(0, :windowpane) is none  // Kneading takes so wet a dough only to 47.
-  expect minutes_for(2, :resists) == 3        // It gains 34% a minute.
-  expect minutes_for(4, :taut) == 4           // It gains 22% a minute, up to 85%.
-  expect minutes_for(7, :golden) == 9         // It gains 2.4% a minute, from 15% to 35%.
-  expect minutes_for(7, :conker) == 19        // Likewise, up to 60%.
+  expect minutes_for(1, :blended) == 4        // It gains 25% a minute.
+  expect minutes_for(1, :smooth) == 8         // It gains 5 a minute, up to 40.
+  expect minutes_for(1, :windowpane) is none  // Kneading takes so wet a dough only to 47.
+  expect minutes_for(3, :resists) == 3        // It gains 34% a minute.
+  expect minutes_for(5, :taut) == 4           // It gains 22% a minute, up to 85%.
+  expect minutes_for(8, :golden) == 9         // It gains 2.4% a minute, from 15% to 35%.
+  expect minutes_for(8, :conker) == 19        // Likewise, up to 60%.
 }
 
 test "each sign of rising shows at its own size, and not just short of it" {

@@ -8,33 +8,33 @@ fn tried(cards: [Card], kitchen: Kitchen) -> Trial {
   try_out(cards, kitchen) else panic("these cards can be followed")
 }
 
-fn with_ending(at: Int, ending: Ending) -> List<Card> {
+fn with_ending(step: Int, ending: Ending) -> List<Card> {
   var cards = her_way
-  cards[at].ending = ending
+  cards[step - 1].ending = ending
   cards
 }
 
-fn with_work(at: Int, work: Work) -> List<Card> {
+fn with_work(step: Int, work: Work) -> List<Card> {
   var cards = her_way
-  cards[at].work = work
+  cards[step - 1].work = work
   cards
 }
 
 fn with_mix(portion: Portion, water: Water = :warm) -> List<Card> {
-  with_work(0, :mix(portion, water))
+  with_work(1, :mix(portion, water))
 }
 
-fn without(at: Int) -> List<Card> { her_way.filter(card => card.id != at + 1) }
+fn without(step: Int) -> List<Card> { her_way.filter(card => card.id != step) }
 
 fn with_extra(take cards: List<Card>, at: Int, work: Work, ending: Ending) -> List<Card> {
   cards.insert(at, Card { id: cards.size + 1, work, ending })
   cards
 }
 
-// The position of the step that Len blames, provided that this fault is one that he mentions.
+// The step that Len names, counting from 1, provided that this fault is one that he mentions.
 fn blamed(fault: Fault, cards: [Card], kitchen: Kitchen = :august) -> Int? {
   criticism = try tried(cards, kitchen).criticism_of(fault.aspect)
-  if criticism.fault == fault { criticism.at } else { none }
+  if criticism.fault == fault { criticism.at + 1 } else { none }
 }
 
 test "her way makes her loaf in every kitchen, and Len's first guess in none" {
@@ -51,61 +51,61 @@ test "the times that suit one season spoil the loaf in the other" {
 }
 
 test "a wrong weight is put down to the Mix card" {
-  expect blamed(:small, with_mix(Portion { flour: 250, water: 180, salt: 5, yeast: 2 })) == 0
-  expect blamed(:huge, with_mix(Portion { flour: 1000, water: 720, salt: 20, yeast: 8 })) == 0
-  expect blamed(:slack, with_mix(Portion { ..hers, water: 420 })) == 0
-  expect blamed(:stiff, with_mix(Portion { ..hers, water: 300 })) == 0
-  expect blamed(:unsalted, with_mix(Portion { ..hers, salt: 0 })) == 0
-  expect blamed(:salty, with_mix(Portion { ..hers, salt: 15 })) == 0
-  expect blamed(:beery, with_mix(Portion { ..hers, yeast: 7 })) == 0
-  expect blamed(:lifeless, with_mix(Portion { ..hers, yeast: 0 })) == 0
-  expect blamed(:lifeless, with_mix(hers, :kettle)) == 0
+  expect blamed(:small, with_mix(Portion { flour: 250, water: 180, salt: 5, yeast: 2 })) == 1
+  expect blamed(:huge, with_mix(Portion { flour: 1000, water: 720, salt: 20, yeast: 8 })) == 1
+  expect blamed(:slack, with_mix(Portion { ..hers, water: 420 })) == 1
+  expect blamed(:stiff, with_mix(Portion { ..hers, water: 300 })) == 1
+  expect blamed(:unsalted, with_mix(Portion { ..hers, salt: 0 })) == 1
+  expect blamed(:salty, with_mix(Portion { ..hers, salt: 15 })) == 1
+  expect blamed(:beery, with_mix(Portion { ..hers, yeast: 7 })) == 1
+  expect blamed(:lifeless, with_mix(Portion { ..hers, yeast: 0 })) == 1
+  expect blamed(:lifeless, with_mix(hers, :kettle)) == 1
 }
 
 test "a loaf with dead yeast isn't praised for its rise or its flavor" {
-  expect blamed(each(Fault.brick, Fault.pasty), with_mix(hers, :kettle)) == 0
+  expect blamed(each(Fault.brick, Fault.pasty), with_mix(hers, :kettle)) == 1
 }
 
 test "when one step of her recipe is spoiled, that's the step that is blamed" {
-  expect blamed(:streaky, with_ending(0, :clock(2))) == 0
-  expect blamed(:weak, with_ending(2, :clock(1))) == 2
-  expect blamed(:sunken, with_ending(3, :clock(240))) == 3
-  expect blamed(:ragged, with_ending(5, :clock(240))) == 5
-  expect blamed(:sour, with_ending(3, :clock(720)), :january) == 3
-  expect blamed(:sprawling, with_ending(4, :clock(1))) == 4
-  expect blamed(:squat, with_ending(5, :clock(10))) == 5
-  expect blamed(:dense, with_ending(5, :clock(10))) == 5
-  expect blamed(:bland, with_ending(5, :clock(5))) == 5
-  expect blamed(:cavernous, with_ending(5, :clock(100))) == 5
-  expect blamed(:leathery, with_work(6, :bake(230, false))) == 6
-  expect blamed(:dry, with_ending(6, :clock(90))) == 6
-  expect blamed(:pale, with_ending(7, :sign(:golden))) == 7
-  expect blamed(:gummy, with_ending(7, :clock(2))) == 7
-  expect blamed(:burnt, with_ending(7, :clock(35))) == 7
-  expect blamed(:smeared, with_ending(8, :clock(10))) == 8
+  expect blamed(:streaky, with_ending(1, :clock(2))) == 1
+  expect blamed(:weak, with_ending(3, :clock(1))) == 3
+  expect blamed(:sunken, with_ending(4, :clock(240))) == 4
+  expect blamed(:ragged, with_ending(6, :clock(240))) == 6
+  expect blamed(:sour, with_ending(4, :clock(720)), :january) == 4
+  expect blamed(:sprawling, with_ending(5, :clock(1))) == 5
+  expect blamed(:squat, with_ending(6, :clock(10))) == 6
+  expect blamed(:dense, with_ending(6, :clock(10))) == 6
+  expect blamed(:bland, with_ending(6, :clock(5))) == 6
+  expect blamed(:cavernous, with_ending(6, :clock(100))) == 6
+  expect blamed(:leathery, with_work(7, :bake(230, false))) == 7
+  expect blamed(:dry, with_ending(7, :clock(90))) == 7
+  expect blamed(:pale, with_ending(8, :sign(:golden))) == 8
+  expect blamed(:gummy, with_ending(8, :clock(2))) == 8
+  expect blamed(:burnt, with_ending(8, :clock(35))) == 8
+  expect blamed(:smeared, with_ending(9, :clock(10))) == 9
 }
 
 test "a missing step is put down to the step that went ahead without it" {
-  expect blamed(:weak, without(2)) == 0
-  expect blamed(:sprawling, without(4)) == 5
-  expect blamed(:dense, without(5)) == 4
-  expect blamed(:smeared, without(8)) == 7
+  expect blamed(:weak, without(3)) == 1
+  expect blamed(:sprawling, without(5)) == 6
+  expect blamed(:dense, without(6)) == 5
+  expect blamed(:smeared, without(9)) == 8
 }
 
 test "a missing kind of step doesn't let off the card that took most away" {
-  unfolded = with_ending(0, :clock(20)).filter(card => card.work is not :fold)
-  expect blamed(:weak, unfolded) == 2
-  expect blamed(:smeared, with_extra(without(8), 8, :bake(230, false), :sign(:golden))) == 7
+  unfolded = with_ending(1, :clock(20)).filter(card => card.work is not :fold)
+  expect blamed(:weak, unfolded) == 3
+  expect blamed(:smeared, with_extra(without(9), 8, :bake(230, false), :sign(:golden))) == 8
 }
 
 test "where no card fell short, the last that had the job is named" {
-  expect blamed(:weak, kneaded_on[..2] + her_way[6..]) == 1
+  expect blamed(:weak, kneaded_on[..2] + her_way[6..]) == 2
 }
 
 test "with no Rest to cool in, the Bake that made the loaf hot is named, and not one of 0 min" {
   kitchen = each(Kitchen.january, Kitchen.august)
   expect tried(baked_on, kitchen).stages[8].minutes == 0
-  expect blamed(:smeared, baked_on, kitchen) == 7
+  expect blamed(:smeared, baked_on, kitchen) == 8
 }
 
 test "with no Fold, the rise that took most strength is named, and not a Mix of 0 min" {
@@ -113,16 +113,16 @@ test "with no Fold, the rise that took most strength is named, and not a Mix of 
   stages = tried(kneaded_on, kitchen).stages
   expect stages[1].minutes == 0
   expect stages[3].before.strength / 1000 == 46 and stages[3].after.strength / 1000 == left
-  expect blamed(:weak, kneaded_on, kitchen) == 3
+  expect blamed(:weak, kneaded_on, kitchen) == 4
 }
 
 test "with no Fold, a 20 min Rest isn't named for tipping the dough under" {
-  expect blamed(:weak, kneaded_twice, each(Kitchen.january, Kitchen.august)) == 4
+  expect blamed(:weak, kneaded_twice, each(Kitchen.january, Kitchen.august)) == 5
 }
 
 test "a step that stopped short is named, though it was a rest that tipped the loaf under" {
-  expect blamed(:weak, with_ending(0, :clock(5)), each(Kitchen.january, Kitchen.august)) == 0
-  expect blamed(:weak, with_ending(2, :clock(2)), :january) == 2
+  expect blamed(:weak, with_ending(1, :clock(5)), each(Kitchen.january, Kitchen.august)) == 1
+  expect blamed(:weak, with_ending(3, :clock(2)), :january) == 3
 }
 
 test "a short Mix is named and not the 20 min Rest after it, however little the Mix left undone" {
@@ -132,8 +132,8 @@ test "a short Mix is named and not the 20 min Rest after it, however little the 
   rests = List.filled(10, (Work.rest(:counter), Ending.clock(20)))
   often_rested =
     numbered([wet] + rests + [(:fold, :sign(:resists)), (:bake(230, true), :clock(25))])
-  expect blamed(:weak, often_rested) == 0
-  expect blamed(:weak, flour_in_two_lots(345)) == 0
+  expect blamed(:weak, often_rested) == 1
+  expect blamed(:weak, flour_in_two_lots(345)) == 1
 }
 
 test "late flour is named, and not a Rest whose loss was made good by kneading it in" {
@@ -145,61 +145,61 @@ test "late flour is named, and not a Rest whose loss was made good by kneading i
     expect tried(other, :august).loaf().strength == 47_000
   }
 
-  expect blamed(:weak, cards) == 3
+  expect blamed(:weak, cards) == 4
 }
 
 test "late flour is named, and not a Fold after it that took no time" {
   cards = with_extra(flour_in_two_lots(335), 4, :fold, :sign(:resists))
     .filter(card => card.work is not :rest(_))
-  expect tried(cards, :august).stages[3].minutes == 0 and blamed(:weak, cards) == 2
+  expect tried(cards, :august).stages[3].minutes == 0 and blamed(:weak, cards) == 3
 }
 
 test "a card isn't named for taking what a later one would have taken anyway" {
   knead: Work = :mix(Portion {}, :tap)
-  expect blamed(:dense, with_extra(without(5), 5, knead, :clock(5))) == 5
+  expect blamed(:dense, with_extra(without(6), 5, knead, :clock(5))) == 6
 
   // The second Shape starts the skin afresh, so it doesn't matter that a Fold undid the first.
   var reshaped = with_extra(her_way, 5, :fold, :clock(1))
   reshaped = with_extra(reshaped, 6, :shape, :clock(2))
-  expect blamed(:sprawling, with_extra(reshaped, 7, knead, :clock(5))) == 7
+  expect blamed(:sprawling, with_extra(reshaped, 7, knead, :clock(5))) == 8
 }
 
 test "a short step isn't named if the next one finished its job" {
   var cards = short_mix_with([(:fold, :sign(:resists))])
   cards[2].ending = :clock(1)
-  expect blamed(:weak, cards) == 0
+  expect blamed(:weak, cards) == 1
 }
 
 test "of two steps that stopped short, the later is named" {
   var cards = short_mix_with([])
   cards[2].ending = :clock(2)
-  expect blamed(:weak, cards) == 2
+  expect blamed(:weak, cards) == 3
 }
 
 test "a rest is named if it took away more than any step could have added" {
-  expect blamed(:weak, with_work(3, :rest(:fridge)), :january) == 3
+  expect blamed(:weak, with_work(4, :rest(:fridge)), :january) == 4
 }
 
 test "a step that spoils a dough that had enough is named" {
-  expect blamed(:dense, with_extra(her_way, 6, :shape, :clock(1))) == 6
-  expect blamed(:smeared, with_extra(her_way, 9, :bake(230, false), :clock(5))) == 9
-  expect blamed(:stiff, with_extra(her_way, 1, :mix(Portion { flour: 100 }, :tap), :clock(5))) == 1
+  expect blamed(:dense, with_extra(her_way, 6, :shape, :clock(1))) == 7
+  expect blamed(:smeared, with_extra(her_way, 9, :bake(230, false), :clock(5))) == 10
+  expect blamed(:stiff, with_extra(her_way, 1, :mix(Portion { flour: 100 }, :tap), :clock(5))) == 2
 }
 
 test "a short step isn't named if a later one would have wiped out its best" {
-  expect blamed(:sprawling, with_extra(with_ending(4, :clock(2)), 5, :fold, :clock(1))) == 5
+  expect blamed(:sprawling, with_extra(with_ending(5, :clock(2)), 5, :fold, :clock(1))) == 6
 }
 
 test "a Mix card that weighs out all that the scale takes isn't named for too little" {
   var cards = with_mix(Portion { ..hers, flour: 1000, water: 10 })
   cards = with_extra(cards, 1, :mix(Portion { flour: 1000, water: 1000 }, :warm), :clock(5))
-  expect blamed(:stiff, cards) == 0
-  cards[1].work = :mix(Portion { flour: 1000, water: 999 }, :warm)
   expect blamed(:stiff, cards) == 1
+  cards[1].work = :mix(Portion { flour: 1000, water: 999 }, :warm)
+  expect blamed(:stiff, cards) == 2
 }
 
 test "a rest that's still rising isn't named if none of its endings would do better" {
-  var cards = with_ending(3, :clock(1440))
+  var cards = with_ending(4, :clock(1440))
   cards[0].ending = :clock(10)
   cards[5].ending = :clock(480)
   expect tried(cards, :january).criticisms.has(Criticism { fault: :dense, at: 3 })
@@ -213,7 +213,7 @@ test "a Bake stopped short even if only a sign after its longest time would do b
     (:rest(:fridge), :clock(480)),
     (:bake(150, true), :clock(75)),
   ])
-  expect blamed(:gummy, cards, :cottage) == 3
+  expect blamed(:gummy, cards, :cottage) == 4
   var baked_through = copy cards
   baked_through[3].ending = :sign(:hollow)
   expect not Fault.gummy.is_in(tried(baked_through, :cottage).loaf())
@@ -221,17 +221,17 @@ test "a Bake stopped short even if only a sign after its longest time would do b
 
 test "folding again and again makes a tough loaf, and the first needless fold is blamed" {
   cards = her_way[..3] + her_way[1..3] + her_way[1..3] + her_way[1..]
-  expect blamed(:tough, cards) == 4
+  expect blamed(:tough, cards) == 5
 }
 
 test "a second Mix card answers for its own ingredients, and not for the first's" {
   var cards = with_mix(Portion { ..hers, water: 300, salt: 0 })
   cards.insert(2, Card { id: 10, work: :mix(Portion { salt: 20 }, :tap), ending: :sign(:smooth) })
-  expect blamed(:stiff, cards) == 0 and blamed(:salty, cards) == 2
+  expect blamed(:stiff, cards) == 1 and blamed(:salty, cards) == 3
 }
 
 test "a faultless loaf isn't hers if a sign never came" {
-  trial = tried(with_ending(0, :sign(:windowpane)), :august)
+  trial = tried(with_ending(1, :sign(:windowpane)), :august)
   expect trial.criticisms == [] and not trial.is_her_loaf()
 }
 

@@ -67,7 +67,7 @@ test "an excess, a loss and a missing step each have their own evidence" {
   deflated = "Step 5, Shape, took its size from 2.0× down to 1.3×."
   unshaped = "Step 6, Bake, baked it with its skin still at 0% taut."
   (cards, causes) = each(
-    (her_way_but(7, :clock(30)), "{burnt}"),
+    (her_way_but(8, :clock(30)), "{burnt}"),
     (her_way.filter(card => card.id != 6), "{deflated} {deflated}"),  // It's both squat and dense.
     (her_way.filter(card => card.id != 5), "{unshaped}"),
   )
@@ -92,7 +92,7 @@ test "Len gives up on a Mix after 20 min, and on a Fold after 10" {
   var folded_thin = short_mix_with([])
   folded_thin[2].ending = :sign(:windowpane)
   (cards, step, time) = each(
-    (her_way_but(0, :sign(:windowpane)), "Step 1, Mix", "20 min"),
+    (her_way_but(1, :sign(:windowpane)), "Step 1, Mix", "20 min"),
     (folded_thin, "Step 3, Fold", "10 min"),
   )
   tab = open_with(cards)
@@ -109,7 +109,7 @@ test "a weight that's still being typed goes into the bake" {
 }
 
 test "each criticism is pinned to its card as well" {
-  tab = open_with(her_way_but(5, :clock(90)))
+  tab = open_with(her_way_but(6, :clock(90)))
   bake_through(tab)
   expect tab.texts(css("#card-6 .blame li")) == ["January: close and heavy", "August: caverns"]
   expect tab.count(css(".blame li")) == 2
@@ -142,7 +142,7 @@ test "a short mix is named, and not the Fold or the kneading that could add no m
 }
 
 test "a mix of two minutes answers for both its weakness and its streaks" {
-  tab = open_with(her_way_but(0, :clock(2)))
+  tab = open_with(her_way_but(1, :clock(2)))
   bake_through(tab)
   for kitchen in ["january", "august"] {
     expect tab.texts(css(".in-{kitchen} .cause"))
@@ -154,9 +154,9 @@ test "a mix of two minutes answers for both its weakness and its streaks" {
 
 test "a Fold or a Rest that did stop short is named" {
   (cards, id, fault, cause) = each(
-    (her_way_but(2, :clock(1)), 3, "crumbly, like cake", "Step 3, Fold, left its strength at 49."),
+    (her_way_but(3, :clock(1)), 3, "crumbly, like cake", "Step 3, Fold, left its strength at 49."),
     (
-      her_way_but(5, :sign(:half_risen)),
+      her_way_but(6, :sign(:half_risen)),
       6,
       "close and heavy",
       "Step 6, Rest, left its size at 1.5×.",
@@ -231,7 +231,7 @@ test "with no Rest before the oven, Len says so of the shape, the holes and the 
 }
 
 test "a weak loaf's strength is set beside hers, as well as what the step left" {
-  tab = open_with(her_way_but(0, :sign(:blended)))
+  tab = open_with(her_way_but(1, :sign(:blended)))
   bake_through(tab)
   for (kitchen, strength) in [("january", 48), ("august", 50)] {
     expect tab.texts(css(".aspect-holes .in-{kitchen} p"))[1..] == [
@@ -261,7 +261,7 @@ test "a rubbery loaf's strength is given, and not just the part that it didn't n
 }
 
 test "a sour loaf's ripeness is the same number for the step and for the loaf" {
-  tab = open_with(her_way_but(5, :clock(360)))
+  tab = open_with(her_way_but(6, :clock(360)))
   bake_through(tab)
   expect tab.texts(css(".aspect-taste .in-august strong")) == ["Sour"]
   expect tab.texts(css(".aspect-taste .in-august p"))[1..] == [
