@@ -1,7 +1,6 @@
-import json
 import test_tabs { BrowserTab, css, open_tab, wait }
 import ./helpers {
-  bake_through, her_way_but, moved, news_on, open_with, pair_showing, put_on_table,
+  bake_through, her_way_but, moved, news_on, open_with, pair_showing, put_on_table, store_journal,
 }
 import ./recipe { Card, her_way }
 
@@ -111,10 +110,8 @@ test "a win in another tab neither turns this one, nor becomes its news" {
 }
 
 test "a tab that slept through the first win doesn't take its own for the first" {
-  var elsewhere = Journal {}
-  elsewhere.record(her_way)
   tab = open_with(her_way_but(8, :clock(20)))
-  tab.store(:local, "journal", json.encode(elsewhere), is_heard: false)
+  store_journal(tab, [her_way], is_heard: false)
   tab.click("Away from home")
   bake_through(tab)
   expect pair_showing(tab) == "Away from home"

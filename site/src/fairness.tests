@@ -1,7 +1,7 @@
 // Blame on drawn recipes. These tests take their own readings and tell jobs from the cards, so they
 // share nothing with the code that they judge but the dough and the table of faults.
 import random
-import ./helpers { endings_offered, her_way_but }
+import ./helpers { endings_offered, her_way_but, tried }
 import ./recipe { Place, her_way }
 import ./sheet { Kind, Sheet }
 import ./stages { loaf_of }
@@ -219,7 +219,7 @@ fn overhauled(edit rng: random.Rng) -> List<Card> {
 test "whichever one ending of her recipe is changed, the plain rule names the same cards" {
   (at, kitchen) = (each(0..her_way.size), each(Kitchen.january, Kitchen.august))
   for ending in endings_offered(her_way[at]) {
-    trial = try_out(her_way_but(at + 1, ending), kitchen) else panic("these cards can be followed")
+    trial = tried(her_way_but(at + 1, ending), kitchen)
     expect trial.criticisms == plain_criticisms(trial)
   }
 }

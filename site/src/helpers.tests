@@ -2,9 +2,22 @@
 import json
 import test_tabs { BrowserTab, css, open_tab }
 import ./journal { Journal }
-import ./recipe { Card, Ending, Minutes, Place, Work, her_way, numbered }
+import ./kitchens { Kitchen }
+import ./recipe { Card, Ending, Minutes, Place, Water, Work, her_way, numbered }
 import ./sheet { Sheet, kind_of }
+import ./trial { Trial, try_out }
 import ./weights { Grams, Portion }
+
+pub fn tried(cards: [Card], kitchen: Kitchen) -> Trial {
+  try_out(cards, kitchen) else panic("these cards can be followed")
+}
+
+pub fn endings_offered(card: Card) -> List<Ending> {
+  kind = kind_of(card.work)
+  kind.signs().map(sign => Ending.sign(sign)) + kind.times().map(time => Ending.clock(time))
+}
+
+// Using the page.
 
 pub fn open_with(cards: [Card]) -> BrowserTab {
   tab = open_tab("/")
@@ -16,13 +29,17 @@ pub fn put_on_table(tab: BrowserTab, cards: [Card]) {
   tab.store(:local, "recipe", json.encode(Sheet { cards, next_id: 100 }))
 }
 
+// The page's journal is of these bakes, oldest first, as if another tab had made them.
+pub fn store_journal(tab: BrowserTab, bakes: [List<Card>], is_heard: Bool = true) {
+  var journal = Journal {}
+  for cards in bakes { journal.record(cards) }
+  tab.store(:local, "journal", json.encode(journal), is_heard: is_heard)
+}
+
 // The diary is open at this day, and these cards were the latest to be baked.
 pub fn open_on(title: Str, cards: [Card]) -> BrowserTab {
-  var saved = Journal {}
-  saved.record(her_way)
-  saved.record(cards)
   tab = open_with(cards)
-  tab.store(:local, "journal", json.encode(saved))
+  store_journal(tab, [her_way, cards])
   tab.reload()
   tab.click(title)
   tab
@@ -39,11 +56,61 @@ pub fn pair_showing(tab: BrowserTab) -> Text {
 
 pub fn news_on(tab: BrowserTab) -> Text { tab.texts(css(".news")).join("") }
 
+// A number in a drawing, to one decimal place.
+pub fn rounded(tab: BrowserTab, selector: Str, attribute: Str) -> Text? {
+  text = try tab.attribute(css(selector), attribute)
+  (try text.to_float()).to_fixed(1)
+}
+
+// Changing a recipe.
+
 pub fn her_way_but(step: Int, ending: Ending) -> List<Card> {
   var cards = her_way
   cards[step - 1].ending = ending
   cards
 }
+
+// Her way, but with these weights in step 1.
+pub fn her_way_with(
+  flour: Grams,
+  water: Grams,
+  salt: Grams,
+  yeast: Grams,
+  warmth: Water = :warm,
+) -> List<Card> {
+  [Card { ..her_way[0], work: :mix(Portion { flour, water, salt, yeast }, warmth) }] + her_way[1..]
+}
+
+pub fn her_way_without(step: Int) -> List<Card> { her_way[..(step - 1)] + her_way[step..] }
+
+pub fn timed(take cards: List<Card>, times: [(Int, Minutes)]) -> List<Card> {
+  for (step, minutes) in times { cards[step - 1].ending = :clock(minutes) }
+  cards
+}
+
+pub fn moved(take cards: List<Card>, step: Int, place: Place) -> List<Card> {
+  cards[step - 1].work = :rest(place)
+  cards
+}
+
+// The new card's id is none of hers, so more of her cards can be added afterward.
+pub fn with_card_after(
+  take cards: List<Card>,
+  step: Int,
+  work: Work,
+  ending: Ending,
+) -> List<Card> {
+  newest = (cards + her_way).map(card => card.id).max() else panic("her way has cards")
+  cards.insert(step, Card { id: newest + 1, work, ending })
+  cards
+}
+
+// The new card is a Mix of 5 min, whose water is from the tap.
+pub fn with_mix_after(cards: [Card], step: Int, portion: Portion) -> List<Card> {
+  with_card_after(cards, step, :mix(portion, :tap), :clock(5))
+}
+
+// Recipes that several tests use.
 
 // Her way, but mixed only until no dry flour is left, and with these steps after the Fold.
 pub fn short_mix_with(after_fold: [(Work, Ending)]) -> List<Card> {
@@ -108,16 +175,6 @@ pub fn never_tripled() -> List<Card> {
   cards
 }
 
-pub fn timed(take cards: List<Card>, times: [(Int, Minutes)]) -> List<Card> {
-  for (step, minutes) in times { cards[step - 1].ending = :clock(minutes) }
-  cards
-}
-
-pub fn moved(take cards: List<Card>, step: Int, place: Place) -> List<Card> {
-  cards[step - 1].work = :rest(place)
-  cards
-}
-
 // Each time gives a different recipe, which doesn't win and is quick to judge.
 pub fn unrisen(minutes: Minutes) -> List<Card> {
   [her_way[0], Card { ..her_way[6], ending: :clock(minutes) }]
@@ -128,32 +185,7 @@ pub fn five_wins() -> List<List<Card>> {
   [her_way, for_lunch(), for_market(), for_picnic(), moved(for_picnic(), 6, :counter)]
 }
 
-pub fn endings_offered(card: Card) -> List<Ending> {
-  kind = kind_of(card.work)
-  kind.signs().map(sign => Ending.sign(sign)) + kind.times().map(time => Ending.clock(time))
-}
-
-// A number in a drawing, to one decimal place.
-pub fn rounded(tab: BrowserTab, selector: Str, attribute: Str) -> Text? {
-  text = try tab.attribute(css(selector), attribute)
-  (try text.to_float()).to_fixed(1)
-}
-
-// Her way, but with these weights of flour, water, salt and yeast.
-pub fn her_way_with(flour: Grams, water: Grams, salt: Grams, yeast: Grams) -> List<Card> {
-  [Card { ..her_way[0], work: :mix(Portion { flour, water, salt, yeast }, :warm) }] + her_way[1..]
-}
-
 // Her way, but with some of the flour and water, and all of the salt, in a second Mix at step 3.
 pub fn in_two_mixes() -> List<Card> {
-  var cards = her_way_with(400, 300, 0, 4)
-  second = Portion { flour: 100, water: 60, salt: 10 }
-  cards.insert(2, Card { id: 10, work: :mix(second, :tap), ending: :clock(5) })
-  cards
-}
-
-// The cards, with a 5 min Mix after this step, whose water is from the tap.
-pub fn with_mix_after(take cards: List<Card>, step: Int, portion: Portion) -> List<Card> {
-  cards.insert(step, Card { id: 10, work: :mix(portion, :tap), ending: :clock(5) })
-  cards
+  with_mix_after(her_way_with(400, 300, 0, 4), 2, Portion { flour: 100, water: 60, salt: 10 })
 }

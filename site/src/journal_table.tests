@@ -1,9 +1,8 @@
-import json
 import test_tabs { BrowserTab, css, open_tab }
 import ./helpers {
-  bake_through, five_wins, for_picnic, her_way_but, moved, open_with, put_on_table, timed, unrisen,
+  bake_through, five_wins, for_picnic, her_way_but, moved, open_with, put_on_table, store_journal,
+  timed, unrisen,
 }
-import ./journal { Journal }
 import ./recipe { her_way }
 
 with test_tabs
@@ -61,11 +60,8 @@ test "twenty minutes with the lid off wins, but is burnt at Jo's and pale at the
 
 // Her loaf was the first of these bakes, and no other won. The cards on the table won't either.
 fn open_after_bakes(count: Int) -> BrowserTab {
-  var saved = Journal {}
-  saved.record(her_way)
-  for minutes in 2..=count { saved.record(unrisen(minutes)) }
   tab = open_with(unrisen(60))
-  tab.store(:local, "journal", json.encode(saved))
+  store_journal(tab, [her_way] + List.filled_by(count - 1, at => unrisen(at + 2)))
   tab
 }
 
@@ -127,11 +123,8 @@ test "a row says which days it met once the diary is open, though it was baked b
 
 test "the bakes that met the days outlast 35 others and a reload, but not starting again" {
   set_time_limit(120s)
-  var saved = Journal {}
-  for cards in five_wins() { saved.record(cards) }
-  for minutes in 1..=34 { saved.record(unrisen(minutes)) }
   tab = open_with(unrisen(60))
-  tab.store(:local, "journal", json.encode(saved))
+  store_journal(tab, five_wins() + List.filled_by(34, at => unrisen(at + 1)))
   bake_through(tab)
   for _ in 0..2 {
     expect numbers_listed(tab) == thirty_down_from(40) + ["5", "4", "3", "2"]

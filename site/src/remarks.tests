@@ -1,7 +1,7 @@
 import random
 import ./helpers {
   endings_offered, flour_in_two_lots, her_way_but, her_way_with, kneaded_on, short_mix_with, timed,
-  with_mix_after,
+  tried, with_mix_after,
 }
 import ./kitchens { Kitchen }
 import ./recipe { Card, Dial, Ending, Minutes, Place, Water, Work, first_guess, her_way }
@@ -13,7 +13,7 @@ import ./weights { Grams, Ingredient, Portion }
 
 // What Len says of the holes in January: the explanation, and then what the named step did.
 fn said_of_holes(cards: [Card]) -> Text {
-  trial = try_out(cards, :january) else panic("these cards can be followed")
+  trial = tried(cards, :january)
   it = trial.criticism_of(:holes) else panic("these cards spoil the holes")
   "{finding(trial, :holes).1} Step {it.at + 1} {evidence(it.fault, trial.stages[it.at])}"
 }
@@ -92,7 +92,7 @@ test "a Rest that went on past its peak isn't explained as one that was too shor
 
 test "a second Bake isn't credited with the heat that the middle only had in the first" {
   cards = her_way[..7] + [her_way[8], Card { ..her_way[7], ending: :clock(5) }]
-  trial = try_out(cards, :january) else panic("these cards can be followed")
+  trial = tried(cards, :january)
   expect trial.criticism_of(:crumb) == Criticism { fault: :gummy, at: 8 }
   expect trial.loaf().warmth / degree == 45
   expect evidence(:gummy, trial.stages[8]) == "got the middle no hotter than 45 °C."
@@ -231,7 +231,7 @@ test "a bland loaf is offered less yeast just when a Rest waited for it, and the
   })
 
   cards = her_way_with(500, 360, 10, yeast)[..1] + [her_way[2]] + rises + her_way[6..]
-  trial = try_out(cards, kitchen) else panic("these cards can be followed")
+  trial = tried(cards, kitchen)
   (headline, said) = finding(trial, :taste)
   waited = trial.stages[2..(2 + rises.size)].any(it => {
     it.card.ending is :sign(sign) and not shows(it.before, sign) and shows(it.after, sign)
@@ -248,7 +248,7 @@ test "a bland loaf is offered less yeast just when a Rest waited for it, and the
 test "a gram of yeast on each of two cards is more than 1 g" {
   warm_rise = Card { ..her_way[3], work: :rest(:cupboard), ending: :sign(:half_risen) }
   cards = her_way_with(500, 360, 10, 1)[..1] + [mix_card(Portion { yeast: 1 }), warm_rise]
-  trial = try_out(cards + her_way[6..], :august) else panic("these cards can be followed")
+  trial = tried(cards + her_way[6..], :august)
   expect finding(trial, :taste).1.ends_with("and so does less yeast.")
 }
 
@@ -348,7 +348,7 @@ test "whatever a loaf has too much of, Len gives the loaf's own amount, and not 
 
 // The headline and the explanation, in January.
 fn said_of(aspect: Aspect, cards: [Card]) -> Text {
-  trial = try_out(cards, :january) else panic("these cards can be followed")
+  trial = tried(cards, :january)
   (headline, explanation) = finding(trial, aspect)
   "{headline}. {explanation}"
 }

@@ -1,35 +1,9 @@
-import ./helpers { baked_on, flour_in_two_lots, kneaded_on, kneaded_twice, short_mix_with }
-import ./recipe { Ending, Water, Work, first_guess, her_way, numbered }
+import ./helpers {
+  baked_on, flour_in_two_lots, her_way_but, her_way_with, her_way_without, kneaded_on,
+  kneaded_twice, moved, short_mix_with, tried, with_card_after, with_mix_after,
+}
+import ./recipe { Ending, Work, first_guess, her_way, numbered }
 import ./weights { Portion }
-
-const hers = Portion { flour: 500, water: 360, salt: 10, yeast: 4 }
-
-fn tried(cards: [Card], kitchen: Kitchen) -> Trial {
-  try_out(cards, kitchen) else panic("these cards can be followed")
-}
-
-fn with_ending(step: Int, ending: Ending) -> List<Card> {
-  var cards = her_way
-  cards[step - 1].ending = ending
-  cards
-}
-
-fn with_work(step: Int, work: Work) -> List<Card> {
-  var cards = her_way
-  cards[step - 1].work = work
-  cards
-}
-
-fn with_mix(portion: Portion, water: Water = :warm) -> List<Card> {
-  with_work(1, :mix(portion, water))
-}
-
-fn without(step: Int) -> List<Card> { her_way.filter(card => card.id != step) }
-
-fn with_extra(take cards: List<Card>, at: Int, work: Work, ending: Ending) -> List<Card> {
-  cards.insert(at, Card { id: cards.size + 1, work, ending })
-  cards
-}
 
 // The step that Len names, counting from 1, provided that this fault is one that he mentions.
 fn blamed(fault: Fault, cards: [Card], kitchen: Kitchen = :august) -> Int? {
@@ -51,51 +25,53 @@ test "the times that suit one season spoil the loaf in the other" {
 }
 
 test "a wrong weight is put down to the Mix card" {
-  expect blamed(:small, with_mix(Portion { flour: 250, water: 180, salt: 5, yeast: 2 })) == 1
-  expect blamed(:huge, with_mix(Portion { flour: 1000, water: 720, salt: 20, yeast: 8 })) == 1
-  expect blamed(:slack, with_mix(Portion { ..hers, water: 420 })) == 1
-  expect blamed(:stiff, with_mix(Portion { ..hers, water: 300 })) == 1
-  expect blamed(:unsalted, with_mix(Portion { ..hers, salt: 0 })) == 1
-  expect blamed(:salty, with_mix(Portion { ..hers, salt: 15 })) == 1
-  expect blamed(:beery, with_mix(Portion { ..hers, yeast: 7 })) == 1
-  expect blamed(:lifeless, with_mix(Portion { ..hers, yeast: 0 })) == 1
-  expect blamed(:lifeless, with_mix(hers, :kettle)) == 1
+  expect blamed(:small, her_way_with(250, 180, 5, 2)) == 1
+  expect blamed(:huge, her_way_with(1000, 720, 20, 8)) == 1
+  expect blamed(:slack, her_way_with(500, 420, 10, 4)) == 1
+  expect blamed(:stiff, her_way_with(500, 300, 10, 4)) == 1
+  expect blamed(:unsalted, her_way_with(500, 360, 0, 4)) == 1
+  expect blamed(:salty, her_way_with(500, 360, 15, 4)) == 1
+  expect blamed(:beery, her_way_with(500, 360, 10, 7)) == 1
+  expect blamed(:lifeless, her_way_with(500, 360, 10, 0)) == 1
+  expect blamed(:lifeless, her_way_with(500, 360, 10, 4, warmth: :kettle)) == 1
 }
 
 test "a loaf with dead yeast isn't praised for its rise or its flavor" {
-  expect blamed(each(Fault.brick, Fault.pasty), with_mix(hers, :kettle)) == 1
+  expect blamed(each(Fault.brick, Fault.pasty), her_way_with(500, 360, 10, 4, warmth: :kettle)) == 1
 }
 
 test "when one step of her recipe is spoiled, that's the step that is blamed" {
-  expect blamed(:streaky, with_ending(1, :clock(2))) == 1
-  expect blamed(:weak, with_ending(3, :clock(1))) == 3
-  expect blamed(:sunken, with_ending(4, :clock(240))) == 4
-  expect blamed(:ragged, with_ending(6, :clock(240))) == 6
-  expect blamed(:sour, with_ending(4, :clock(720)), :january) == 4
-  expect blamed(:sprawling, with_ending(5, :clock(1))) == 5
-  expect blamed(:squat, with_ending(6, :clock(10))) == 6
-  expect blamed(:dense, with_ending(6, :clock(10))) == 6
-  expect blamed(:bland, with_ending(6, :clock(5))) == 6
-  expect blamed(:cavernous, with_ending(6, :clock(100))) == 6
-  expect blamed(:leathery, with_work(7, :bake(230, false))) == 7
-  expect blamed(:dry, with_ending(7, :clock(90))) == 7
-  expect blamed(:pale, with_ending(8, :sign(:golden))) == 8
-  expect blamed(:gummy, with_ending(8, :clock(2))) == 8
-  expect blamed(:burnt, with_ending(8, :clock(35))) == 8
-  expect blamed(:smeared, with_ending(9, :clock(10))) == 9
+  expect blamed(:streaky, her_way_but(1, :clock(2))) == 1
+  expect blamed(:weak, her_way_but(3, :clock(1))) == 3
+  expect blamed(:sunken, her_way_but(4, :clock(240))) == 4
+  expect blamed(:ragged, her_way_but(6, :clock(240))) == 6
+  expect blamed(:sour, her_way_but(4, :clock(720)), :january) == 4
+  expect blamed(:sprawling, her_way_but(5, :clock(1))) == 5
+  expect blamed(:squat, her_way_but(6, :clock(10))) == 6
+  expect blamed(:dense, her_way_but(6, :clock(10))) == 6
+  expect blamed(:bland, her_way_but(6, :clock(5))) == 6
+  expect blamed(:cavernous, her_way_but(6, :clock(100))) == 6
+  expect blamed(:leathery, with_card_after(her_way_without(7), 6, :bake(230, false), :clock(25)))
+    == 7
+  expect blamed(:dry, her_way_but(7, :clock(90))) == 7
+  expect blamed(:pale, her_way_but(8, :sign(:golden))) == 8
+  expect blamed(:gummy, her_way_but(8, :clock(2))) == 8
+  expect blamed(:burnt, her_way_but(8, :clock(35))) == 8
+  expect blamed(:smeared, her_way_but(9, :clock(10))) == 9
 }
 
 test "a missing step is put down to the step that went ahead without it" {
-  expect blamed(:weak, without(3)) == 1
-  expect blamed(:sprawling, without(5)) == 6
-  expect blamed(:dense, without(6)) == 5
-  expect blamed(:smeared, without(9)) == 8
+  expect blamed(:weak, her_way_without(3)) == 1
+  expect blamed(:sprawling, her_way_without(5)) == 6
+  expect blamed(:dense, her_way_without(6)) == 5
+  expect blamed(:smeared, her_way_without(9)) == 8
 }
 
 test "a missing kind of step doesn't let off the card that took most away" {
-  unfolded = with_ending(1, :clock(20)).filter(card => card.work is not :fold)
+  unfolded = her_way_but(1, :clock(20)).filter(card => card.work is not :fold)
   expect blamed(:weak, unfolded) == 3
-  expect blamed(:smeared, with_extra(without(9), 8, :bake(230, false), :sign(:golden))) == 8
+  expect blamed(:smeared, with_card_after(her_way_without(9), 8, :bake(230, false), :sign(:golden)))
+    == 8
 }
 
 test "where no card fell short, the last that had the job is named" {
@@ -121,14 +97,14 @@ test "with no Fold, a 20 min Rest isn't named for tipping the dough under" {
 }
 
 test "a step that stopped short is named, though it was a rest that tipped the loaf under" {
-  expect blamed(:weak, with_ending(1, :clock(5)), each(Kitchen.january, Kitchen.august)) == 1
-  expect blamed(:weak, with_ending(3, :clock(2)), :january) == 3
+  expect blamed(:weak, her_way_but(1, :clock(5)), each(Kitchen.january, Kitchen.august)) == 1
+  expect blamed(:weak, her_way_but(3, :clock(2)), :january) == 3
 }
 
 test "a short Mix is named and not the 20 min Rest after it, however little the Mix left undone" {
   // So wet a dough can only be kneaded to 25.25, and five minutes take it to 25.
   wet: (Work, Ending) =
-    (:mix(Portion { ..hers, flour: 600, water: 519, yeast: 1 }, :warm), :clock(5))
+    (:mix(Portion { flour: 600, water: 519, salt: 10, yeast: 1 }, :warm), :clock(5))
   rests = List.filled(10, (Work.rest(:counter), Ending.clock(20)))
   often_rested =
     numbered([wet] + rests + [(:fold, :sign(:resists)), (:bake(230, true), :clock(25))])
@@ -149,19 +125,18 @@ test "late flour is named, and not a Rest whose loss was made good by kneading i
 }
 
 test "late flour is named, and not a Fold after it that took no time" {
-  cards = with_extra(flour_in_two_lots(335), 4, :fold, :sign(:resists))
+  cards = with_card_after(flour_in_two_lots(335), 4, :fold, :sign(:resists))
     .filter(card => card.work is not :rest(_))
   expect tried(cards, :august).stages[3].minutes == 0 and blamed(:weak, cards) == 3
 }
 
 test "a card isn't named for taking what a later one would have taken anyway" {
-  knead: Work = :mix(Portion {}, :tap)
-  expect blamed(:dense, with_extra(without(6), 5, knead, :clock(5))) == 6
+  expect blamed(:dense, with_mix_after(her_way_without(6), 5, Portion {})) == 6
 
   // The second Shape starts the skin afresh, so it doesn't matter that a Fold undid the first.
-  var reshaped = with_extra(her_way, 5, :fold, :clock(1))
-  reshaped = with_extra(reshaped, 6, :shape, :clock(2))
-  expect blamed(:sprawling, with_extra(reshaped, 7, knead, :clock(5))) == 8
+  var reshaped = with_card_after(her_way, 5, :fold, :clock(1))
+  reshaped = with_card_after(reshaped, 6, :shape, :clock(2))
+  expect blamed(:sprawling, with_mix_after(reshaped, 7, Portion {})) == 8
 }
 
 test "a short step isn't named if the next one finished its job" {
@@ -177,29 +152,29 @@ test "of two steps that stopped short, the later is named" {
 }
 
 test "a rest is named if it took away more than any step could have added" {
-  expect blamed(:weak, with_work(4, :rest(:fridge)), :january) == 4
+  expect blamed(:weak, moved(her_way, 4, :fridge), :january) == 4
 }
 
 test "a step that spoils a dough that had enough is named" {
-  expect blamed(:dense, with_extra(her_way, 6, :shape, :clock(1))) == 7
-  expect blamed(:smeared, with_extra(her_way, 9, :bake(230, false), :clock(5))) == 10
-  expect blamed(:stiff, with_extra(her_way, 1, :mix(Portion { flour: 100 }, :tap), :clock(5))) == 2
+  expect blamed(:dense, with_card_after(her_way, 6, :shape, :clock(1))) == 7
+  expect blamed(:smeared, with_card_after(her_way, 9, :bake(230, false), :clock(5))) == 10
+  expect blamed(:stiff, with_mix_after(her_way, 1, Portion { flour: 100 })) == 2
 }
 
 test "a short step isn't named if a later one would have wiped out its best" {
-  expect blamed(:sprawling, with_extra(with_ending(5, :clock(2)), 5, :fold, :clock(1))) == 6
+  expect blamed(:sprawling, with_card_after(her_way_but(5, :clock(2)), 5, :fold, :clock(1))) == 6
 }
 
 test "a Mix card that weighs out all that the scale takes isn't named for too little" {
-  var cards = with_mix(Portion { ..hers, flour: 1000, water: 10 })
-  cards = with_extra(cards, 1, :mix(Portion { flour: 1000, water: 1000 }, :warm), :clock(5))
+  var cards = her_way_with(1000, 10, 10, 4)
+  cards = with_card_after(cards, 1, :mix(Portion { flour: 1000, water: 1000 }, :warm), :clock(5))
   expect blamed(:stiff, cards) == 1
   cards[1].work = :mix(Portion { flour: 1000, water: 999 }, :warm)
   expect blamed(:stiff, cards) == 2
 }
 
 test "a rest that's still rising isn't named if none of its endings would do better" {
-  var cards = with_ending(4, :clock(1440))
+  var cards = her_way_but(4, :clock(1440))
   cards[0].ending = :clock(10)
   cards[5].ending = :clock(480)
   expect tried(cards, :january).criticisms.has(Criticism { fault: :dense, at: 3 })
@@ -208,7 +183,7 @@ test "a rest that's still rising isn't named if none of its endings would do bet
 test "a Bake stopped short even if only a sign after its longest time would do better" {
   // So large a loaf takes over 75 min in a low oven just to get as hot as it was before.
   cards = numbered([
-    (:mix(Portion { ..hers, flour: 1000, water: 1000 }, :warm), :clock(10)),
+    (:mix(Portion { flour: 1000, water: 1000, salt: 10, yeast: 4 }, :warm), :clock(10)),
     (:bake(230, true), :clock(50)),
     (:rest(:fridge), :clock(480)),
     (:bake(150, true), :clock(75)),
@@ -225,13 +200,13 @@ test "folding again and again makes a tough loaf, and the first needless fold is
 }
 
 test "a second Mix card answers for its own ingredients, and not for the first's" {
-  var cards = with_mix(Portion { ..hers, water: 300, salt: 0 })
+  var cards = her_way_with(500, 300, 0, 4)
   cards.insert(2, Card { id: 10, work: :mix(Portion { salt: 20 }, :tap), ending: :sign(:smooth) })
   expect blamed(:stiff, cards) == 1 and blamed(:salty, cards) == 3
 }
 
 test "a faultless loaf isn't hers if a sign never came" {
-  trial = tried(with_ending(1, :sign(:windowpane)), :august)
+  trial = tried(her_way_but(1, :sign(:windowpane)), :august)
   expect trial.criticisms == [] and not trial.is_her_loaf()
 }
 

@@ -1,7 +1,7 @@
 import test_tabs { BrowserTab, css, open_tab }
 import ./helpers {
-  bake_through, baked_on, her_way_but, her_way_with, kneaded_on, kneaded_twice, open_with,
-  short_mix_with, with_mix_after,
+  bake_through, baked_on, her_way_but, her_way_with, her_way_without, kneaded_on, kneaded_twice,
+  open_with, short_mix_with, with_mix_after,
 }
 import ./recipe { Card, her_way }
 import ./weights { Portion }
@@ -68,8 +68,8 @@ test "an excess, a loss and a missing step each have their own evidence" {
   unshaped = "Step 6, Bake, baked it with its skin still at 0% taut."
   (cards, causes) = each(
     (her_way_but(8, :clock(30)), "{burnt}"),
-    (her_way.filter(card => card.id != 6), "{deflated} {deflated}"),  // It's both squat and dense.
-    (her_way.filter(card => card.id != 5), "{unshaped}"),
+    (her_way_without(6), "{deflated} {deflated}"),  // It's both squat and dense.
+    (her_way_without(5), "{unshaped}"),
   )
   tab = open_with(cards)
   bake_through(tab)
