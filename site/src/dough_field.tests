@@ -1,9 +1,11 @@
 import json
 import test_tabs { BrowserTab, css, open_tab }
-import ./helpers { bake_through, her_way_with, in_two_mixes, open_with, put_on_table }
+import ./helpers {
+  bake_through, her_way_with, in_two_mixes, open_with, put_on_table, weights_on, with_mix_after,
+}
 import ./recipe { Card, her_way }
 import ./sheet { Sheet }
-import ./weights { Ingredient }
+import ./weights { Portion }
 
 with test_tabs
 
@@ -12,21 +14,17 @@ fn ask_for(tab: BrowserTab, weight: Str) {
   tab.press("enter")
 }
 
-fn weights(tab: BrowserTab, step: Int) -> Text {
-  Ingredient.all.map(it => tab.value("{it.label} in step {step}")).join(" ")
-}
-
 test "half the dough halves every weight, bakes nothing, and is one step to undo" {
   tab = open_with(her_way)
   ask_for(tab, "437")
-  expect weights(tab, 1) == "250 180 5 2" and tab.value("Dough weight") == "437"
+  expect weights_on(tab, 1) == "250 180 5 2" and tab.value("Dough weight") == "437"
   expect tab.texts(css(".share"))[0] == "72% of flour"
   expect tab.count(css(".journal, .slice, .toast")) == 0
   tab.click("Undo")
-  expect weights(tab, 1) == "500 360 10 4" and tab.value("Dough weight") == "874"
+  expect weights_on(tab, 1) == "500 360 10 4" and tab.value("Dough weight") == "874"
   expect tab.is_disabled("Undo")
   tab.click("Redo")
-  expect weights(tab, 1) == "250 180 5 2" and tab.value("Dough weight") == "437"
+  expect weights_on(tab, 1) == "250 180 5 2" and tab.value("Dough weight") == "437"
 
   bake_through(tab)
   expect tab.count(css(".journal")) == 1
@@ -40,22 +38,22 @@ test "the field follows the cards, and takes effect on leaving it or the page" {
   tab.press("enter")
   expect tab.value("Dough weight") == "875"
   tab.type("Dough weight", "700")
-  expect weights(tab, 1) == "500 360 10 5"
+  expect weights_on(tab, 1) == "500 360 10 5"
   tab.press("tab")
-  expect weights(tab, 1) == "400 288 8 4"
+  expect weights_on(tab, 1) == "400 288 8 4"
 
   bake_through(tab)
   expect tab.count(css(".found")) == 1
   expect tab.texts(css(".score")) == ["Her loaf, in 7 h 33 min", "Her loaf, in 4 h 42 min"]
   tab.type("Dough weight", "1050")
   tab.reload()
-  expect weights(tab, 1) == "600 432 12 6"
+  expect weights_on(tab, 1) == "600 432 12 6"
 }
 
 test "every Mix card is weighed out again, and keeps its place, its ending and its water" {
   tab = open_with(in_two_mixes())
   ask_for(tab, "2185")
-  expect weights(tab, 1) == "1000 750 0 10" and weights(tab, 3) == "250 150 25 0"
+  expect weights_on(tab, 1) == "1000 750 0 10" and weights_on(tab, 3) == "250 150 25 0"
   expect tab.texts(css(".grams")) == ["1250 g", "900 g", "25 g", "10 g"]
   expect tab.texts(css(".step h3")).join(" ") == "Mix Rest Mix Fold Rest Shape Rest Bake Bake Rest"
   expect tab.value("Sign for step 1") == "smooth" and tab.value("Time for step 3") == "5"
@@ -71,7 +69,18 @@ test "a weight is taken up to a full scale and down to 100 g, and met to the gra
   )
   tab = open_with(cards)
   ask_for(tab, typed)
-  expect weights(tab, 1) == weighed and tab.value("Dough weight") == typed.trim()
+  expect weights_on(tab, 1) == weighed and tab.value("Dough weight") == typed.trim()
+}
+
+test "a weight that rounds step 1's water away can't be baked until it's undone" {
+  tab = open_with(with_mix_after(her_way_with(500, 1, 10, 4), 1, Portion { water: 359 }))
+  ask_for(tab, "100")
+  expect weights_on(tab, 1) == "57 0 1 1" and weights_on(tab, 2) == "0 41 0 0"
+  expect tab.texts(css(".go .alert")) == ["Step 1 needs both flour and water to make a dough."]
+  expect tab.is_disabled("Bake in both kitchens")
+  tab.click("Undo")
+  expect tab.texts(css(".grams")) == ["500 g", "360 g", "10 g", "4 g"]
+  expect tab.count(css(".go .alert")) == 0 and not tab.is_disabled("Bake in both kitchens")
 }
 
 test "a refusal says why, puts the dough's weight back, and leaves nothing to undo" {
@@ -92,7 +101,7 @@ test "a refusal says why, puts the dough's weight back, and leaves nothing to un
   tab.press("tab")
   expect tab.count(css(".toast")) == 1
   expect tab.has_text(css(".toast"), "{reason}, so the dough is still 874 g.")
-  expect tab.value("Dough weight") == "874" and weights(tab, 1) == "500 360 10 4"
+  expect tab.value("Dough weight") == "874" and weights_on(tab, 1) == "500 360 10 4"
   expect tab.is_disabled("Undo")
 }
 
@@ -128,7 +137,7 @@ test "a weight is met from the cards that another tab has changed meanwhile" {
   second.type("Yeast in step 1", "5")
   second.press("enter")
   first.press("enter")
-  expect weights(second, 1) == "400 288 8 4" and second.value("Dough weight") == "700"
+  expect weights_on(second, 1) == "400 288 8 4" and second.value("Dough weight") == "700"
 }
 
 test "a tab that slept through another's changes scales the newest cards, or refuses by them" {
@@ -144,7 +153,7 @@ test "a tab that slept through another's changes scales the newest cards, or ref
     is_heard: false,
   )
   ask_for(tab, "700")
-  expect weights(tab, 1) == "420 266 7 7"
+  expect weights_on(tab, 1) == "420 266 7 7"
 }
 
 test "the field is as tall as a card's, and fits a phone with the heaviest dough" {

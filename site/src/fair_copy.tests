@@ -1,9 +1,34 @@
 import test_tabs { css }
-import ./helpers { chilled, for_lunch, for_market, for_picnic, moved, open_on, timed }
+import ./helpers {
+  bake_through, chilled, for_lunch, for_market, for_picnic, moved, open_on, open_with, timed,
+  with_mix_after,
+}
+import ./recipe { Card, her_way }
+import ./weights { Portion }
 
 with test_tabs
 
 const write_out = "Write it out on a clean card"
+
+test "a Mix that weighs nothing out is written on the clean card as kneading" {
+  tab = open_with(with_mix_after(her_way, 1, Portion {}))
+  bake_through(tab)
+  expect tab.is_visible("“There you are,” he says.")
+  tab.click(write_out)
+  expect tab.texts(css(".fair-copy li"))[1] == "Knead it for 5 min."
+}
+
+test "Len has his own words for each day that's met" {
+  (cards, title, words) = each<(List<Card>, Text, Text)>(
+    (for_lunch(), "Jo comes to lunch", "“Come in, love. It’s just cool enough to cut.”"),
+    (for_market(), "Market day", "“So that’s how we got to the market.”"),
+    (for_picnic(), "The picnic", "“A night’s sleep, and sandwiches.”"),
+  )
+  tab = open_with(cards)
+  bake_through(tab)
+  tab.click(title)
+  expect tab.texts(css(".said")) == [words]
+}
 
 test "a day's clean card has its name and both timetables, for the cards that were baked" {
   set_time_limit(120s)

@@ -6,7 +6,7 @@ import ./kitchens { Kitchen }
 import ./recipe { Card, Ending, Minutes, Place, Water, Work, her_way, numbered }
 import ./sheet { Sheet, kind_of }
 import ./trial { Trial, try_out }
-import ./weights { Grams, Portion }
+import ./weights { Grams, Ingredient, Portion }
 
 pub fn tried(cards: [Card], kitchen: Kitchen) -> Trial {
   try_out(cards, kitchen) else panic("these cards can be followed")
@@ -55,6 +55,11 @@ pub fn pair_showing(tab: BrowserTab) -> Text {
 }
 
 pub fn news_on(tab: BrowserTab) -> Text { tab.texts(css(".news")).join("") }
+
+// The flour, water, salt and yeast that a Mix card shows.
+pub fn weights_on(tab: BrowserTab, step: Int) -> Text {
+  Ingredient.all.map(it => tab.value("{it.label} in step {step}")).join(" ")
+}
 
 // A number in a drawing, to one decimal place.
 pub fn rounded(tab: BrowserTab, selector: Str, attribute: Str) -> Text? {

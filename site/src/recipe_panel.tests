@@ -1,6 +1,6 @@
 import json
 import test_tabs { BrowserTab, css, open_tab, role }
-import ./helpers { her_way_with, open_with }
+import ./helpers { her_way_with, open_with, weights_on }
 import ./recipe { Card, her_way }
 import ./sheet { Sheet }
 
@@ -62,6 +62,22 @@ test "a card that's out of place is named, until it's moved" {
   expect kinds(tab) == "Mix Rest Shape Rest Fold Bake" and tab.count(css(".go .alert")) == 0
 }
 
+test "a recipe with no water in step 1 can't be baked, and the page says why" {
+  tab = open_tab("/")
+  expect not tab.is_disabled("Bake in both kitchens")
+  tab.type("Water in step 1", "0")
+  tab.press("enter")
+  expect tab.texts(css(".go .alert")) == ["Step 1 needs both flour and water to make a dough."]
+  expect tab.is_disabled("Bake in both kitchens")
+}
+
+test "a recipe with no Bake card can't be baked, and the page says why" {
+  tab = open_tab("/")
+  tab.click("Remove step 5")
+  expect tab.texts(css(".go .alert")) == ["It never goes in the oven. Add a Bake card."]
+  expect tab.is_disabled("Bake in both kitchens")
+}
+
 test "every card can be removed, and brought back" {
   tab = open_tab("/")
   for _ in 0..5 { tab.click("Remove step 1") }
@@ -72,9 +88,21 @@ test "every card can be removed, and brought back" {
   expect kinds(tab) == "Rest Shape Rest Bake"
 }
 
+test "a first Mix card starts with flour and water, and a second weighs nothing out" {
+  tab = open_tab("/")
+  for _ in 0..5 { tab.click("Remove step 1") }
+  for _ in 0..2 { tab.click("Add a Mix card") }
+  expect weights_on(tab, 1) == "500 300 0 0" and weights_on(tab, 2) == "0 0 0 0"
+  expect tab.value("Time for step 1") == "5" and tab.value("Time for step 2") == "5"
+}
+
 test "the table holds sixteen cards" {
   tab = open_tab("/")
-  for _ in 0..11 { tab.click("Add a Rest card") }
+  no_room = "There’s only room on the table for 16 cards."
+  for _ in 0..10 { tab.click("Add a Rest card") }
+  expect not tab.is_visible(no_room)
+  tab.click("Add a Rest card")
+  expect tab.is_visible(no_room)
   expect tab.is_disabled("Add a Rest card") and tab.is_disabled("Add a card after step 1")
 }
 

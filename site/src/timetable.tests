@@ -1,5 +1,5 @@
 import test_tabs { BrowserTab, css }
-import ./helpers { for_market, for_picnic, moved, never_tripled, open_on, timed }
+import ./helpers { for_market, for_picnic, moved, never_tripled, open_on, timed, with_card_after }
 import ./recipe { her_way }
 
 with test_tabs
@@ -63,6 +63,18 @@ test "a Fold that runs on after he has left clashes, and the loaves are still he
   expect tab.texts(css(".score")).map(it => it.cut(',').0) == ["Her loaf", "Her loaf"]
   tab.click("Remove step 3")
   expect tab.has_text(css(".in-august .trouble"), "Step 3, Fold (since removed), needs Len")
+}
+
+test "a step that takes no time is marked as a clash, and Len speaks of an earlier one" {
+  folded_twice = with_card_after(timed(her_way, [(2, 60)]), 3, :fold, :sign(:resists))
+  tab = open_on("Market day", folded_twice)
+  for kitchen in ["january", "august"] {
+    expect column(tab, kitchen, 2)[3] == "09:11" and column(tab, kitchen, 3)[3] == "09:11"
+  }
+
+  expect clashes(tab, "january") == "2 3 4 5 6" and clashes(tab, "august") == "2 3 4 5 6 7 8 9"
+  said = "Step 2, Rest, needs Len when it ends at 09:08, but he’d be at the market, 09:00 to 13:00."
+  expect tab.texts(css(".trouble")) == [said, said]
 }
 
 test "a night in the fridge isn't named for a late picnic" {

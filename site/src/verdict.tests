@@ -352,6 +352,20 @@ test "when a third Bake burns the loaf, Len gives the loaf's browning as well as
   }
 }
 
+test "a dry loaf is given the water that it lost in all, as well as in the named Bake" {
+  tab = open_with(her_way_but(7, :clock(75)))
+  bake_through(tab)
+  expect tab.texts(css(".score")).map(score => score[..6]) == ["4 of 5", "4 of 5"]
+  for kitchen in ["january", "august"] {
+    expect tab.texts(css(".faulty.in-{kitchen} :is(strong, p)")) == [
+      "Dry",
+      "Too much of its water left as steam during a long bake.",
+      "Step 7, Bake, took the water lost from 0 g to 77 g.",
+      "The finished loaf’s water lost is 91 g.",
+    ]
+  }
+}
+
 test "an amount that's the same for the step and the loaf is given just once" {
   tab = open_with(her_way_with(660, 360, 10, 4))
   bake_through(tab)
@@ -394,4 +408,12 @@ test "yeast that was mostly scalded isn't said to have hurried rises that stalle
   expect tab.count(css(".in-january .stall")) == 2
   taste: List<Text> = ["Tastes of yeast", "So much yeast leaves a smell of beer."]
   expect said_of(tab, "taste") == taste + taste
+}
+
+test "water from the kettle doesn't harm the yeast on a later card" {
+  scalding = her_way_with(500, 360, 10, 0, warmth: :kettle)
+  tab = open_with(with_mix_after(scalding, 2, Portion { yeast: 4 }))
+  bake_through(tab)
+  expect tab.texts(css(".score")) == ["Her loaf, in 8 h 31 min", "Her loaf, in 5 h 12 min"]
+  expect tab.is_visible("“There you are,” he says.")
 }
