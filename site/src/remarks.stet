@@ -1,17 +1,15 @@
 // What Len remembers, what he says of each loaf, and why it came out that way.
 import ./dough { Dough, degree, percent }
-import ./effort { left_undone }
 import ./faults { Aspect, Fault }
 import ./her_range { number_behind }
-import ./history {
-  began_under_a_lid, has_risen, has_too_much_live_yeast, left_unmixed, ripened_by_yeast, rises,
-  rose_freely, would_rest_longer_with_less_yeast,
-}
-import ./kitchens { Kitchen }
 import ./omissions { omission_behind }
 import ./stages { Stage }
-import ./timeline { frames_of }
-import ./trial { Criticism, Trial, is_late_flour }
+import ./trial { Criticism, Trial }
+import ./what_happened {
+  Mixing, began_under_a_lid, had_ever_risen, has_a_stalled_rise, has_risen, has_too_much_live_yeast,
+  left_unmixed, mixing_behind, passed_its_peak, ripened_by_yeast, rises,
+  would_rest_longer_with_less_yeast,
+}
 import ./wording { bakers_percent, times_its_size }
 
 pub table title(aspect: Aspect) -> Str {
@@ -60,7 +58,7 @@ fn explain_card(criticism: Criticism, trial: Trial) -> Text {
   stage = trial.stages[criticism.at]
   match (criticism.fault, stage.card.work) {
     (:weak, :mix(_, _)) =>
-      "The walls between the bubbles were weak. {explain_mixing(criticism, trial)}"
+      "The walls between the bubbles were weak. {explain_mixing(mixing_behind(criticism, trial))}"
     (:weak, :rest(_)) =>
       "The walls between the bubbles were weak. Dough loses strength all the while that it rests."
     (:squat | :dense, :mix(_, _) | :fold | :shape) =>
@@ -77,19 +75,18 @@ fn explain_loaf(fault: Fault, trial: Trial) -> Text {
   match fault {
     :sprawling if has_risen(trial.loaf()) =>
       "Without a freshly tightened skin, dough spreads as it rises."
-    :squat if frames_of(trial.stages, trial.kitchen).any(frame => has_risen(frame.dough)) =>
-      "It had hardly risen again when it went into the oven."
+    :squat if had_ever_risen(trial) => "It had hardly risen again when it went into the oven."
     :streaky if not left_unmixed(trial).has(:flour) => {
       late = left_unmixed(trial).map(it => it.name).join(" and ")
       "The mixing stopped before the last of the {late} was worked in."
     }
     :leathery if began_under_a_lid(trial) =>
       "The lid came off before the crust had formed, and without steam it dried hard."
-    :unsalted if rose_freely(trial) and rises(trial).any(dough => fault.is_in(dough)) =>
+    :unsalted if not has_a_stalled_rise(trial) and rises(trial).any(dough => fault.is_in(dough)) =>
       "It tastes of cardboard, and the yeast had little to hold it back."
     :salty if rises(trial).any(dough => fault.is_in(dough)) =>
       "The salt drowns the wheat, and it slowed the yeast as well."
-    :beery if rose_freely(trial) and rises(trial).any(has_too_much_live_yeast) =>
+    :beery if not has_a_stalled_rise(trial) and rises(trial).any(has_too_much_live_yeast) =>
       "So much yeast hurries the rise, and leaves a smell of beer."
     :sour if fault.is_in(ripened_by_yeast(trial)) =>
       "It fermented for so long that the acid took over."
@@ -99,26 +96,10 @@ fn explain_loaf(fault: Fault, trial: Trial) -> Text {
   }
 }
 
-fn explain_mixing(criticism: Criticism, trial: Trial) -> Str {
-  :at_least(least) = criticism.fault.limit else panic("a weak loaf has too little strength")
-  stage = trial.stages[criticism.at]
-  if stage.after.strength >= stage.before.strength {
-    if left_undone(trial.stages, criticism.at, :strength, least, trial.kitchen) > 0 {
-      return "The mixing stopped before it had built the strength that it could."
-    }
-
-    if not is_late_flour(trial.stages, criticism.at, :strength, least) {
-      return "Mixing had done all that it could for them."
-    }
-  }
-
-  "Flour that goes in late thins out the dough’s strength."
-}
-
-// The chart shows that the dough sank during this step, and it isn't about to rise again.
-fn passed_its_peak(stage: Stage, kitchen: Kitchen) -> Bool {
-  frames_of([stage], kitchen).any(frame => frame.dough.air > stage.after.air)
-    and stage.after.minute_later(stage.card.work, kitchen).air <= stage.after.air
+table explain_mixing(mixing: Mixing) -> Str {
+  :stopped_short => "The mixing stopped before it had built the strength that it could."
+  :thinned_it    => "Flour that goes in late thins out the dough’s strength."
+  :did_its_best  => "Mixing had done all that it could for them."
 }
 
 // In this table and the next, an explanation is for the loaves that have no other above.

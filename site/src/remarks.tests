@@ -427,7 +427,7 @@ fn is_true_of(trial: Trial, resting: [(Dough, Dough)], explanation: Str) -> Bool
   peak = resting.map(it => it.1.air).max() else 0
   ripened_by_yeast =
     resting.filter(it => it.0.live_yeast_mg > 0).sum(it => it.1.ripeness - it.0.ripeness)
-  rose_freely =
+  no_rise_stalled =
     stages.all(it => not it.is_stalled or it.card.work is not :rest(_) or it.before.is_baked)
   began_with_lid = stages.first_where(it => it.after.is_baked)?.card.work is some(:bake(_, true))
   last_flour = stages.find_last_where(it => it.after.bowl.flour > it.before.bowl.flour)
@@ -495,13 +495,13 @@ fn is_true_of(trial: Trial, resting: [(Dough, Dough)], explanation: Str) -> Bool
       began_with_lid and loaf.unsteamed_minutes > 0
     "It tastes of cardboard." => bowl.per_kilo(:salt) < 16
     "It tastes of cardboard, and the yeast had little to hold it back." =>
-      rose_freely and rising.any(it => it.bowl.per_kilo(:salt) < 16)
+      no_rise_stalled and rising.any(it => it.bowl.per_kilo(:salt) < 16)
     "The salt drowns the wheat." => bowl.per_kilo(:salt) > 24
     "The salt drowns the wheat, and it slowed the yeast as well." =>
       rising.any(it => it.bowl.per_kilo(:salt) > 24)
     "So much yeast leaves a smell of beer." => bowl.per_kilo(:yeast) > 11
     "So much yeast hurries the rise, and leaves a smell of beer." =>
-      rose_freely and rising.any(it => it.live_yeast_mg > 11 * it.bowl.flour)
+      no_rise_stalled and rising.any(it => it.live_yeast_mg > 11 * it.bowl.flour)
     "It fermented for so long that the acid took over." => ripened_by_yeast > 90_000
     "It rested for so long that the acid took over." => loaf.ripeness > 90_000
     "Flavour takes time, and it went into the oven without any." => resting.is_empty()

@@ -1,11 +1,14 @@
 // What a dough went through. A finished loaf doesn't show it all, and Len mustn't tell of what
 // never happened.
 import ./dough { Dough, percent }
+import ./effort { left_undone }
 import ./faults { Fault }
+import ./kitchens { Kitchen }
 import ./recipe { totals }
 import ./signs { shows }
 import ./stages { Stage }
-import ./trial { Trial }
+import ./timeline { frames_of }
+import ./trial { Criticism, Trial, is_late_flour }
 import ./weights { Ingredient }
 
 // This is the least rise that's sure to show on the chart, which gives sizes in tenths.
@@ -18,8 +21,32 @@ pub fn rises(trial: Trial) -> List<Dough> {
   trial.stages.filter(it => it.after.air - it.before.air >= visible_rise).map(it => it.before)
 }
 
-pub fn rose_freely(trial: Trial) -> Bool {
-  not trial.stages.any(stage => is_unbaked_rest(stage) and stage.is_stalled)
+// Len gave up on a Rest before the oven.
+pub fn has_a_stalled_rise(trial: Trial) -> Bool {
+  trial.stages.any(stage => is_unbaked_rest(stage) and stage.is_stalled)
+}
+
+// The chart shows that the dough had risen at some time, whatever became of that.
+pub fn had_ever_risen(trial: Trial) -> Bool {
+  frames_of(trial.stages, trial.kitchen).any(frame => has_risen(frame.dough))
+}
+
+// The chart shows that the dough sank during this step, and it isn't about to rise again.
+pub fn passed_its_peak(stage: Stage, kitchen: Kitchen) -> Bool {
+  frames_of([stage], kitchen).any(frame => frame.dough.air > stage.after.air)
+    and stage.after.minute_later(stage.card.work, kitchen).air <= stage.after.air
+}
+
+// What the Mix that's named for a weak loaf did to the dough's strength.
+pub type Mixing = stopped_short | thinned_it | did_its_best
+
+pub fn mixing_behind(criticism: Criticism, trial: Trial) -> Mixing {
+  :at_least(least) = criticism.fault.limit else panic("a weak loaf has too little strength")
+  stages = trial.stages
+  at = criticism.at
+  if stages[at].after.strength < stages[at].before.strength { return :thinned_it }
+  if left_undone(stages, at, :strength, least, trial.kitchen) > 0 { return :stopped_short }
+  if is_late_flour(stages, at, :strength, least) { :thinned_it } else { :did_its_best }
 }
 
 // Dead yeast still tastes, so a loaf can have too much without this.
