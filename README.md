@@ -142,6 +142,6 @@ These proofs take as given the dough model, the endings that each card offers, a
 
 ## The code
 
-It's all in site/src. The rules have no vars or views: besides those above, they're in weights, kitchens, days, signs, faults, gauges and blame, and timeline, slice, what_happened, wording and remarks work out what's shown. Fairness, hindsight, ranking and punctuality hold only definitions for the claims, and are never built into the page. The state is in bench and baking, and the rest are views. The tests are beside them, except for test/cards_fit.mjs, which measures the built page's cards in Chromium.
+It's all in site/src. The rules have no vars or views: besides those above, they're in weights, kitchens, days, signs, faults, gauges and blame, and timeline, slice, what_happened, wording, remarks and measurements work out what's shown. Fairness, hindsight, ranking and punctuality hold only definitions for the claims, and are never built into the page. The state is in bench and baking, and the rest are views. The tests are beside them, except for test/cards_fit.mjs, which measures the built page's cards in Chromium.
 
 The page uses Stet's look, sortable, data_table, undo, icons, dialog, menus, tabs, toasts and tooltips. The comparison with Len's memory isn't a data_table, since it's five passages of prose with nothing to sort. The diary's days aren't tabs, since all three show at once and none need be chosen. It has no shortcuts widget, since its few commands are all buttons in view.

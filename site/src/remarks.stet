@@ -1,16 +1,12 @@
 // What Len remembers, what he says of each loaf, and why it came out that way.
-import ./dough { Dough, degree, percent }
 import ./faults { Aspect, Fault }
-import ./her_range { number_behind }
 import ./omissions { omission_behind }
-import ./stages { Stage }
 import ./trial { Criticism, Trial }
 import ./what_happened {
   Mixing, began_under_a_lid, had_ever_risen, has_a_stalled_rise, has_risen, has_too_much_live_yeast,
   left_unmixed, mixing_behind, passed_its_peak, ripened_by_yeast, rises,
   would_rest_longer_with_less_yeast,
 }
-import ./wording { bakers_percent, times_its_size }
 
 pub table title(aspect: Aspect) -> Str {
   :shape => "Shape"
@@ -139,65 +135,4 @@ pub table complaint(fault: Fault) -> (Str, Str) {
   :beery     => ("Tastes of yeast", "So much yeast leaves a smell of beer.")
   :sour      => ("Sour", "It rested for so long that the acid took over.")
   :bland     => ("Bland", "Flavour takes time. A longer rest gives it that.")
-}
-
-// Says what the blamed step did, in a sentence that follows its name.
-pub fn evidence(fault: Fault, stage: Stage) -> Text {
-  gauge = fault.gauge
-  (noun, before) = describe(fault, stage.before)
-  (_, after) = describe(fault, stage.after)
-  match fault.limit {
-    _ if stage.before.bowl.flour == 0 => "left {noun} at {after}."
-    :at_most(_) => "took {noun} from {before} to {after}."
-    // The middle cooled after an earlier Bake, and this one didn't get it as hot again.
-    :at_least(_) if gauge == :peak_warmth and stage.after.warmth < stage.after.peak_warmth =>
-      "got {noun} no hotter than {stage.after.warmth / degree} °C."
-    :at_least(_) if gauge.is_job_of(stage) => "left {noun} at {after}."
-    :at_least(_) if gauge.read(stage.after) < gauge.read(stage.before) => if before == after {
-      "took a little off {noun}, leaving it at {after}."
-    } else {
-      "took {noun} from {before} down to {after}."
-    }
-    :at_least(_) => "baked it with {noun} still at {after}."
-  }
-}
-
-// The blamed step's amount may be just as she had it, if a later step tipped the loaf over. Her own
-// amounts are the puzzle, so Len only gives hers for the measures that have no units.
-pub fn finished_amount(fault: Fault, stage: Stage, loaf: Dough) -> Text? {
-  if number_behind(fault, loaf) is some((quality, number)) {
-    hers = "{quality.least} to {quality.most}"
-    return "The finished loaf’s {quality.name} is {number}, and hers was {hers}."
-  }
-
-  (noun, amount) = describe(fault, loaf)
-  if fault.limit is :at_least(_) or amount == describe(fault, stage.after).1 { return none }
-  (_, some(bare_noun)) = noun.cut(' ') else panic("every noun follows “the” or “its”")
-  "The finished loaf’s {bare_noun} is {amount}."
-}
-
-fn describe(fault: Fault, dough: Dough) -> (Text, Text) {
-  reading = fault.gauge.read(dough)
-  (score, of_flour) = ("{reading / percent}", "{bakers_percent(reading)} of the flour")
-  match fault.gauge {
-    :flour => ("the flour", "{reading} g")
-    :water => ("the water", of_flour)
-    :salt => ("the salt", of_flour)
-    :yeast => ("the yeast", of_flour)
-    :live_yeast => ("the live yeast", "{reading / 1000} g")
-    :blend => ("the mixing", "{score}%")
-    // These are rounded as the finished loaf's is, so that one measure never shows as two numbers.
-    :strength | :toughness | :ripeness => {
-      (quality, number) = number_behind(fault, dough) else panic("these gauges' faults give one")
-      ("its {quality.name}", "{number}")
-    }
-    :torn => ("its strength", "{dough.strength / percent}")
-    :roundness => ("its skin", "{score}% taut")
-    :air => ("its size", times_its_size(reading))
-    :peak_warmth => ("the middle", "{reading / degree} °C")
-    :coolness => ("the middle", "{dough.warmth / degree} °C")
-    :color => ("the browning", "{score}%")
-    :unsteamed => ("the time without steam", "{reading} min")
-    :dried => ("the water lost", "{dough.steam_grams()} g")
-  }
 }

@@ -1,15 +1,18 @@
 import random
+import ./dough { Dough, degree }
 import ./helpers {
   endings_offered, flour_in_two_lots, her_way_but, her_way_with, kneaded_on, short_mix_with, timed,
   tried, with_mix_after,
 }
 import ./kitchens { Kitchen }
+import ./measurements { evidence, finished_amount }
 import ./recipe { Card, Dial, Ending, Minutes, Place, Water, Work, first_guess, her_way }
 import ./sheet { kind_of }
 import ./signs { shows }
-import ./stages { follow, loaf_of }
+import ./stages { Stage, follow, loaf_of }
 import ./trial { try_out }
 import ./weights { Grams, Ingredient, Portion }
+import ./wording { bakers_percent, times_its_size }
 
 // What Len says of the holes in January: the explanation, and then what the named step did.
 fn said_of_holes(cards: [Card]) -> Text {

@@ -2,6 +2,7 @@
 import icons { Icon }
 import ./bench
 import ./faults { Aspect }
+import ./measurements { evidence, finished_amount }
 import ./recipe { Card }
 import ./remarks
 import ./trial { Trial }
@@ -36,9 +37,9 @@ view Finding(trial: Trial, aspect: Aspect) {
     if @found is some(criticism) {
       stage = trial.stages[criticism.at]
       <p class="cause">
-        <StepLink at={criticism.at} card={stage.card}/>" {remarks.evidence(criticism.fault, stage)}"
+        <StepLink at={criticism.at} card={stage.card}/>" {evidence(criticism.fault, stage)}"
       </p>
-      if remarks.finished_amount(criticism.fault, stage, trial.loaf()) is some(numbers) {
+      if finished_amount(criticism.fault, stage, trial.loaf()) is some(numbers) {
         <p class="finished-amount">{numbers}</p>
       }
     }
