@@ -18,7 +18,7 @@ import ./wording { bakers_percent, times_its_size }
 fn said_of_holes(cards: [Card]) -> Text {
   trial = tried(cards, :january)
   it = trial.criticism_of(:holes) else panic("these cards spoil the holes")
-  "{finding(trial, :holes).1} Step {it.at + 1} {evidence(it.fault, trial.stages[it.at])}"
+  "{explanation(trial, :holes)} Step {it.at + 1} {evidence(it.fault, trial.stages[it.at])}"
 }
 
 fn mix_card(portion: Portion) -> Card {
@@ -135,7 +135,7 @@ fn expect_true_reasons(cards: [Card], kitchen: Kitchen) {
   for aspect in Aspect.all {
     Criticism { fault, at } = trial.criticism_of(aspect) else continue
     named = trial.stages[at]
-    said = "{finding(trial, aspect).1} {evidence(fault, named)}"
+    said = "{explanation(trial, aspect)} {evidence(fault, named)}"
     better = endings_offered(named.card)
       .map(ending => follow(cards[..at] + [Card { ..named.card, ending }], kitchen)[at])
       .filter(other => fault.gauge.read(other.after) > fault.gauge.read(named.after))
@@ -173,10 +173,10 @@ test "so it does when a dough goes straight from two Mixes to the oven" {
 }
 
 // What the owner has asked Len to say of a missing step, under this headline.
-fn plainly_missing(headline: Str, cards: [Card]) -> Text? {
+fn plainly_missing(heading: Str, cards: [Card]) -> Text? {
   names = cards.map(card => kind_of(card.work).name).join(" ")
   (unbaked, some(baked)) = names.cut_text("bake") else panic("it was baked")
-  match headline {
+  match heading {
     "Crumbly, like cake" if not names.contains("fold") => "Fold."
     "Sprawling" if not names.contains("shape") => "Shape."
     "Squat" | "Close and heavy" | "Bland" if not unbaked.contains("rest") =>
@@ -189,8 +189,8 @@ fn plainly_missing(headline: Str, cards: [Card]) -> Text? {
 fn expect_true_omissions(cards: [Card], kitchen: Kitchen) {
   trial = try_out(cards, kitchen) else return
   for aspect in Aspect.all {
-    (headline, explanation) = finding(trial, aspect)
-    expect explanation.cut_text(" The recipe has no ").1 == plainly_missing(headline, cards)
+    said = explanation(trial, aspect)
+    expect said.cut_text(" The recipe has no ").1 == plainly_missing(headline(trial, aspect), cards)
   }
 }
 
@@ -235,13 +235,13 @@ test "a bland loaf is offered less yeast just when a Rest waited for it, and the
 
   cards = her_way_with(500, 360, 10, yeast)[..1] + [her_way[2]] + rises + her_way[6..]
   trial = tried(cards, kitchen)
-  (headline, said) = finding(trial, :taste)
+  said = explanation(trial, :taste)
   waited = trial.stages[2..(2 + rises.size)].any(it => {
     it.card.ending is :sign(sign) and not shows(it.before, sign) and shows(it.after, sign)
   })
 
   is_offered = said.contains("less yeast")
-  expect is_offered == (headline == "Bland" and waited and yeast > 1)
+  expect is_offered == (headline(trial, :taste) == "Bland" and waited and yeast > 1)
   if is_offered {
     with_less = her_way_with(500, 360, 10, 1)[..1] + cards[1..]
     expect loaf_of(follow(with_less, kitchen)).ripeness > trial.loaf().ripeness
@@ -252,7 +252,7 @@ test "a gram of yeast on each of two cards is more than 1 g" {
   warm_rise = Card { ..her_way[3], work: :rest(:cupboard), ending: :sign(:half_risen) }
   cards = her_way_with(500, 360, 10, 1)[..1] + [mix_card(Portion { yeast: 1 }), warm_rise]
   trial = tried(cards + her_way[6..], :august)
-  expect finding(trial, :taste).1.ends_with("and so does less yeast.")
+  expect explanation(trial, :taste).ends_with("and so does less yeast.")
 }
 
 fn pick<T: Copy>(edit rng: random.Rng, choices: [T]) -> T { choices[rng.below(choices.size)] }
@@ -352,8 +352,7 @@ test "whatever a loaf has too much of, Len gives the loaf's own amount, and not 
 // The headline and the explanation, in January.
 fn said_of(aspect: Aspect, cards: [Card]) -> Text {
   trial = tried(cards, :january)
-  (headline, explanation) = finding(trial, aspect)
-  "{headline}. {explanation}"
+  "{headline(trial, aspect)}. {explanation(trial, aspect)}"
 }
 
 test "yeast that went in after the last rise gets no credit, and no blame, for the flavour" {
@@ -424,7 +423,7 @@ fn resting_minutes(trial: Trial) -> List<(Dough, Dough)> {
 
 // What must be so for each of Len's explanations to be true. One that isn't listed is never true,
 // so he can't be given anything new to say until it's here.
-fn is_true_of(trial: Trial, resting: [(Dough, Dough)], explanation: Str) -> Bool {
+fn is_true_of(trial: Trial, resting: [(Dough, Dough)], said: Str) -> Bool {
   (loaf, bowl, stages) = (trial.loaf(), trial.loaf().bowl, trial.stages)
   rising = resting.filter(it => it.1.air > it.0.air).map(it => it.0)
   peak = resting.map(it => it.1.air).max() else 0
@@ -438,14 +437,14 @@ fn is_true_of(trial: Trial, resting: [(Dough, Dough)], explanation: Str) -> Bool
   has_dry_flour = not stages[last_flour..].any(it => shows(it.after, :blended))
   is_browned = began_with_lid and loaf.unsteamed_minutes <= 3 and loaf.color >= 55_000
 
-  if explanation.strip_prefix("The mixing stopped before the last of the ") is some(rest) {
+  if said.strip_prefix("The mixing stopped before the last of the ") is some(rest) {
     last_blended = stages.last_where(it => shows(it.after, :blended)) else return false
     return not has_dry_flour and Ingredient.all.all(it => {
       rest.contains(it.name) == (bowl.grams(it) > last_blended.after.bowl.grams(it))
     })
   }
 
-  match explanation {
+  match said {
     "A tight skin sent the rise upward instead of outward." =>
       loaf.air >= 45_000 and loaf.roundness >= 55_000 and loaf.strength >= 54_000
     "It had a tight skin, though such weak dough can’t make the most of one." =>
@@ -510,9 +509,8 @@ fn is_true_of(trial: Trial, resting: [(Dough, Dough)], explanation: Str) -> Bool
     "Flavour takes time, and it went into the oven without any." => resting.is_empty()
 
     // What these go on to say, of the named card or as advice, has tests of its own above.
-    _ if explanation.starts_with("The walls between the bubbles were weak. ") =>
-      loaf.strength < 54_000
-    _ if explanation.starts_with("Flavour takes time. A longer rest") => loaf.ripeness < 27_000
+    _ if said.starts_with("The walls between the bubbles were weak. ") => loaf.strength < 54_000
+    _ if said.starts_with("Flavour takes time. A longer rest") => loaf.ripeness < 27_000
     else => false
   }
 }
@@ -520,8 +518,8 @@ fn is_true_of(trial: Trial, resting: [(Dough, Dough)], explanation: Str) -> Bool
 fn untruths_about(trial: Trial) -> List<Text> {
   resting = resting_minutes(trial)
   Aspect.all
-    .map(aspect => Text(finding(trial, aspect).1.cut_text(" The recipe has no ").0))
-    .filter(explanation => not is_true_of(trial, resting, explanation))
+    .map(aspect => Text(explanation(trial, aspect).cut_text(" The recipe has no ").0))
+    .filter(said => not is_true_of(trial, resting, said))
 }
 
 test "in praise or blame, what Len says happened to a loaf did happen" {

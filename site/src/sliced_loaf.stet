@@ -11,7 +11,7 @@ const her_loaf: Dough = loaf_of(follow(her_way, :january))
 
 pub view SlicedLoaf(trial: Trial) {
   live profile = profile_of(trial.loaf())
-  live headlines = Aspect.all.map(aspect => remarks.finding(trial, aspect).0).join(". ")
+  live headlines = Aspect.all.map(aspect => remarks.headline(trial, aspect)).join(". ")
 
   <svg
     class="slice"
@@ -27,12 +27,12 @@ pub view SlicedLoaf(trial: Trial) {
     <Callout
       from={Point { x: -192.0, y: -198.0 }}
       to={@profile.edge(2.4)}
-      words="Crust: {remarks.finding(trial, :crust).0.lower_ascii()}"
+      words="Crust: {remarks.headline(trial, :crust).lower_ascii()}"
     />
     <Callout
       from={Point { x: 192.0, y: 38.0 }}
       to={Point { x: @profile.width * 0.28, y: -@profile.height * 0.4 }}
-      words="Holes: {remarks.finding(trial, :holes).0.lower_ascii()}"
+      words="Holes: {remarks.headline(trial, :holes).lower_ascii()}"
     />
   </svg>
 }

@@ -7,7 +7,7 @@ import ./bench
 import ./faults { Aspect }
 import ./grams_field { GramsField }
 import ./recipe { Card, Dial, Ending, Place, Water, Work }
-import ./remarks { complaint }
+import ./remarks { fault_headline }
 import ./sheet { Kind, kind_of }
 import ./weights { Grams, Ingredient, Portion, read_grams }
 import ./wording { time_taken }
@@ -68,7 +68,7 @@ view Blame(id: Int) {
       for aspect in Aspect.all {
         if trial.criticism_of(aspect) is some(it) and trial.stages[it.at].card.id == id {
           <li class="badge danger">
-            "{trial.kitchen.title}: {complaint(it.fault).0.lower_ascii()}"
+            "{trial.kitchen.title}: {fault_headline(it.fault).lower_ascii()}"
           </li>
         }
       }

@@ -26,14 +26,14 @@ pub view Verdict(trials: [Trial]) {
 
 view Finding(trial: Trial, aspect: Aspect) {
   live found = trial.criticism_of(aspect)
-  live words = remarks.finding(trial, aspect)
 
   <div class="finding in-{trial.kitchen.name}" class.faulty={@found is not none}>
     <small>{trial.kitchen.title}</small>
     <strong>
-      <Icon name={if @found is none { icons.check } else { icons.x }}/>{@words.0}
+      <Icon name={if @found is none { icons.check } else { icons.x }}/>
+      {remarks.headline(trial, aspect)}
     </strong>
-    <p>{@words.1}</p>
+    <p>{remarks.explanation(trial, aspect)}</p>
     if @found is some(criticism) {
       stage = trial.stages[criticism.at]
       <p class="cause">
