@@ -35,7 +35,7 @@ It's proved that judging a recipe always ends. That scaling ends, and that nothi
 
 A gram is a lot of salt or yeast, so a small dough may be far from the recipe's proportions, and scaling it up again keeps the error. Apart from that gram of yeast, which weights are rounded up is only tested.
 
-**Every criticism points to a step that contributed to the fault** (trial.stet, fairness.stet, ranking.stet, hindsight.stet). A fault is too much or too little of a *measure*, such as salt, air or strength. It's proved that a loaf gets one criticism for each fault that it has and for no other, and that the card is chosen by the rules below. It isn't proved that this card is the player's mistake, or that changing it would help, since the rules follow only the fault's own measure. So when too little yeast makes a Rest run long, Len names the Rest for the sour loaf, and not the Mix.
+**Every criticism points to a step that contributed to the fault** (blame.stet, fairness.stet, ranking.stet, hindsight.stet). A fault is too much or too little of a *measure*, such as salt, air or strength. It's proved that a loaf gets one criticism for each fault that it has and for no other, and that the card is chosen by the rules below. It isn't proved that this card is the player's mistake, or that changing it would help, since the rules follow only the fault's own measure. So when too little yeast makes a Rest run long, Len names the Rest for the sour loaf, and not the Mix.
 
 For **too much**, he names the card that added most, not counting what later cards took away again. That may be a card that's just as she had it, when a later one tipped the loaf over.
 
@@ -142,6 +142,6 @@ These proofs take as given the dough model, the endings that each card offers, a
 
 ## The code
 
-It's all in site/src. The rules have no vars or views: besides those above, they're in weights, kitchens, days, signs, faults, gauges and blame, and timeline, slice, what_happened, wording, remarks and measurements work out what's shown. Fairness, hindsight, ranking and punctuality hold only definitions for the claims, and are never built into the page. The state is in bench and baking, and the rest are views. The tests are beside them, except for test/cards_fit.mjs, which measures the built page's cards in Chromium.
+It's all in site/src. The rules have no vars or views: besides those above, they're in weights, kitchens, days, signs, faults and gauges, and timeline, slice, what_happened, wording, remarks and measurements work out what's shown. Fairness, hindsight, ranking and punctuality hold only definitions for the claims, and are never built into the page. The state is in bench and baking, and the rest are views. The tests are beside them, except for test/cards_fit.mjs, which measures the built page's cards in Chromium.
 
 The page uses Stet's look, sortable, data_table, undo, icons, dialog, menus, tabs, toasts and tooltips. The comparison with Len's memory isn't a data_table, since it's five passages of prose with nothing to sort. The diary's days aren't tabs, since all three show at once and none need be chosen. It has no shortcuts widget, since its few commands are all buttons in view.

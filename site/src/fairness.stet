@@ -1,6 +1,5 @@
 // What it means for a criticism to be deserved. The claims use these definitions and the code uses
 // its own, so that a slip in either fails a proof. Don't merge them, however alike they look.
-import ./blame { left_short, lost_for_good, rose_for_good }
 import ./dough { Dough }
 import ./effort { gain_from, left_undone }
 import ./faults { Fault }
@@ -106,6 +105,28 @@ pub spec fn undid_a_fold(stages: [Stage], at: Int, gauge: Gauge, least: Int) -> 
     and portion.flour > 0
     and left_short(levels(stages, gauge), at, least)
     and any earlier in 0..at { stages[earlier].card.work is :fold }
+}
+
+// In these three, step `at` took a gauge from `readings[at]` to `readings[at + 1]`.
+
+// The step raised the gauge, and no later step brought it back down to where it was.
+pub spec fn rose_for_good(readings: [Int], at: Int) -> Bool {
+  0 <= at < readings.size - 1
+    and every later in (at + 1)..readings.size { readings[later] > readings[at] }
+}
+
+// The step lowered the gauge, and no later step raised it to `least` or more.
+pub spec fn lost_for_good(readings: [Int], at: Int, least: Int) -> Bool {
+  0 <= at < readings.size - 1
+    and readings[at + 1] < readings[at]
+    and every later in (at + 2)..readings.size {
+      if readings[later] > readings[later - 1] { readings[later] < least }
+    }
+}
+
+// The gauge was under `least` when the step ended, and after every step since.
+pub spec fn left_short(readings: [Int], at: Int, least: Int) -> Bool {
+  0 <= at < readings.size - 1 and every later in (at + 1)..readings.size { readings[later] < least }
 }
 
 // What's measured in the empty bowl, and then after each step.

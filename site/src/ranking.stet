@@ -1,7 +1,6 @@
-// Which card is named, of those that contributed. This is the rule that trial.stet is held to.
-import ./blame { lost_for_good, rose_the_most }
+// Which card is named, of those that contributed. This is the rule that blame.stet is held to.
 import ./effort { left_undone }
-import ./fairness { did_harm, fell_short, has_the_job, levels, only_paused }
+import ./fairness { did_harm, fell_short, has_the_job, levels, lost_for_good, only_paused }
 import ./faults { Fault }
 import ./gauges { Gauge }
 import ./kitchens { Kitchen }
@@ -21,6 +20,20 @@ pub spec fn is_most_to_blame(stages: [Stage], at: Int, fault: Fault, kitchen: Ki
   } else {
     cost_the_most(stages, at, gauge, least, kitchen)
   }
+}
+
+// No step added more for good than this one, and no later one added as much.
+pub spec fn rose_the_most(readings: [Int], at: Int) -> Bool {
+  0 <= at < readings.size - 1 and every other in 0..(readings.size - 1) {
+    lead = (lowest_from(readings, at + 1) - readings[at])
+      - (lowest_from(readings, other + 1) - readings[other])
+    lead > 0 or (lead == 0 and other <= at)
+  }
+}
+
+pub spec fn lowest_from(readings: [Int], from: Int) -> Int {
+  if not (0 <= from < readings.size - 1) { return readings.last() else 0 }
+  min(readings[from], lowest_from(readings, from + 1))
 }
 
 // It's the last step that had the job or was given a dough with enough, or else the first Bake.

@@ -1,5 +1,6 @@
 // What a dough went through. A finished loaf doesn't show it all, and Len mustn't tell of what
 // never happened.
+import ./blame { is_late_flour }
 import ./dough { Dough, percent }
 import ./effort { left_undone }
 import ./faults { Fault }
@@ -8,7 +9,7 @@ import ./recipe { totals }
 import ./signs { shows }
 import ./stages { Stage }
 import ./timeline { frames_of }
-import ./trial { Criticism, Trial, is_late_flour }
+import ./trial { Criticism, Trial }
 import ./weights { Ingredient }
 
 // This is the least rise that's sure to show on the chart, which gives sizes in tenths.
