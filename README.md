@@ -35,14 +35,14 @@ It's proved that judging a recipe always ends. That scaling ends, and that nothi
 
 A gram is a lot of salt or yeast, so a small dough may be far from the recipe's proportions, and scaling it up again keeps the error. Apart from that gram of yeast, which weights are rounded up is only tested.
 
-**Every criticism points to a step that contributed to the fault** (blame.stet, fairness.stet, ranking.stet, hindsight.stet). A fault is too much or too little of a *measure*, such as salt, air or strength. It's proved that a loaf gets one criticism for each fault that it has and for no other, and that the card is chosen by the rules below. It isn't proved that this card is the player's mistake, or that changing it would help, since the rules follow only the fault's own measure. So when too little yeast makes a Rest run long, Len names the Rest for the sour loaf, and not the Mix.
+**Every criticism points to a step that contributed to the fault** (blame.stet, fairness.stet, ranking.stet, hindsight.stet). A fault is too much or too little of a *gauge*, such as salt, air or strength. It's proved that a loaf gets one criticism for each fault that it has and for no other, and that the card is chosen by the rules below. It isn't proved that this card is the player's mistake, or that changing it would help, since the rules follow only the fault's own gauge. So when too little yeast makes a Rest run long, Len names the Rest for the sour loaf, and not the Mix.
 
 For **too much**, he names the card that added most, not counting what later cards took away again. That may be a card that's just as she had it, when a later one tipped the loaf over.
 
 For **too little**, he asks three things of each card:
 
-- Did it *stop short?* It did if raising the measure was its job, and the loaf would have had more with the card's best ending. That's the one that leaves the measure highest, so a Rest that runs past its peak counts too. For an ingredient, it stopped short if it could have put more in, and no later card made up the lack.
-- Did it *take some away?* It did if it lowered the measure, and no later card raised that to enough.
+- Did it *stop short?* It did if raising the gauge was its job, and the loaf would have had more with the card's best ending. That's the one that leaves the gauge highest, so a Rest that runs past its peak counts too. For an ingredient, it stopped short if it could have put more in, and no later card made up the lack.
+- Did it *take some away?* It did if it lowered the gauge, and no later card raised that to enough.
 - Did it *do harm?* It did if it stopped short, or if it took some away and the loaf would have had more without the card.
 
 When he imagines another ending, or no card, the later steps keep their times. Only a card's own jobs count, so a Mix isn't named for the air that a weak dough can't hold. Flour that goes in after a Fold counts as taking strength away and doing harm if the dough is weak from then on, even where kneading hides the loss.
@@ -55,7 +55,7 @@ He works back from the end of the recipe. He stops at a card that stopped short,
 
 If no card stopped short or took any away, he names the last card that had the job, or else the first Bake. That card may have taken 0 min, or done all that it could, as with a Rest before the yeast goes in.
 
-These proofs take as given the dough model, the endings that each card offers, and the table of faults with its measures, limits and order. Those are only tested. So is that the earliest of equally good endings counts as the best.
+These proofs take as given the dough model, the endings that each card offers, and the table of faults with its gauges, limits and order. Those are only tested. So is that the earliest of equally good endings counts as the best.
 
 **Which criticisms Len gives, and his score, follow from the loaf's faults** (trial.stet). It's proved that he criticizes each of shape, holes, crumb, crust and taste just when it has a fault, and that he picks the first such fault in the table. The score counts those of the five that have none. A loaf is hers just when it has no fault and every sign came. The news away from home rests on a check that's proved to pass just for her loaf in both January and August. The news's words, the turning of the page, and that the ending takes both those kitchens are only tested.
 
@@ -86,7 +86,7 @@ These proofs take as given the dough model, the endings that each card offers, a
   | Squat, Close and heavy, or Bland | no Rest before the first Bake |
   | Smeared by the knife | no Rest after the first Bake |
 
-- **"Too much" names the card that added most,** and not the one that tipped the loaf over. Blame follows only the fault's own measure.
+- **"Too much" names the card that added most,** and not the one that tipped the loaf over. Blame follows only the fault's own gauge.
 - **The journal keeps the last 30 bakes, the newest win, and the newest bake that met each day,** and lists none twice. A win is her loaf in both January and August. A kept row has its number, its marks and "Lay out again". Once a newer bake has done the same, the older is a bake like any other. "Start again" forgets everything, and so shuts the diary.
 - **The diary opens once the journal holds a win.** Choosing a day shows the latest bake in that day's kitchens, with a timetable for each.
 

@@ -1,8 +1,9 @@
 // Tracing a fault back to a step. What its claims mean is in fairness.stet and ranking.stet.
 import ./effort { gain_from, left_undone }
 import ./fairness {
-  contributed, did_harm, fell_short, is_a_bystander, is_fair, is_in_order, is_no_scapegoat,
-  jobs_agree, left_short, lost_for_good, only_paused, rose_for_good, undid_a_fold,
+  contributed, did_harm, fell_for_good_spec, is_a_bystander, is_fair, is_in_order,
+  is_late_flour_spec, is_no_scapegoat, jobs_agree, left_short, only_paused, rose_for_good,
+  stopped_short_or_lowered,
 }
 import ./faults { Fault }
 import ./gauges { Gauge }
@@ -15,6 +16,12 @@ import ./stages { Stage, loaf_of }
 
 // A Rest that's no longer than this takes little strength, so it's the last card to be blamed.
 const pause_minutes = 20
+
+// How much a step is to blame for a shortfall. The fields are compared in this order.
+data Rank { is_harmful: Bool, is_more_than_a_pause: Bool, cost: Int }
+Rank is Ordered
+
+const blameless = Rank { is_harmful: false, is_more_than_a_pause: false, cost: 0 }
 
 // Returns the position of the step that Len names for this fault.
 pub fn culprit(stages: [Stage], fault: Fault, kitchen: Kitchen) -> Int {
@@ -43,7 +50,9 @@ fn costliest_lapse(stages: [Stage], gauge: Gauge, least: Int, kitchen: Kitchen) 
   claim if result is some(at) {
     0 <= at < stages.size and is_a_lapse(stages, at, gauge, least, kitchen)
   } else {
-    every at in 0..stages.size { not fell_short(stages, at, gauge, least, kitchen) }
+    every at in 0..stages.size {
+      not stopped_short_or_lowered(stages, at, gauge, least, kitchen)
+    }
   }
 
   claim if result is some(at) and not did_harm(stages, at, gauge, least, kitchen) {
@@ -54,22 +63,22 @@ fn costliest_lapse(stages: [Stage], gauge: Gauge, least: Int, kitchen: Kitchen) 
   claim if result is some(at) { cost_the_most(stages, at, gauge, least, kitchen) }
 
   levels = readings(stages, gauge)
-  var worst: Int? = none, worst_rank = (false, false, 0)
+  var worst: Int? = none, worst_rank = blameless
   for at in reverse 0..stages.size {
     // Nothing has ended the search yet, and `worst` outranks every step that it has passed.
     invariant is_in_view(stages, at - 1, gauge, least, kitchen)
     invariant if worst is some(found) {
       at <= found < stages.size
         and is_a_lapse(stages, found, gauge, least, kitchen)
-        and worst_rank.0 == did_harm(stages, found, gauge, least, kitchen)
-        and worst_rank.1 != only_paused(stages, found, gauge)
-        and worst_rank.2 == cost_of(stages, found, gauge, least, kitchen)
+        and worst_rank.is_harmful == did_harm(stages, found, gauge, least, kitchen)
+        and worst_rank.is_more_than_a_pause != only_paused(stages, found, gauge)
+        and worst_rank.cost == cost_of(stages, found, gauge, least, kitchen)
         and every other in at..stages.size { outranks(stages, found, other, gauge, least, kitchen) }
     }
 
     // If there has been no lapse so far, the dough can't have had enough.
     invariant if worst is none {
-      worst_rank == (false, false, 0) and every other in at..stages.size {
+      worst_rank == blameless and every other in at..stages.size {
         not is_a_lapse(stages, other, gauge, least, kitchen) and levels[other + 1] < least
       }
     }
@@ -81,7 +90,7 @@ fn costliest_lapse(stages: [Stage], gauge: Gauge, least: Int, kitchen: Kitchen) 
       or (taken > 0 and gain_from(stages[at].before, stages, at, gauge, kitchen) > 0)
     is_rest = stages[at].card.work is :rest(_)
     is_pause = gauge == :strength and is_rest and stages[at].minutes <= pause_minutes
-    rank = (is_harmful, not is_pause, max(undone, taken))
+    rank = Rank { is_harmful, is_more_than_a_pause: not is_pause, cost: max(undone, taken) }
     if (is_harmful or taken > 0) and rank > worst_rank { (worst, worst_rank) = (at, rank) }
 
     // Every rest slackens a dough a little, and the steps before it have to allow for that.
@@ -95,7 +104,7 @@ fn costliest_lapse(stages: [Stage], gauge: Gauge, least: Int, kitchen: Kitchen) 
 // The readings can hide what flour takes from a folded dough, since its card goes on to knead it.
 pub fn is_late_flour(stages: [Stage], at: Int, gauge: Gauge, least: Int) -> Bool {
   require 0 <= at < stages.size
-  claim result == undid_a_fold(stages, at, gauge, least)
+  claim result == is_late_flour_spec(stages, at, gauge, least)
 
   gauge == :strength
     and stages[at].card.work.portion().flour > 0
@@ -116,7 +125,7 @@ fn is_baking(stage: Stage) -> Bool { stage.card.work is :bake(_, _) }
 // `readings[at]` to `readings[at + 1]`.
 
 fn fell_for_good(readings: [Int], at: Int, least: Int) -> Bool {
-  claim result == lost_for_good(readings, at, least)
+  claim result == fell_for_good_spec(readings, at, least)
 
   0 <= at < readings.size - 1
     and readings[at + 1] < readings[at]
@@ -159,8 +168,8 @@ fn largest_lasting_rise(readings: [Int]) -> Int {
   best
 }
 
-// Finds the last step that either let the gauge fall short, or had the job of raising it and
-// didn't raise it enough. Returns none if it was short all along, and no step had that job.
+// Finds the last step that either let the gauge fall under `least`, or had the job of raising it
+// and didn't raise it enough. Returns none if it was short all along, and no step had that job.
 fn last_missed_chance(readings: [Int], least: Int, had_the_job: [Bool]) -> Int? {
   require readings.size == had_the_job.size + 1 and readings[had_the_job.size] < least
   claim if result is some(at) {

@@ -1,5 +1,6 @@
 // What it means for a criticism to be deserved. The claims use these definitions and the code uses
 // its own, so that a slip in either fails a proof. Don't merge them, however alike they look.
+// One whose name ends in `_spec` is the spec of blame.stet's function of that name.
 import ./dough { Dough }
 import ./effort { gain_from, left_undone }
 import ./faults { Fault }
@@ -27,7 +28,7 @@ pub spec fn contributed(stages: [Stage], at: Int, fault: Fault, kitchen: Kitchen
     :at_most(_) => rose_for_good(levels(stages, gauge), at)
     :at_least(least) => 0 <= at < stages.size
       and (left_undone(stages, at, gauge, least, kitchen) > 0
-        or (lost_for_good(levels(stages, gauge), at, least)
+        or (fell_for_good_spec(levels(stages, gauge), at, least)
           and not is_a_bystander(stages, at, gauge, least, kitchen))
         or (left_short(levels(stages, gauge), at, least)
           and (has_the_job(stages, at, gauge)
@@ -55,17 +56,19 @@ pub spec fn only_paused(stages: [Stage], at: Int, gauge: Gauge) -> Bool {
     and stages[at].minutes <= 20
 }
 
-// A step that did all that it could is never blamed in place of one that fell short.
+// A step that did all that it could is never blamed in place of one that didn't.
 pub spec fn is_fair(stages: [Stage], at: Int, fault: Fault, kitchen: Kitchen) -> Bool {
   opaque
 
   :at_least(least) = fault.limit else return true
-  fell_short(stages, at, fault.gauge, least, kitchen)
-    or every other in 0..stages.size { not fell_short(stages, other, fault.gauge, least, kitchen) }
+  stopped_short_or_lowered(stages, at, fault.gauge, least, kitchen)
+    or every other in 0..stages.size {
+      not stopped_short_or_lowered(stages, other, fault.gauge, least, kitchen)
+    }
 }
 
-// The step left some of its job undone, or took some away.
-pub spec fn fell_short(
+// The step left some of its job undone, or lowered the gauge, even if a later step made that up.
+pub spec fn stopped_short_or_lowered(
   stages: [Stage],
   at: Int,
   gauge: Gauge,
@@ -75,7 +78,7 @@ pub spec fn fell_short(
   0 <= at < stages.size
     and (left_undone(stages, at, gauge, least, kitchen) > 0
       or levels(stages, gauge)[at + 1] < levels(stages, gauge)[at]
-      or undid_a_fold(stages, at, gauge, least))
+      or is_late_flour_spec(stages, at, gauge, least))
 }
 
 // The player is never sent to a card that did the loaf no harm, while another card did some.
@@ -91,14 +94,14 @@ pub spec fn is_no_scapegoat(stages: [Stage], at: Int, fault: Fault, kitchen: Kit
 pub spec fn did_harm(stages: [Stage], at: Int, gauge: Gauge, least: Int, kitchen: Kitchen) -> Bool {
   0 <= at < stages.size
     and (left_undone(stages, at, gauge, least, kitchen) > 0
-      or undid_a_fold(stages, at, gauge, least)
-      or (lost_for_good(levels(stages, gauge), at, least)
+      or is_late_flour_spec(stages, at, gauge, least)
+      or (fell_for_good_spec(levels(stages, gauge), at, least)
         and gain_from(stages[at].before, stages, at, gauge, kitchen) > 0))
 }
 
 // Flour that goes in after a Fold thins out its strength, even if the same card then kneads the
 // dough to more than it had. That counts if the dough is weak from then on.
-pub spec fn undid_a_fold(stages: [Stage], at: Int, gauge: Gauge, least: Int) -> Bool {
+pub spec fn is_late_flour_spec(stages: [Stage], at: Int, gauge: Gauge, least: Int) -> Bool {
   0 <= at < stages.size
     and gauge is :strength
     and stages[at].card.work is :mix(portion, _)
@@ -116,7 +119,7 @@ pub spec fn rose_for_good(readings: [Int], at: Int) -> Bool {
 }
 
 // The step lowered the gauge, and no later step raised it to `least` or more.
-pub spec fn lost_for_good(readings: [Int], at: Int, least: Int) -> Bool {
+pub spec fn fell_for_good_spec(readings: [Int], at: Int, least: Int) -> Bool {
   0 <= at < readings.size - 1
     and readings[at + 1] < readings[at]
     and every later in (at + 2)..readings.size {

@@ -1,6 +1,8 @@
 // Which card is named, of those that contributed. This is the rule that blame.stet is held to.
 import ./effort { left_undone }
-import ./fairness { did_harm, fell_short, has_the_job, levels, lost_for_good, only_paused }
+import ./fairness {
+  did_harm, fell_for_good_spec, has_the_job, levels, only_paused, stopped_short_or_lowered,
+}
 import ./faults { Fault }
 import ./gauges { Gauge }
 import ./kitchens { Kitchen }
@@ -12,7 +14,7 @@ pub spec fn is_most_to_blame(stages: [Stage], at: Int, fault: Fault, kitchen: Ki
   gauge = fault.gauge
   :at_least(least) = fault.limit else return rose_the_most(levels(stages, gauge), at)
   is_nobodys_lapse = every other in 0..stages.size {
-    not fell_short(stages, other, gauge, least, kitchen)
+    not stopped_short_or_lowered(stages, other, gauge, least, kitchen)
   }
 
   if is_nobodys_lapse {
@@ -77,7 +79,8 @@ pub spec fn is_a_lapse(
   least: Int,
   kitchen: Kitchen,
 ) -> Bool {
-  did_harm(stages, at, gauge, least, kitchen) or lost_for_good(levels(stages, gauge), at, least)
+  did_harm(stages, at, gauge, least, kitchen)
+    or fell_for_good_spec(levels(stages, gauge), at, least)
 }
 
 pub spec fn outranks(
@@ -103,7 +106,7 @@ pub spec fn outranks(
 pub spec fn cost_of(stages: [Stage], at: Int, gauge: Gauge, least: Int, kitchen: Kitchen) -> Int {
   if not (0 <= at < stages.size) { return 0 }
   undone = left_undone(stages, at, gauge, least, kitchen)
-  if not lost_for_good(levels(stages, gauge), at, least) { return undone }
+  if not fell_for_good_spec(levels(stages, gauge), at, least) { return undone }
   max(undone, levels(stages, gauge)[at] - levels(stages, gauge)[at + 1])
 }
 

@@ -74,7 +74,7 @@ test "a missing kind of step doesn't let off the card that took most away" {
     == 8
 }
 
-test "where no card fell short, the last that had the job is named" {
+test "where no card stopped short or took any away, the last that had the job is named" {
   expect blamed(:weak, kneaded_on[..2] + her_way[6..]) == 2
 }
 
