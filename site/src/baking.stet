@@ -36,14 +36,14 @@ pub live longest_minutes = @trials.map(trial => total_minutes(trial.stages)).max
 pub live is_playing = play.running
 pub live tasted: List<Trial> = if @is_playing { [] } else { @trials }
 
-live are_both_hers = not @tasted.is_empty() and @tasted.all(it => it.is_her_loaf())
-pub live is_found = @day is none and @pair == :home and @are_both_hers
-
-// This doesn't depend on which kitchens are showing.
+// A bake wins or not, whichever kitchens are showing. Its ending is only shown at home.
 pub live is_a_win = makes_a_win(@baked_cards)
+pub live is_ending_shown = @day is none and @pair == :home and not @is_playing and @is_a_win
 
-pub live is_day_met =
-  @day is some(day) and @are_both_hers and @tasted.all(it => fits(it.stages, day))
+pub live is_day_met = @day is some(day)
+  and not @tasted.is_empty()
+  and @tasted.all(it => it.is_her_loaf())
+  and @tasted.all(it => fits(it.stages, day))
 
 pub live last_frame = @baked_cards.size * frames_a_step - 1
 pub live playhead = @chosen_frame else @last_frame

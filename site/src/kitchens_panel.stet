@@ -27,7 +27,7 @@ pub view KitchensPanel() {
         <p class="news" role="status">{news()}</p>
         <Playback/>
       </div>
-      if baking.is_found { <Homecoming cards={baking.baked_cards}/> }
+      if baking.is_ending_shown { <Homecoming cards={baking.baked_cards}/> }
       if baking.is_day_met and baking.day is some(day) {
         <DayMet cards={baking.baked_cards} day={day}/>
       }

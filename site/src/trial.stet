@@ -100,7 +100,15 @@ pub fn makes_a_win(cards: [Card]) -> Bool {
       and comes_out_right(cards, :january)
       and comes_out_right(cards, :august))
 
-  Pair.home.kitchens().all(kitchen => try_out(cards, kitchen) is some(it) and it.is_her_loaf())
+  find_snag(cards) is none and Pair.home.kitchens().all(kitchen => makes_her_loaf(cards, kitchen))
+}
+
+// The page asks this of every bake, so it leaves out the blame, which is the slow part of a trial.
+fn makes_her_loaf(cards: [Card], kitchen: Kitchen) -> Bool {
+  claim result == comes_out_right(cards, kitchen)
+
+  stages = follow(cards, kitchen)
+  not stages.any(stage => stage.is_stalled) and faults_in(loaf_of(stages)).is_empty()
 }
 
 spec fn comes_out_right(cards: [Card], kitchen: Kitchen) -> Bool {
