@@ -17,8 +17,8 @@ live saved = storage.slot("journal", Journal {})
 pub live entries = @saved.value.entries
 
 // While a bake is playing, the diary mustn't give away how it ends.
-var journal_before_bake = Journal {}
-live journal_so_far = if @is_playing { @journal_before_bake } else { @saved.value }
+var journal_during_play = Journal {}
+live journal_so_far = if @is_playing { @journal_during_play } else { @saved.value }
 pub live is_diary_open = @journal_so_far.holds_a_win()
 pub live ticks = Day.all.map(day => @journal_so_far.newest_to_meet(day))
 pub live is_diary_done = @ticks.all(tick => tick is not none)
@@ -27,6 +27,7 @@ var visited = Pair.home
 pub var day: Day? = none
 pub live pair = @day?.pair else @visited
 pub var baked_cards = @saved.value.latest_cards()
+var had_won_before_bake = false
 var chosen_frame: Int? = none  // This is none at the end of the bake.
 
 pub live trials = @pair.kitchens().filter_map(kitchen => try_out(@baked_cards, kitchen))
@@ -70,7 +71,8 @@ pub fn bake() {
   // A bake that this one cuts short hasn't been tasted, so the diary goes on waiting.
   if not @is_playing {
     @saved.read_again()
-    @journal_before_bake = @saved.value
+    @journal_during_play = @saved.value
+    @had_won_before_bake = @saved.value.holds_a_win()
   }
 
   stop_playing()
@@ -78,11 +80,7 @@ pub fn bake() {
   @saved.change(it => it.record(cards))
   @baked_cards = cards
   Window.scroll_to("kitchens")
-  if Window.matches_media("(prefers-reduced-motion: reduce)") {
-    greet_a_first_win()
-  } else {
-    play()
-  }
+  play(is_watched: not Window.matches_media("(prefers-reduced-motion: reduce)"))
 }
 
 pub fn start_again() {
@@ -93,24 +91,25 @@ pub fn start_again() {
   bench.lay_out(first_guess)
 }
 
-action play() {
+// Every bake finishes here, whether it's watched, skipped or never animated.
+action play(is_watched: Bool) {
   restart if running
 
-  for frame in 0..=@last_frame {
-    @chosen_frame = frame
-    await sleep(frame_time)
+  if is_watched {
+    for frame in 0..=@last_frame {
+      @chosen_frame = frame
+      await sleep(frame_time)
+    }
   }
 
-  greet_a_first_win()
   @chosen_frame = none
-}
+  has_diary_opened = not @had_won_before_bake and @saved.value.holds_a_win()
 
-// The ending is at home. The diary opens above the kitchens, which would push them down the page,
-// and it does so even if the win was another tab's.
-fn greet_a_first_win() {
-  if @journal_before_bake.holds_a_win() or not @saved.value.holds_a_win() { return }
-  if @is_a_win { visit(:home) }
-  Window.scroll_to("kitchens")
+  // The first win's ending is at home. If that win was another tab's, this one stays where it is.
+  if has_diary_opened and @is_a_win { visit(:home) }
+
+  // Whichever tab won, the diary opens above the kitchens, and would push them down the page.
+  if has_diary_opened { Window.scroll_to("kitchens") }
 }
 
 fn stop_playing() {
@@ -118,10 +117,7 @@ fn stop_playing() {
   @chosen_frame = none
 }
 
-pub fn skip_to_end() {
-  greet_a_first_win()
-  stop_playing()
-}
+pub fn skip_to_end() { play(is_watched: false) }
 
 pub fn wind_to(frame: Int) {
   stop_playing()

@@ -109,6 +109,18 @@ test "a win in another tab neither turns this one, nor becomes its news" {
   expect news_on(first).ends_with("January and August don’t both have it.")
 }
 
+test "a diary that's opened by another tab's win doesn't push this one's loaves off the screen" {
+  set_time_limit(120s)
+  tab = open_tab("/")
+  tab.resize(1200, 700)
+  tab.click(bake_button)
+  store_journal(tab, [her_way])
+  tab.click("Skip to the loaves")
+  wait(1s)
+  expect tab.is_visible("Len’s diary") and tab.bounding_box(css(".diary")).y < 0.0
+  expect -1.0 <= tab.bounding_box(css("#kitchens")).y <= 50.0
+}
+
 test "a tab that slept through the first win doesn't take its own for the first" {
   tab = open_with(her_way_but(8, :clock(20)))
   store_journal(tab, [her_way], is_heard: false)
