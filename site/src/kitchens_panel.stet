@@ -61,9 +61,16 @@ view Playback() {
 
 fn news() -> Text {
   // Away from home, "both kitchens" could be taken for the two that make a win.
-  is_visiting = baking.pair == :away and baking.day is none
+  if baking.pair == :away and baking.day is none {
+    news_from("Jo’s flat and the cottage", outcome_of_a_visit)
+  } else {
+    news_from("both kitchens", usual_outcome)
+  }
+}
+
+// `outcome` is given the kitchens that have her loaf.
+fn news_from(kitchens: Str, outcome: fn([Kitchen]) -> Text) -> Text {
   if baking.is_playing {
-    kitchens = if is_visiting { "Jo’s flat and the cottage" } else { "both kitchens" }
     return "The same cards, followed to the letter in {kitchens}…"
   }
 
@@ -75,8 +82,10 @@ fn news() -> Text {
     return "The cards have changed since these loaves. Bake again to try them."
   }
 
-  hers_in = baking.trials.filter(trial => trial.is_her_loaf()).map(trial => trial.kitchen)
-  if is_visiting { return news_from_away(hers_in, baking.is_a_win) }
+  outcome(baking.trials.filter(trial => trial.is_her_loaf()).map(trial => trial.kitchen))
+}
+
+fn usual_outcome(hers_in: [Kitchen]) -> Text {
   match hers_in {
     [] => "Neither loaf is hers yet."
     [only] => "{only.title} has her loaf, but the other kitchen doesn’t."
@@ -86,7 +95,7 @@ fn news() -> Text {
   }
 }
 
-fn news_from_away(hers_in: [Kitchen], is_a_win: Bool) -> Text {
+fn outcome_of_a_visit(hers_in: [Kitchen]) -> Text {
   away = match hers_in {
     [] => "Neither Jo’s flat nor the cottage has her loaf"
     [:flat] => "Jo’s flat has her loaf and the cottage doesn’t"
@@ -94,7 +103,7 @@ fn news_from_away(hers_in: [Kitchen], is_a_win: Bool) -> Text {
     else => "Jo’s flat and the cottage have her loaf"
   }
 
-  link = if is_a_win == (hers_in.size == 2) { "and" } else { "but" }
-  at_home = if is_a_win { "both have it" } else { "don’t both have it" }
+  link = if baking.is_a_win == (hers_in.size == 2) { "and" } else { "but" }
+  at_home = if baking.is_a_win { "both have it" } else { "don’t both have it" }
   "{away}, {link} January and August {at_home}."
 }
