@@ -25,7 +25,13 @@ pub view DayChart(slots: [Slot], day: Day, longest_minutes: Int) {
       deadline = share(across(day.deadline))
       <line class="deadline" x1={deadline} x2={deadline} y2={@floor}/>
       for at, slot in slots key at {
-        <Bar at={at} slot={slot} left={across(slot.start)} right={across(slot.end)}/>
+        <Bar
+          at={at}
+          slot={slot}
+          left={across(slot.start)}
+          needed_from={across(slot.needed_from)}
+          right={across(slot.end)}
+        />
       }
       <text class="edge" y={@floor + 14}>{time_and_day(day.start)}</text>
       <text class="edge" x="100%" y={@floor + 14} text-anchor="end">
@@ -40,20 +46,19 @@ pub view DayChart(slots: [Slot], day: Day, longest_minutes: Int) {
 }
 
 // A bar is thick wherever Len is needed.
-view Bar(at: Int, slot: Slot, left: F64, right: F64) {
+view Bar(at: Int, slot: Slot, left: F64, needed_from: F64, right: F64) {
   live top = at * lane_height + 3
-  live is_rest = slot.card.work is :rest(_)
-  live needed_from = min(if @is_rest { right } else { left }, right - least_width)
+  live thick_from = min(needed_from, right - least_width)
 
   <g class="bar kind-{kind_of(slot.card.work).name}" class.clashing={slot.is_clash}>
-    if @is_rest {
+    if slot.card.work is :rest(_) {
       <rect class="waiting" x={share(left)} y={@top + 3} width={share(right - left)} height="4"/>
     }
     <rect
       class="needed"
-      x={share(@needed_from)}
+      x={share(@thick_from)}
       y={@top}
-      width={share(right - @needed_from)}
+      width={share(right - @thick_from)}
       height="10"
     />
     <text x={share(left)} dx="-6" y={@top + 9} text-anchor="end">{at + 1}</text>

@@ -6,8 +6,8 @@ import ./punctuality {
 import ./recipe { Card }
 import ./stages { Stage, total_minutes }
 
-// When one step starts and ends.
-pub data Slot { card: Card, start: Int, end: Int, is_clash: Bool }
+// When one step starts and ends. It needs Len from `needed_from` until its end.
+pub data Slot { card: Card, start: Int, needed_from: Int, end: Int, is_clash: Bool }
 
 // `at` is the position of the step that Len names for it.
 pub data Lateness { minutes: Int, at: Int }
@@ -18,6 +18,10 @@ pub fn slots_for(stages: [Stage], day: Day) -> List<Slot> {
     slot.card == stages[at].card
       and slot.start == time_after(stages, at, day)
       and slot.end == time_after(stages, at + 1, day)
+  }
+
+  claim every slot in result {
+    slot.needed_from == if slot.card.work is :rest(_) { slot.end } else { slot.start }
   }
 
   claim every at, slot in result { slot.is_clash == clashes(stages, at, day) }
@@ -36,7 +40,7 @@ pub fn slots_for(stages: [Stage], day: Day) -> List<Slot> {
       is_away(day, max(needed_from, away.leaves + 1))
     }
 
-    Slot { card, start, end, is_clash }
+    Slot { card, start, needed_from, end, is_clash }
   })
 }
 
@@ -52,6 +56,9 @@ pub fn Slot.minutes_at_home(self, day: Day) -> Int {
 pub fn first_clash(stages: [Stage], day: Day) -> Size? {
   claim if result is some(at) { at < stages.size and clashes(stages, at, day) }
   claim every earlier in 0..(result else stages.size) { not clashes(stages, earlier, day) }
+
+  // A step that takes no time is never the first, since the one before it ends at the same minute.
+  claim if result is some(at) { stages[at].minutes > 0 }
 
   slots_for(stages, day).find_where(slot => slot.is_clash)
 }

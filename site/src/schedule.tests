@@ -114,7 +114,8 @@ test "the schedule agrees with living through the day a minute at a time" (drawn
     }
 
     is_clash = is_clash or leaves < now < back
-    expected.push(Slot { card: stage.card, start: began, end: now, is_clash })
+    needed_from = if stage.card.work is :rest(_) { now } else { began }
+    expected.push(Slot { card: stage.card, start: began, needed_from, end: now, is_clash })
     counted.push((at_home, at))
   }
 

@@ -83,10 +83,10 @@ pub view Timekeeping(trial: Trial, day: Day) {
   </div>
 }
 
+// This is only asked of the first clash, which always takes some time.
 fn when_needed(slot: Slot) -> Text {
-  if slot.card.work is :rest(_) { return "when it ends at {time_and_day(slot.end)}" }
-  if slot.start == slot.end { return "at {time_and_day(slot.end)}" }
-  "from {time_and_day(slot.start)} to {time_and_day(slot.end)}"
+  if slot.needed_from == slot.end { return "when it ends at {time_and_day(slot.end)}" }
+  "from {time_and_day(slot.needed_from)} to {time_and_day(slot.end)}"
 }
 
 fn longest(slot: Slot, day: Day) -> Text {
