@@ -51,13 +51,13 @@ fn across(minutes: Int, span: Int) -> F64 { left + width * F64(minutes) / F64(sp
 
 // The lanes' tops are 2.5 times the mixed size, a strength of 100, and 100 °C.
 fn Lane.level(self, dough: Dough) -> F64 {
-  share = match self {
+  fraction = match self {
     :size => F64(dough.air) / F64(150 * percent)
     :strength => F64(dough.strength) / F64(full)
     :heat => F64(dough.warmth) / F64(100 * degree)
   }
 
-  @floor - lane_height * share
+  @floor - lane_height * fraction
 }
 
 fn Lane.reading(self, dough: Dough) -> Text {

@@ -19,10 +19,15 @@ pub view DayChart(slots: [Slot], day: Day, longest_minutes: Int) {
     <svg height={@floor + 16} role="img" aria-label="The steps against Len’s day">
       if day.absence() is some(away) {
         left = across(away.leaves)
-        <rect class="away" x={share(left)} width={share(across(away.back) - left)} height={@floor}/>
+        <rect
+          class="away"
+          x={percentage(left)}
+          width={percentage(across(away.back) - left)}
+          height={@floor}
+        />
       }
       <line class="axis" x2="100%" y1={@floor} y2={@floor}/>
-      deadline = share(across(day.deadline))
+      deadline = percentage(across(day.deadline))
       <line class="deadline" x1={deadline} x2={deadline} y2={@floor}/>
       for at, slot in slots key at {
         <Bar
@@ -52,18 +57,26 @@ view Bar(at: Int, slot: Slot, left: F64, needed_from: F64, right: F64) {
 
   <g class="bar kind-{kind_of(slot.card.work).name}" class.clashing={slot.is_clash}>
     if slot.card.work is :rest(_) {
-      <rect class="waiting" x={share(left)} y={@top + 3} width={share(right - left)} height="4"/>
+      <rect
+        class="waiting"
+        x={percentage(left)}
+        y={@top + 3}
+        width={percentage(right - left)}
+        height="4"
+      />
     }
     <rect
       class="needed"
-      x={share(@thick_from)}
+      x={percentage(@thick_from)}
       y={@top}
-      width={share(right - @thick_from)}
+      width={percentage(right - @thick_from)}
       height="10"
     />
-    <text x={share(left)} dx="-6" y={@top + 9} text-anchor="end">{at + 1}</text>
-    if slot.is_clash { <text x={share(right)} dx="4" y={@top + 9}>"!"</text> }
+    <text x={percentage(left)} dx="-6" y={@top + 9} text-anchor="end">{at + 1}</text>
+    if slot.is_clash {
+      <text x={percentage(right)} dx="4" y={@top + 9}>"!"</text>
+    }
   </g>
 }
 
-fn share(percent: F64) -> Text { "{percent.to_fixed(1)}%" }
+fn percentage(percent: F64) -> Text { "{percent.to_fixed(1)}%" }

@@ -28,7 +28,10 @@ test "a weight that isn't a whole number of grams on the scale changes nothing" 
   tab.type("Yeast in step 1", each("3.5", "-1", "1001", "some", ""))
   tab.press(each("tab", "enter"))
   expect tab.value("Yeast in step 1") == "7"
-  expect tab.has_text(css(".toast"), "the yeast is still 7 g")
+  expect tab.has_text(
+    css(".toast"),
+    "The scale weighs 0 to 1000 whole grams, so the yeast is still 7 g.",
+  )
   expect tab.texts(css(".grams")) == ["500 g", "340 g", "5 g", "7 g"]
   expect tab.value("Dough weight") == "852"
 }

@@ -1,9 +1,10 @@
 // A picture of a kitchen, with the dough wherever the step has put it.
+import ./crust_color { CrustColor }
 import ./dough { Dough, degree }
 import ./kitchens { Kitchen }
 import ./recipe { Work }
 import ./room { Room, WallClock }
-import ./slice { profile_of, shade_of, share }
+import ./slice { fraction, profile_of }
 
 // `work` is none until something has been baked.
 pub view Scene(kitchen: Kitchen, work: Work?, dough: Dough, time: Int, is_playing: Bool) {
@@ -40,14 +41,9 @@ view OnTheTable(work: Work?, dough: Dough) {
 
 view Round(dough: Dough) {
   live profile = profile_of(dough)
-  live shade = shade_of(dough)
 
-  <g transform="scale(0.38)">
-    <path
-      class="dough"
-      d={@profile.path()}
-      fill="hsl({@shade.hue} {@shade.saturation}% {@shade.lightness}%)"
-    />
+  <CrustColor dough={dough} transform="scale(0.38)">
+    <path class="dough" d={@profile.path()} fill="currentColor"/>
     if dough.is_baked and dough.roundness > 0 {
       for slash in -1..=1 {
         <path
@@ -56,12 +52,12 @@ view Round(dough: Dough) {
         />
       }
     }
-  </g>
+  </CrustColor>
 }
 
 // The marks on the glass are at the dough's mixed height, and at twice that.
 view GlassBowl(dough: Dough) {
-  live depth = 26.0 * (1.0 + share(dough.air))
+  live depth = 26.0 * (1.0 + fraction(dough.air))
 
   <path d="M-46-66v48q0 18 18 18h56q18 0 18-18v-48z" fill="white" opacity="0.45"/>
   if dough.bowl.total() > 0 {
@@ -74,7 +70,7 @@ view GlassBowl(dough: Dough) {
       <circle
         cx={bubble * 29 % 68 - 36}
         cy={-@depth * (0.2 + F64(bubble * 5 % 14) / 20.0)}
-        r={share(dough.air) * F64(2 + bubble % 3) * 0.7}
+        r={fraction(dough.air) * F64(2 + bubble % 3) * 0.7}
         fill="#d6bb82"
       />
     }

@@ -10,10 +10,10 @@ pub const max_height = 185.0
 pub data Point { x: F64, y: F64 }
 pub data Hole { center: Point, radius: F64, flatness: F64, tilt: F64 }
 
-// `dip` is the share of its height by which the top has fallen in.
+// `dip` is the fraction of its height by which the top has fallen in.
 pub data Profile { width: F64, height: F64, dip: F64, crust: F64 }
 
-pub fn share(quality: Int) -> F64 { F64(quality) / F64(full) }
+pub fn fraction(quality: Int) -> F64 { F64(quality) / F64(full) }
 
 // This is 0 for a dough as wet as hers, and goes up by 1 for each tenth of the flour's weight.
 fn wetness(loaf: Dough) -> F64 {
@@ -22,16 +22,16 @@ fn wetness(loaf: Dough) -> F64 {
 
 pub fn profile_of(loaf: Dough) -> Profile {
   unsteamed = F64(loaf.unsteamed_minutes) / F64(crust_minutes)
-  volume = F64(loaf.bowl.total()) * (1.0 + share(loaf.air) * (1.6 - 0.5 * unsteamed))
+  volume = F64(loaf.bowl.total()) * (1.0 + fraction(loaf.air) * (1.6 - 0.5 * unsteamed))
   area = 310.0 * volume.pow(2.0 / 3.0)
-  firmness = min(share(loaf.strength) / 0.6, 1.0) * (1.0 - 0.6 * max(wetness(loaf) - 0.3, 0.0))
-  uprightness = 0.29 + 0.36 * share(loaf.roundness) * max(firmness, 0.0)
+  firmness = min(fraction(loaf.strength) / 0.6, 1.0) * (1.0 - 0.6 * max(wetness(loaf) - 0.3, 0.0))
+  uprightness = 0.29 + 0.36 * fraction(loaf.roundness) * max(firmness, 0.0)
   width = min((area / uprightness).sqrt(), min(max_width, max_height / uprightness))
   Profile {
     width,
     height: width * uprightness,
-    dip: min(share(loaf.torn) * 1.8, 0.3),
-    crust: 2.5 + 12.0 * share(loaf.dried) + 4.5 * unsteamed,
+    dip: min(fraction(loaf.torn) * 1.8, 0.3),
+    crust: 2.5 + 12.0 * fraction(loaf.dried) + 4.5 * unsteamed,
   }
 }
 
@@ -59,9 +59,9 @@ pub fn Profile.path(self) -> Text {
 fn distance(a: Point, b: Point) -> F64 { (a.x - b.x).hypot(a.y - b.y) }
 
 fn largest_hole(loaf: Dough) -> F64 {
-  air = share(loaf.air)
-  stretch = min(share(loaf.strength) / 0.6, 1.0).pow(2.5) * (1.0 + 0.35 * wetness(loaf))
-  blown = min(45.0 * max(air - 0.95, 0.0) + 25.0 * share(loaf.torn), 14.0)
+  air = fraction(loaf.air)
+  stretch = min(fraction(loaf.strength) / 0.6, 1.0).pow(2.5) * (1.0 + 0.35 * wetness(loaf))
+  blown = min(45.0 * max(air - 0.95, 0.0) + 25.0 * fraction(loaf.torn), 14.0)
   1.2 + min(air * 4.0, 1.5) + 12.0 * min(air, 1.0).pow(2.0) * stretch + blown
 }
 

@@ -1,9 +1,10 @@
 // A loaf cut open on the board, with the outline of the one that Len remembers.
+import ./crust_color { CrustColor }
 import ./dough { Dough }
 import ./faults { Aspect, Fault }
 import ./recipe { her_way }
 import ./remarks
-import ./slice { Point, Profile, holes_in, profile_of, rawness, shade_of }
+import ./slice { Point, Profile, holes_in, profile_of, rawness }
 import ./stages { follow, loaf_of }
 import ./trial { Trial }
 
@@ -40,18 +41,17 @@ pub view SlicedLoaf(trial: Trial) {
 view CutFace(loaf: Dough, seed: Int) {
   live profile = profile_of(loaf)
   live path = @profile.path()
-  live shade = shade_of(loaf)
 
   <clipPath id="face-{seed}"><path d={@path}/></clipPath>
   <linearGradient id="hollow-{seed}" x2="1" y2="0.6">
     <stop stop-color="#9a723c"/>
     <stop offset="1" stop-color="#dfc48f"/>
   </linearGradient>
-  <g class="face">
+  <CrustColor dough={loaf} class="face">
     <path
       class="far-side"
       d={@path}
-      fill="hsl({@shade.hue} {@shade.saturation}% {@shade.lightness}%)"
+      fill="currentColor"
       transform="translate(11 -3) scale(0.98 1.03)"
     />
     <g clip-path="url(#face-{seed})">
@@ -60,7 +60,7 @@ view CutFace(loaf: Dough, seed: Int) {
         class="soft"
         d={@path}
         fill="none"
-        stroke="hsl({@shade.hue} {@shade.saturation}% {@shade.lightness}%)"
+        stroke="currentColor"
         stroke-width={@profile.crust * 3.5}
         opacity="0.45"
       />
@@ -79,12 +79,12 @@ view CutFace(loaf: Dough, seed: Int) {
         class="crust"
         d={@path}
         fill="none"
-        stroke="hsl({@shade.hue} {@shade.saturation}% {@shade.lightness}%)"
+        stroke="currentColor"
         stroke-width={@profile.crust * 2.0}
         stroke-linejoin="round"
       />
     </g>
-  </g>
+  </CrustColor>
 }
 
 // These are drawn for a face that's 100 by 100, and stretched to fit.

@@ -30,8 +30,10 @@ test "the crust's color and thickness come from the bake" {
   tab = open_tab("/")
   bake_through(tab)
 
-  // Browning of just under 50% is halfway between the shades for 40% and 60%.
-  expect tab.attribute(css(".in-august .crust"), "stroke") == "hsl(31 65% 49%)"
+  // Browning of just under 50% is halfway between the shades for 40% and 60%. That's
+  // hsl(31 65% 49%), which the browser reads back as RGB.
+  expect tab.attribute(css(".in-august .face"), "style") == "color: rgb(206, 128, 44);"
+  expect tab.attribute(css(".in-august .face .crust"), "stroke") == "currentColor"
 
   // That's twice the sum of 2.5, 12 × 15.75% for drying, and 4.5 for having no lid.
   expect rounded(tab, ".in-august .crust", "stroke-width") == "17.8"

@@ -9,7 +9,7 @@ import ./grams_field { GramsField }
 import ./recipe { Card, Dial, Ending, Place, Water, Work }
 import ./remarks { fault_headline }
 import ./sheet { Kind, kind_of }
-import ./weights { Grams, Ingredient, Portion, read_grams }
+import ./weights { Grams, Ingredient, Portion, max_grams, read_grams }
 import ./wording { time_taken }
 
 pub view StepCard(card: Card) {
@@ -159,7 +159,7 @@ view WeightField(ingredient: Ingredient, grams: Grams, number: Int, on.weigh: Gr
   fn weigh(text: Str) {
     if read_grams(text) is some(weight) { return on.weigh(weight) }
     toasts.show(
-      "The scale weighs 0 to 1000 whole grams, so the {ingredient.name} is still {grams} g.",
+      "The scale weighs 0 to {max_grams} whole grams, so the {ingredient.name} is still {grams} g.",
       kind: :warning,
     )
   }
