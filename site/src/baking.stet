@@ -4,7 +4,7 @@ import storage
 import ./bench
 import ./days { Day }
 import ./journal { Journal }
-import ./kitchens { Pair }
+import ./kitchens { Kitchen, Pair }
 import ./recipe { first_guess }
 import ./schedule { fits }
 import ./stages { total_minutes }
@@ -30,7 +30,19 @@ pub var baked_cards = @saved.value.latest_cards()
 var had_won_before_bake = false
 var chosen_frame: Int? = none  // This is none at the end of the bake.
 
-pub live trials = @pair.kitchens().filter_map(kitchen => try_out(@baked_cards, kitchen))
+// The loaves on show and the check for a win share these, since a trial is slow to make.
+live in_january = try_out(@baked_cards, :january)
+live in_august = try_out(@baked_cards, :august)
+
+fn trial_in(kitchen: Kitchen) -> Trial? {
+  match kitchen {
+    :january => @in_january
+    :august => @in_august
+    else => try_out(@baked_cards, kitchen)
+  }
+}
+
+pub live trials = @pair.kitchens().filter_map(trial_in)
 pub live is_out_of_date = not @trials.is_empty() and @baked_cards != bench.cards
 pub live longest_minutes = @trials.map(trial => total_minutes(trial.stages)).max() else 0
 
@@ -38,7 +50,7 @@ pub live is_playing = play.running
 pub live tasted: List<Trial> = if @is_playing { [] } else { @trials }
 
 // A bake wins or not, whichever kitchens are showing. Its ending is only shown at home.
-pub live is_a_win = makes_a_win(@baked_cards)
+pub live is_a_win = makes_a_win(trial_in)
 pub live is_ending_shown = @day is none and @pair == :home and not @is_playing and @is_a_win
 
 pub live is_day_met = @day is some(day)

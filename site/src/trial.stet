@@ -94,21 +94,18 @@ pub fn Trial.is_her_loaf(self) -> Bool {
   @criticisms.is_empty() and not @has_stalled()
 }
 
-pub fn makes_a_win(cards: [Card]) -> Bool {
-  claim result
-    == (can_be_followed(cards)
-      and comes_out_right(cards, :january)
-      and comes_out_right(cards, :august))
-
-  find_snag(cards) is none and Pair.home.kitchens().all(kitchen => makes_her_loaf(cards, kitchen))
+// It asks for each trial as it needs it, so a caller can hand over one that it already has.
+pub fn makes_a_win(trial_in: fn(Kitchen) -> Trial?) -> Bool {
+  Pair.home.kitchens().all(kitchen => trial_in(kitchen) is some(it) and it.is_her_loaf())
 }
 
-// The page asks this of every bake, so it leaves out the blame, which is the slow part of a trial.
-fn makes_her_loaf(cards: [Card], kitchen: Kitchen) -> Bool {
-  claim result == comes_out_right(cards, kitchen)
-
-  stages = follow(cards, kitchen)
-  not stages.any(stage => stage.is_stalled) and faults_in(loaf_of(stages)).is_empty()
+pub proof fn a_win_takes_both_seasons(cards: [Card]) {
+  claim if makes_a_win(kitchen => try_out(cards, kitchen)) returns wins {
+    wins
+      == (can_be_followed(cards)
+        and comes_out_right(cards, :january)
+        and comes_out_right(cards, :august))
+  }
 }
 
 spec fn comes_out_right(cards: [Card], kitchen: Kitchen) -> Bool {
