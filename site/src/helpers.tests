@@ -115,6 +115,11 @@ pub fn with_mix_after(cards: [Card], step: Int, portion: Portion) -> List<Card> 
   with_card_after(cards, step, :mix(portion, :tap), :clock(5))
 }
 
+// A Mix of 5 min, whose water is from the tap.
+pub fn mix_card(portion: Portion) -> Card {
+  Card { id: 10, work: :mix(portion, :tap), ending: :clock(5) }
+}
+
 // Recipes that several tests use.
 
 // Her way, but mixed only until no dry flour is left, and with these steps after the Fold.
