@@ -70,15 +70,6 @@ test "her loaf in just one season isn't the ending" {
   expect tab.count(css(".found")) == 0
 }
 
-test "her loaf in both kitchens away from home isn't the ending either" {
-  tab = open_with(her_way)
-  tab.type("Place for step 9", "by the boiler")
-  bake_through(tab)
-  tab.click("Away from home")
-  news = "Jo’s flat and the cottage have her loaf, but January and August don’t both have it."
-  expect tab.is_visible(news) and tab.count(css(".found")) == 0
-}
-
 test "starting again asks first, and then forgets the recipe and the bakes" {
   tab = open_with(her_way)
   bake_through(tab)
@@ -99,6 +90,13 @@ test "the clean card is printed by itself, on one sheet" {
   bake_through(tab)
   tab.click("Write it out on a clean card")
   tab.set_printing(true)
+
+  // The card is a dialog, so the page's own height leaves it out.
+  card = tab.bounding_box(css(".fair-copy"))
+  expect card.y >= 0.0 and card.y + card.height <= 960.0
+  expect card.x >= 0.0 and card.x + card.width <= 720.0
+  signed = tab.bounding_box(css(".signed"))
+  expect signed.y + signed.height <= card.y + card.height
   expect tab.bounding_box(css("html")).height <= 960.0
   expect tab.is_visible("Rest it on the table until the loaf is cool.")
   expect not tab.is_visible("Her Bread Recipe") and not tab.is_visible("What Len remembers")

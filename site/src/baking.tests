@@ -9,6 +9,9 @@ with test_tabs
 const bake_button = "Bake in both kitchens"
 const ending = "“There you are,” he says."
 
+// This never cools in August, and makes her loaf in the other three kitchens.
+const cooled_by_the_boiler: List<Card> = moved(her_way, 9, :cupboard)
+
 fn has_her_loaf(tab: BrowserTab) -> List<Bool> {
   tab.texts(css(".score")).map(score => score.starts_with("Her loaf"))
 }
@@ -23,7 +26,7 @@ test "whichever kitchens have her loaf, the news in either pair tells truly whet
       her_way_but(8, :clock(10)),
       her_way_but(6, :clock(75)),
       her_way_but(6, :clock(180)),
-      moved(her_way, 9, :cupboard),
+      cooled_by_the_boiler,
     )
   )
   bake_through(tab)
@@ -42,6 +45,39 @@ test "whichever kitchens have her loaf, the news in either pair tells truly whet
   expect news_on(tab).starts_with(away) and news_on(tab).ends_with(" January and August {at_home}.")
 }
 
+test "her loaf in both kitchens away from home isn't a win, wherever the page was when it was baked" {
+  tab = open_with(cooled_by_the_boiler)
+  is_baked_away = each(false, true)
+  if is_baked_away { tab.click("Away from home") }
+  bake_through(tab)
+  if not is_baked_away { tab.click("Away from home") }
+  expect pair_showing(tab) == "Away from home" and tab.count(css(".found, .diary")) == 0
+  expect news_on(tab)
+    == "Jo’s flat and the cottage have her loaf, but January and August don’t both have it."
+}
+
+test "a first win that's baked away from home turns the page to its ending, and the next doesn't" {
+  set_time_limit(120s)
+  tab = open_with(her_way_but(8, :clock(20)))
+  tab.click("Away from home")
+  tab.click(bake_button)
+  wait(11s)
+  expect pair_showing(tab) == "At home" and tab.is_visible(ending)
+  expect tab.is_visible("Len’s diary")
+
+  tab.click("Away from home")
+  expect tab.texts(css(".faulty strong")) == ["Burnt", "Too pale"]
+  expect news_on(tab)
+    == "Neither Jo’s flat nor the cottage has her loaf, but January and August both have it."
+
+  tab.click("End step 8 by a sign")
+  tab.type("Sign for step 8", "until it is conker brown")
+  bake_through(tab)
+  expect pair_showing(tab) == "Away from home"
+  expect news_on(tab)
+    == "Jo’s flat and the cottage have her loaf, and January and August both have it."
+}
+
 type Viewing = watched | skipped | baked_twice | edited_meanwhile
 
 // These are all the places where a win shows.
@@ -51,7 +87,7 @@ fn gives_away_a_win(tab: BrowserTab) -> Bool {
 
 test "however a bake is seen out, the page turns home just for the first win, and not before" {
   set_time_limit(120s)
-  (cards, wins) = each((her_way_but(8, :clock(20)), true), (moved(her_way, 9, :cupboard), false))
+  (cards, wins) = each((her_way_but(8, :clock(20)), true), (cooled_by_the_boiler, false))
   (has_won_before, viewing) = (each(false, true), each(Viewing.all))
   tab = open_with(her_way)
   if has_won_before { bake_through(tab) }
@@ -98,12 +134,12 @@ test "a first win that's cut short by another bake leaves the ending to that one
 }
 
 test "a win in another tab neither turns this one, nor becomes its news" {
-  (first, second) = (open_with(moved(her_way, 9, :cupboard)), open_tab("/"))
+  (first, second) = (open_with(cooled_by_the_boiler), open_tab("/"))
   first.click("Away from home")
   first.click(bake_button)
   put_on_table(second, her_way)
   bake_through(second)
-  put_on_table(second, moved(her_way, 9, :cupboard))
+  put_on_table(second, cooled_by_the_boiler)
   first.click("Skip to the loaves")
   expect pair_showing(first) == "Away from home" and first.is_visible("Len’s diary")
   expect news_on(first).ends_with("January and August don’t both have it.")

@@ -63,7 +63,7 @@ test "loaves that are cut hot on market day are in time, with no clash, but aren
   expect tab.texts(css(".faulty strong")) == ["Smeared by the knife", "Smeared by the knife"]
 }
 
-test "with the day put aside, the clean card is as it was" {
+test "with the day put aside, the ending is the usual one, and its clean card has no timetable" {
   set_time_limit(120s)
   tab = open_on("Jo comes to lunch", for_lunch())
   expect tab.count(css(".found")) == 1 and not tab.is_visible("“There you are,” he says.")

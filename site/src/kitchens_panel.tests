@@ -1,5 +1,5 @@
 import test_tabs { css, open_tab, wait }
-import ./helpers { bake_through, her_way_but, moved, news_on, open_with, pair_showing }
+import ./helpers { bake_through, open_with }
 import ./recipe { her_way }
 
 with test_tabs
@@ -82,35 +82,4 @@ test "the same cards are followed away from home, where the ovens differ" {
   expect tab.texts(css(".kitchen h3 small"))
     == ["22 °C, oven 30° hot", "18 °C, oven 20° cool, old yeast"]
   expect tab.texts(css(".aspect-crust strong")) == ["Burnt", "Too pale"]
-}
-
-test "a first win that's baked away from home turns the page to its ending, and the next doesn't" {
-  set_time_limit(120s)
-  tab = open_with(her_way_but(8, :clock(20)))
-  tab.click("Away from home")
-  tab.click("Bake in both kitchens")
-  wait(11s)
-  expect pair_showing(tab) == "At home" and tab.is_visible("“There you are,” he says.")
-  expect tab.is_visible("Len’s diary")
-
-  tab.click("Away from home")
-  expect tab.texts(css(".faulty strong")) == ["Burnt", "Too pale"]
-  expect news_on(tab)
-    == "Neither Jo’s flat nor the cottage has her loaf, but January and August both have it."
-
-  tab.click("End step 8 by a sign")
-  tab.type("Sign for step 8", "until it is conker brown")
-  bake_through(tab)
-  expect pair_showing(tab) == "Away from home"
-  expect news_on(tab)
-    == "Jo’s flat and the cottage have her loaf, and January and August both have it."
-}
-
-test "her loaf in both kitchens away from home isn't passed off as a win" {
-  tab = open_with(moved(her_way, 9, :cupboard))
-  tab.click("Away from home")
-  bake_through(tab)
-  expect pair_showing(tab) == "Away from home" and tab.count(css(".found, .diary")) == 0
-  expect news_on(tab)
-    == "Jo’s flat and the cottage have her loaf, but January and August don’t both have it."
 }

@@ -42,7 +42,7 @@ test "whichever of her cards are left out, Len says that a step is missing just 
   }
 }
 
-test "on drawn recipes too, Len says that a step is missing just when it is" (
+test "on drawn recipes, Len says that a step is missing just when it is" (
   seed: u32,
   kitchen: Kitchen,
 ) {

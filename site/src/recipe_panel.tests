@@ -170,13 +170,6 @@ test "the Bake button and its warning never cover the control that has the focus
   }
 }
 
-test "a card's weights can be read in full on a phone" {
-  set_time_limit(120s)
-  tab = open_with(her_way_with(1000, 720, 20, 8))
-  tab.resize(360, 740)
-  expect not tab.overflows_horizontally("Flour in step 1")
-}
-
 test "on a phone, a card's weights and settings have the room that they need, and none overlap" {
   set_time_limit(120s)
   tab = open_with(her_way_with(1000, 1000, 1000, 1000))

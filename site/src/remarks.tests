@@ -146,7 +146,7 @@ test "a gram of yeast on each of two cards is more than 1 g" {
   expect explanation(trial, :taste).ends_with("and so does less yeast.")
 }
 
-test "where the yeast did its work, Len still says what it did" {
+test "where the yeast did its work, Len says what it did" {
   expect said_of(:crust, her_way).contains("Steam kept it supple while it rose")
   expect said_of(:taste, her_way).contains("A little yeast had long enough")
   expect said_of(:taste, first_guess).contains("the yeast had little to hold it back")

@@ -47,7 +47,7 @@ test "whatever Len says of a card, trying its other endings bears it out" (
   for _ in 0..10 { expect_true_reasons(roundabout(edit rng), kitchen) }
 }
 
-test "so it does when a dough goes straight from two Mixes to the oven" {
+test "what Len says of two Mixes that go straight to the oven is borne out by other endings" {
   second = mix_card(each(Portion {}, Portion { flour: 10 }))
   first = Card { ..her_way[0], ending: :clock(each(1, 20)) }
   for ending in endings_offered(second) {

@@ -138,7 +138,10 @@ test "in praise or blame, what Len says happened to a loaf did happen" {
   expect untruths == Set()
 }
 
-test "so it did on freshly drawn recipes" (seed: u32, kitchen: Kitchen) {
+test "on freshly drawn recipes, what Len says happened to a loaf did happen" (
+  seed: u32,
+  kitchen: Kitchen,
+) {
   var rng = random.new(seed)
   for _ in 0..10 {
     if try_out(astray(edit rng), kitchen) is some(trial) { expect untruths_about(trial) == [] }

@@ -60,7 +60,7 @@ test "when one step of her recipe is spoiled, that's the step that is blamed" {
   expect blamed(:smeared, her_way_but(9, :clock(10))) == 9
 }
 
-test "a missing step is put down to the step that went ahead without it" {
+test "when one of her cards is left out, the others are ranked as in any recipe" {
   expect blamed(:weak, her_way_without(3)) == 1
   expect blamed(:sprawling, her_way_without(5)) == 6
   expect blamed(:dense, her_way_without(6)) == 5

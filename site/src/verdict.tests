@@ -46,7 +46,7 @@ test "a criticism of a card that has gone doesn't pass to the one that replaces 
     == ["Step 5, Bake (since removed), left the browning at 49%."]
 }
 
-test "nor does it pass to a new card when the bake was saved and the recipe was lost" {
+test "a criticism doesn't pass to a new card when the bake was saved and the recipe was lost" {
   tab = open_tab("/")
   is_damaged = each(false, true)
   tab.set_storage_full(not is_damaged)
