@@ -14,6 +14,21 @@ fn end_at_sign(tab: BrowserTab, number: Int, sign: Str) {
   tab.type("Sign for step {number}", "until {sign}")
 }
 
+test "README.md's first loaf comes out as it says" {
+  tab = open_tab("/")
+  bake_through(tab)
+  expect tab.texts(css(".score")).map(it => it.cut(',').0)
+    == ["1 of 5 as he remembers", "0 of 5 as he remembers"]
+  expect tab.texts(css(".aspect-shape .in-august :is(strong, p)"))[..2]
+    == ["Sunken", "It rose further than its strength could bear, and fell in."]
+
+  tab.type("Time for step 2", "for 1 h")
+  tab.type("Time for step 4", "for 45 min")
+  bake_through(tab)
+  expect tab.texts(css(".aspect-shape .in-august strong")) == ["Tall and round"]
+  expect tab.texts(css(".score")).map(it => it[..6]) == ["1 of 5", "1 of 5"]
+}
+
 test "a player who follows the clues finds her loaf, and gets their own recipe written out" {
   set_time_limit(120s)
   tab = open_tab("/")
